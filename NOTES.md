@@ -1,0 +1,22 @@
+# Notes
+
+## Open questions
+- **May a caption come up early, to borrow the silence before it?** The spec only says that display
+  times are extended into silences. We extend the end alone, so that a caption gives nothing away.
+- **Which wins, a cut or the time to read?** We let a caption stay past a cut if it needs the time,
+  since the spec's aim is captions that can be read.
+- **What about crosstalk that's listed turn by turn,** so that a word starts before the one listed
+  ahead of it? We refuse it and name the word, because it looks just like one wrong timestamp, which
+  would drag later captions away from their speech. Words that only overlap are accepted.
+- **Is reading speed measured in widths or in characters?** We count characters, as caption
+  standards do, so that widths can be pixels.
+
+## Rules that must always hold
+1. Every word appears exactly once, in order and unchanged.
+2. Captions never overlap in time, and each is on screen for some time.
+3. No caption has too many lines, and no line is too wide unless it's a single word.
+4. Two speakers never share a line.
+5. A caption is flagged as too fast exactly when it's over the reading speed.
+6. A caption is on screen while its words are said: it comes up with its first word, and stays until
+   the last has ended or the next caption comes up.
+7. No caption is left too fast while there's silence after it that it could use.
