@@ -1,0 +1,59 @@
+// What a caller gives the package: timed words, and the limits that their captions have to meet.
+
+import unicode
+
+// Durations stop growing at about 36,000 years. Keeping times far inside that makes sums exact.
+pub const longest_time = 24h * 365_000
+
+// One word of a transcript, with its punctuation. Its width may be in any unit, such as columns or
+// pixels, that the limits also use.
+pub data Word { text: Text, start: Duration, end: Duration, width: Size, speaker: Text = "" }
+
+// Makes a word whose width is the number of columns that it takes in a fixed-width font.
+pub fn Word.new(text: Str, start: Duration, end: Duration, speaker: Str = "") -> Word {
+  Word { text, start, end, width: unicode.display_width(text), speaker }
+}
+
+pub type Positive = Size where it >= 1
+pub type Interval = Duration where 0s <= it <= longest_time
+
+pub data Limits {
+  max_lines: Positive = 2,
+  line_width: Positive = 42,
+  // The width between two words. Use 0 for a language that's written without spaces.
+  space_width: Size = 1,
+  // The words of one caption all start within this time of the first.
+  max_span: Interval = 6s,
+}
+
+// Why a transcript was refused. Each case holds the word's index.
+pub type Problem =
+  | ends_before_start(Size)
+  | out_of_order(Size)
+  | out_of_range(Size)
+  | has_line_break(Size)
+
+Problem is Shown {
+  fn text(self) -> Text {
+    match self {
+      :ends_before_start(at) => "the word at index {at} ends before it starts"
+      :out_of_order(at) => "the word at index {at} starts before the one ahead of it"
+      :out_of_range(at) => "the word at index {at} is timed more than 1,000 years from zero"
+      :has_line_break(at) => "the word at index {at} has a line break in it"
+    }
+  }
+}
+
+// Fails at the first word that can't be captioned. Words may overlap, or take no time.
+pub fn check_words(words: [Word]) fails Problem {
+  for at, word in words {
+    if word.end < word.start { fail :ends_before_start(at) }
+    if word.start < -longest_time or word.end > longest_time { fail :out_of_range(at) }
+
+    // One wrong timestamp would otherwise drag later captions away from their speech.
+    if at > 0 and word.start < words[at - 1].start { fail :out_of_order(at) }
+
+    // Such a word would be drawn as more lines than were counted.
+    if word.text.has('\n') or word.text.has('\r') { fail :has_line_break(at) }
+  }
+}

@@ -1,0 +1,26 @@
+test "a word's width is measured in columns" {
+  expect Word("café", 0s, 1s).width == 4
+  expect Word("字幕", 0s, 1s).width == 4
+}
+
+test "words may overlap, tie, take no time or come before zero" {
+  expect check_words([]) succeeds
+  expect check_words([Word("a", -1s, 2s), Word("b", 1s, 1s), Word("c", 1s, 3s)]) succeeds
+}
+
+test "the first bad word is named" {
+  good = Word("good", 1s, 2s)
+  expect check_words([good, Word("b", 3s, 2s), Word("c", 0s, 1s)]) fails :ends_before_start(1)
+  expect check_words([good, good, Word("c", 999ms, 3s)]) fails :out_of_order(2)
+  expect check_words([good, Word("b", 2s, longest_time + 1us)]) fails :out_of_range(1)
+  expect check_words([Word("a", -longest_time - 1us, 0s)]) fails :out_of_range(0)
+  expect check_words([Word(each("a\nb", "a\r"), 0s, 1s)]) fails :has_line_break(0)
+}
+
+test "a problem says which word to look at" {
+  expect "{Problem.ends_before_start(3)}" == "the word at index 3 ends before it starts"
+  expect "{Problem.out_of_order(3)}" == "the word at index 3 starts before the one ahead of it"
+  expect "{Problem.out_of_range(3)}"
+    == "the word at index 3 is timed more than 1,000 years from zero"
+  expect "{Problem.has_line_break(3)}" == "the word at index 3 has a line break in it"
+}
