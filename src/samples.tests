@@ -1,0 +1,19 @@
+// Transcripts for the tests.
+
+import ./transcript { Word }
+
+// Times a text's words one after another, with no pauses.
+pub fn say(
+  text: Str,
+  from: Duration = 0s,
+  pace: Duration = 400ms,
+  speaker: Str = "",
+) -> List<Word> {
+  var words = List<Word>()
+  for spelling in text.words() {
+    start = from + pace * words.size
+    words.push(Word(spelling, start, start + pace, speaker))
+  }
+
+  words
+}
