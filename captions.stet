@@ -2,6 +2,9 @@
 
 pub module
 
+import ./src/layout { Layout }
+import ./src/search
+import ./src/timeline { Timeline }
 import ./src/transcript
 
 pub type Word = transcript.Word
@@ -9,3 +12,52 @@ pub type Limits = transcript.Limits
 pub type Positive = transcript.Positive
 pub type Interval = transcript.Interval
 pub type Problem = transcript.Problem
+
+pub data Line { speaker: Text, words: List<Word> }
+
+// Joins the line's words. Pass "" for a language that's written without spaces.
+pub fn Line.text(self, space: Str = " ") -> Text { @words.map(word => word.text).join(space) }
+
+// It's on screen from `start` until just before `end`.
+pub data Caption {
+  start: Duration,
+  end: Duration,
+  lines: List<Line>,
+  // It's over the reading speed. Its words are all there, so an editor may want to shorten them.
+  is_too_fast: Bool,
+  // One of its words is wider than a line. That word is whole, on a line of its own.
+  is_too_wide: Bool,
+}
+
+// Joins the caption's lines with line feeds.
+pub fn Caption.text(self, space: Str = " ") -> Text {
+  @lines.map(line => line.text(space)).join("\n")
+}
+
+// Breaks a transcript into timed captions. The words have to be in order of their start times.
+pub fn break_words(words: [Word], limits: Limits = Limits {}) -> List<Caption> fails Problem {
+  transcript.check_words(words)
+
+  timeline = Timeline(words, limits)
+  search.cheapest_captions(words, limits).map(layout => caption_of(layout, words, timeline, limits))
+}
+
+fn caption_of(layout: Layout, words: [Word], timeline: Timeline, limits: Limits) -> Caption {
+  bounds = layout.bounds
+  var lines = List<Line>()
+  for n in 1..bounds.size {
+    lines.push(Line {
+      speaker: words[bounds[n - 1]].speaker,
+      words: words[bounds[n - 1]..bounds[n]],
+    })
+  }
+
+  timing = timeline.timing(layout.first(), layout.stop())
+  Caption {
+    start: timing.start,
+    end: timing.end,
+    lines,
+    is_too_fast: timing.is_too_fast,
+    is_too_wide: words[layout.first()..layout.stop()].any(word => word.width > limits.line_width),
+  }
+}

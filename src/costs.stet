@@ -3,6 +3,9 @@
 
 import ./transcript { Limits }
 
+// Each change of caption makes the viewer look away from the picture.
+pub const each_caption = 300
+
 // Squaring the unused width makes even lines cheaper than a long one and a short one.
 pub fn line_cost(width: Size, limits: Limits) -> Int {
   unused_percent = max(limits.line_width - width, 0) * 100 / limits.line_width

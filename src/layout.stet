@@ -6,6 +6,10 @@ import ./transcript { Limits, Word }
 // One caption's lines. Line n holds the words from bounds[n] up to bounds[n + 1].
 pub data Layout { bounds: List<Size>, cost: Int }
 
+// The index of the caption's first word, and the index just past its last.
+pub fn Layout.first(self) -> Size { @bounds[0] }
+pub fn Layout.stop(self) -> Size { @bounds[@bounds.size - 1] }
+
 // Item n of the result is the cheapest layout of the n words that begin at `first`. The list stops
 // where no more words fit, and one word always does.
 pub fn cheapest_layouts(words: [Word], first: Size, limits: Limits) -> List<Layout> {

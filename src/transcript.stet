@@ -22,6 +22,8 @@ pub data Limits {
   line_width: Positive = 42,
   // The width between two words. Use 0 for a language that's written without spaces.
   space_width: Size = 1,
+  // The reading speed. The spaces between words count as characters, unless they have no width.
+  characters_per_second: Positive = 17,
   // The words of one caption all start within this time of the first.
   max_span: Interval = 6s,
 }

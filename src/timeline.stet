@@ -1,0 +1,53 @@
+// Decides when a run of words would be on screen as one caption, and whether it can be read there.
+
+import unicode
+import ./transcript { Limits, Word }
+
+// The step of the usual caption formats. A caption that's shown for less would vanish from them.
+const tick = 1ms
+
+pub type Timeline {
+  // For each word, when a caption that begins with it comes up. Each is later than the one before,
+  // even if words start together, so captions can't overlap wherever the breaks fall.
+  cues: List<Duration>,
+  word_ends: List<Duration>,
+  word_characters: List<Size>,
+  limits: Limits,
+}
+
+pub data Timing { start: Duration, end: Duration, is_too_fast: Bool }
+
+pub fn Timeline.new(words: [Word], limits: Limits) -> Timeline {
+  var cues = List<Duration>()
+  for word in words {
+    cues.push(
+      if cues.last() is some(previous) { max(word.start, previous + tick) } else { word.start }
+    )
+  }
+
+  Timeline {
+    cues,
+    word_ends: words.map(word => word.end),
+    word_characters: words.map(word => Size(unicode.grapheme_count(word.text))),
+    limits,
+  }
+}
+
+// Times a caption of the words from `first` up to `stop`. It doesn't depend on the other breaks.
+pub fn Timeline.timing(self, first: Size, stop: Size) -> Timing {
+  require first < stop <= @cues.size
+
+  start = @cues[first]
+  var end = start + tick
+  for word_end in @word_ends[first..stop] { end = max(end, word_end) }
+  if @cues.get(stop) is some(next) { end = min(end, next) }
+
+  Timing { start, end, is_too_fast: end - start < @reading_time(first, stop) }
+}
+
+// It's rounded up, so a caption is over the reading speed exactly when it's shown for less.
+fn Timeline.reading_time(self, first: Size, stop: Size) -> Duration {
+  spaces = if @limits.space_width > 0 { stop - first - 1 } else { 0 }
+  characters = @word_characters[first..stop].sum() + spaces
+  1us * (characters * 1_000_000).ceil_div(@limits.characters_per_second)
+}

@@ -1,0 +1,46 @@
+import ./samples { say }
+
+fn shown(
+  words: [Word],
+  first: Size,
+  stop: Size,
+  limits: Limits = Limits {},
+) -> (Duration, Duration) {
+  timing = Timeline(words, limits).timing(first, stop)
+  (timing.start, timing.end)
+}
+
+test "a caption is up from its first word to its last" {
+  expect shown(say("a b c d"), 1, 3) == (400ms, 1200ms)
+}
+
+test "a caption gives way to a speaker who interrupts" {
+  expect shown([Word("so", 0s, 2s, "Ann"), Word("no", 1s, 3s, "Bo")], 0, 1) == (0s, 1s)
+}
+
+test "a caption waits for a long word that ends after its last one" {
+  expect shown([Word("so", 0s, 5s), Word("no", 1s, 2s), Word("go", 5s, 6s)], 0, 2) == (0s, 5s)
+}
+
+test "words that start together come up a tick apart" {
+  words = say("a b c", from: 1s, pace: 0s)
+  expect shown(words, 0, 1) == (1s, 1001ms) and shown(words, 1, 2) == (1001ms, 1002ms)
+}
+
+// Whether a text is too fast for ten characters a second, if the next caption comes at `next`.
+fn is_too_fast(text: Str, next: Duration, space_width: Size = 1) -> Bool {
+  words = say(text, pace: next / text.words().count()) + say("next", from: next)
+  timeline = Timeline(words, Limits { characters_per_second: 10, space_width })
+  timeline.timing(0, words.size - 1).is_too_fast
+}
+
+test "a caption at exactly the reading speed isn't too fast" {
+  expect not is_too_fast("abcd efghi", 1s)
+  expect is_too_fast("abcd efghi", 1s - 1us)
+}
+
+test "reading counts the characters that a viewer sees" {
+  expect not is_too_fast("cafe\u{301}", 400ms)
+  expect not is_too_fast("字幕 です", 400ms, space_width: 0)
+  expect is_too_fast("字幕 です", 400ms)
+}
