@@ -17,9 +17,8 @@ test "the last caption isn't left with a single word" {
 
 test "each line says who speaks it" {
   words = say("Tea?", speaker: "Ann") + say("Please.", from: 400ms, speaker: "Bo")
-  [caption] = break_words(words) else panic("a quick exchange shares a caption")
-  expect caption.lines.map(line => (line.speaker, line.text()))
-    == [("Ann", "Tea?"), ("Bo", "Please.")]
+  lines = break_words(words).flat_map(caption => caption.lines)
+  expect lines.map(line => (line.speaker, line.text())) == [("Ann", "Tea?"), ("Bo", "Please.")]
 }
 
 test "speech that's too fast is flagged, and keeps its words" {
@@ -38,4 +37,38 @@ test "a word that's wider than a line is flagged, and kept whole" {
 
 test "words can be joined without spaces" {
   expect break_words(say("字幕 です"), Limits { space_width: 0 })[0].text(space: "") == "字幕です"
+}
+
+test "a line breaks at a comma, though another break would be more even" {
+  expect texts(say("When the rain stopped, we all walked down to the old harbor."))
+    == ["When the rain stopped,\nwe all walked down to the old harbor."]
+}
+
+test "a caption ends with its sentence, though more words would fit" {
+  words =
+    say("The tide was out that day. We walked for miles along the shore and found nothing at all.")
+  expect texts(words) == [
+    "The tide was out that day.",
+    "We walked for miles along the\nshore and found nothing at all.",
+  ]
+}
+
+test "with no punctuation, the break falls at a pause" {
+  words = say("aa bb") + say("cc dd ee ff", from: 1200ms)
+  expect texts(words, Limits { line_width: 14, max_lines: 1 }) == ["aa bb", "cc dd ee ff"]
+}
+
+test "a caption isn't held through a long silence" {
+  expect texts(say("and the winner is") + say("nobody", from: 4s))
+    == ["and the winner is", "nobody"]
+}
+
+test "a title stays with its name" {
+  expect texts(say("We asked Dr. Lee to come by"), Limits { line_width: 18 })
+    == ["We asked Dr. Lee\nto come by"]
+}
+
+test "speakers who have time get a caption each" {
+  words = say("Is there any tea?", speaker: "Ann") + say("Not a drop.", from: 1600ms, speaker: "Bo")
+  expect texts(words) == ["Is there any tea?", "Not a drop."]
 }

@@ -1,7 +1,8 @@
 // The package's taste. Every preference is a cost on one scale, on which 1,000 is about as bad as
 // breaking in the middle of a phrase, and the search finds the captions with the lowest total.
 
-import ./transcript { Limits }
+import ./phrases { Boundary, boundary_between }
+import ./transcript { Limits, Word }
 
 // Each change of caption makes the viewer look away from the picture.
 pub const each_caption = 300
@@ -10,4 +11,41 @@ pub const each_caption = 300
 pub fn line_cost(width: Size, limits: Limits) -> Int {
   unused_percent = max(limits.line_width - width, 0) * 100 / limits.line_width
   unused_percent * unused_percent / 10
+}
+
+// What each of the three choices costs at the gap between two words.
+pub data Gap { no_break: Int, line_break: Int, caption_break: Int }
+
+// A line never runs on past a new speaker, so that row has no use for `no_break`.
+table gap_at(boundary: Boundary) -> Gap {
+  :attached     => Gap { no_break: 0, line_break: 3_000, caption_break: 6_000 }
+  :mid_phrase   => Gap { no_break: 0, line_break: 500, caption_break: 1_200 }
+  :clause_end   => Gap { no_break: 50, line_break: 100, caption_break: 300 }
+  :sentence_end => Gap { no_break: 800, line_break: 400, caption_break: 0 }
+  :new_speaker  => Gap { no_break: 0, line_break: 1_200, caption_break: 0 }
+}
+
+// A pause of this length makes a break as good as the end of a sentence does.
+const full_pause_ms = 600
+
+// Item n is the gap after word n. The last word's is free.
+pub fn gaps_after(words: [Word]) -> List<Gap> {
+  List.filled_by(words.size, at => match words.get(at + 1) {
+    some(next) => gap_between(words[at], next)
+    none => Gap { no_break: 0, line_break: 0, caption_break: 0 }
+  })
+}
+
+fn gap_between(before: Word, after: Word) -> Gap {
+  gap = gap_at(boundary_between(before, after))
+  pause_ms = max((after.start - before.end).ms(), 0)
+  short_of_full = max(full_pause_ms - pause_ms, 0)
+
+  // A caption that's held through a long silence shows words well before they're said.
+  waiting = max(pause_ms - full_pause_ms, 0) * 2
+  Gap {
+    no_break: gap.no_break + waiting,
+    line_break: gap.line_break * short_of_full / full_pause_ms + waiting,
+    caption_break: gap.caption_break * short_of_full / full_pause_ms,
+  }
 }

@@ -1,6 +1,6 @@
 // Finds the best line breaks for every caption that could begin at one word.
 
-import ./costs
+import ./costs { Gap }
 import ./transcript { Limits, Word }
 
 // One caption's lines. Line n holds the words from bounds[n] up to bounds[n + 1].
@@ -12,8 +12,8 @@ pub fn Layout.stop(self) -> Size { @bounds[@bounds.size - 1] }
 
 // Item n of the result is the cheapest layout of the n words that begin at `first`. The list stops
 // where no more words fit, and one word always does.
-pub fn cheapest_layouts(words: [Word], first: Size, limits: Limits) -> List<Layout> {
-  require first < words.size
+pub fn cheapest_layouts(words: [Word], gaps: [Gap], first: Size, limits: Limits) -> List<Layout> {
+  require first < words.size, gaps.size == words.size
 
   var layouts: List<Layout> = [Layout { bounds: [first], cost: 0 }]
   for line_count in 0..limits.max_lines {
@@ -22,7 +22,7 @@ pub fn cheapest_layouts(words: [Word], first: Size, limits: Limits) -> List<Layo
     // A new line only changes longer layouts, so going backward gives none two lines in one pass.
     for count in reverse 0..layouts.size {
       if layouts[count].bounds.size == line_count + 1 {
-        try_next_lines(edit layouts, count, words, first, limits)
+        try_next_lines(edit layouts, count, words, gaps, first, limits)
         has_grown = true
       }
     }
@@ -38,11 +38,14 @@ fn try_next_lines(
   edit layouts: List<Layout>,
   count: Size,
   words: [Word],
+  gaps: [Gap],
   first: Size,
   limits: Limits,
 ) {
   from = first + count
-  var width = 0
+  var width = 0, cost_so_far = layouts[count].cost
+  if count > 0 { cost_so_far += gaps[from - 1].line_break }
+
   for last in from..words.size {
     word = words[last]
     if word.start - words[first].start > limits.max_span { break }
@@ -53,9 +56,10 @@ fn try_next_lines(
     } else {
       width += limits.space_width + word.width
       if width > limits.line_width or word.speaker != words[from].speaker { break }
+      cost_so_far += gaps[last - 1].no_break
     }
 
-    cost = layouts[count].cost + costs.line_cost(width, limits)
+    cost = cost_so_far + costs.line_cost(width, limits)
     longer = last + 1 - first
     if longer < layouts.size and layouts[longer].cost <= cost { continue }
 

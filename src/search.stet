@@ -22,15 +22,17 @@ data Choice { layout: Layout, total: Int }
 
 // Works back from the end, so that whatever follows a caption has already been solved.
 fn best_choices(words: [Word], limits: Limits) -> List<Choice> {
+  gaps = costs.gaps_after(words)
   nothing_left = Choice { layout: Layout { bounds: [words.size], cost: 0 }, total: 0 }
   var choices = List.filled(words.size + 1, nothing_left)
 
   for first in reverse 0..words.size {
-    layouts = cheapest_layouts(words, first, limits)
+    layouts = cheapest_layouts(words, gaps, first, limits)
     var best_count = 1, best_total = 0
     for count in 1..layouts.size {
       stop = first + count
-      total = layouts[count].cost + costs.each_caption + choices[stop].total
+      own_cost = layouts[count].cost + gaps[stop - 1].caption_break + costs.each_caption
+      total = own_cost + choices[stop].total
       if count == 1 or total <= best_total { (best_count, best_total) = (count, total) }
     }
 

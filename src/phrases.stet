@@ -1,0 +1,53 @@
+// Reads from punctuation and speakers how strongly two neighboring words are divided.
+
+import unicode
+import ./transcript { Word }
+
+pub type Boundary =
+  // The two belong together, as a title and a name do, or a word and a mark that's set apart.
+  | attached
+  | mid_phrase
+  | clause_end
+  | sentence_end
+  | new_speaker
+
+// A period after one of these doesn't end a sentence.
+const titles: List<Text> = ["Mr.", "Mrs.", "Ms.", "Dr.", "Prof."]
+
+pub fn boundary_between(before: Word, after: Word) -> Boundary {
+  if before.speaker != after.speaker { return :new_speaker }
+
+  spelling = unicode.trim(before.text)
+  next = unicode.trim(after.text)
+  if titles.any(title => title == spelling) or next.chars.all(is_trailing_mark) { return :attached }
+
+  (rest, _) = unicode.split_suffix_where(spelling, is_quote_or_closer)
+  last = rest.chars.last() else return :mid_phrase
+  if is_sentence_mark(last) {
+    // A small letter shows that the sentence goes on, as it does after "etc." or a quoted question.
+    goes_on = next.chars.first() is some(letter) and unicode.is_lower(letter)
+    return if goes_on { :clause_end } else { :sentence_end }
+  }
+
+  if is_clause_mark(last) or rest.ends_with("--") { :clause_end } else { :mid_phrase }
+}
+
+fn is_sentence_mark(c: Char) -> Bool {
+  c is '.' | '?' | '!' | '…' | '。' | '？' | '！' | '؟' | '۔' | '।' | '॥' | '։' | '።'
+}
+
+fn is_clause_mark(c: Char) -> Bool {
+  c is ',' | ';' | ':' | '–' | '—' | '、' | '，' | '；' | '：' | '،' | '؛'
+}
+
+// Languages differ on which way a closing quotation mark faces, so any of them may end a word.
+fn is_quote_or_closer(c: Char) -> Bool {
+  c is '"' | '\''
+    or unicode.category(c) is :initial_punctuation | :final_punctuation | :close_punctuation
+}
+
+fn is_trailing_mark(c: Char) -> Bool {
+  is_sentence_mark(c)
+    or is_clause_mark(c)
+    or unicode.category(c) is :final_punctuation | :close_punctuation
+}

@@ -1,0 +1,27 @@
+fn between(before: Str, after: Str) -> Boundary {
+  boundary_between(Word(before, 0s, 1s), Word(after, 1s, 2s))
+}
+
+test between {
+  "the", "cat"       => :mid_phrase
+  "3.5", "Volts"     => :mid_phrase
+  "dogs'", "bowls"   => :mid_phrase
+  "", "Then"         => :mid_phrase
+  "well,", "I"       => :clause_end
+  "but—", "I"        => :clause_end
+  "but--", "I"       => :clause_end
+  "etc.", "and"      => :clause_end
+  "では、", "次"     => :clause_end
+  "over.", "Then"    => :sentence_end
+  " over. ", " Then" => :sentence_end
+  "over?\")", "Then" => :sentence_end
+  "vorbei.“", "Dann" => :sentence_end
+  "です。」", "次"   => :sentence_end
+  "Dr.", "Lee"       => :attached
+  "quoi", "?"        => :attached
+  "fini.", "»"       => :attached
+}
+
+test "a new speaker outranks any punctuation" {
+  expect boundary_between(Word("Dr.", 0s, 1s, "Ann"), Word("Lee", 1s, 2s, "Bo")) == :new_speaker
+}
