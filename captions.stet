@@ -57,7 +57,7 @@ fn caption_of(layout: Layout, words: [Word], timeline: Timeline, limits: Limits)
     start: timing.start,
     end: timing.end,
     lines,
-    is_too_fast: timing.is_too_fast,
+    is_too_fast: timing.is_too_fast(),
     is_too_wide: words[layout.first()..layout.stop()].any(word => word.width > limits.line_width),
   }
 }

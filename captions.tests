@@ -72,3 +72,9 @@ test "speakers who have time get a caption each" {
   words = say("Is there any tea?", speaker: "Ann") + say("Not a drop.", from: 1600ms, speaker: "Bo")
   expect texts(words) == ["Is there any tea?", "Not a drop."]
 }
+
+test "fast speech isn't flagged if a silence gives time to read it" {
+  captions =
+    break_words(say("far too many words", pace: 100ms), Limits { characters_per_second: 9 })
+  expect captions.map(caption => (caption.end, caption.is_too_fast)) == [(2s, false)]
+}

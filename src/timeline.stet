@@ -15,7 +15,12 @@ pub type Timeline {
   limits: Limits,
 }
 
-pub data Timing { start: Duration, end: Duration, is_too_fast: Bool }
+// The reading time is rounded up, so a caption is over the reading speed exactly when it's shown
+// for less.
+pub data Timing { start: Duration, end: Duration, reading_time: Duration }
+
+pub fn Timing.duration(self) -> Duration { @end - @start }
+pub fn Timing.is_too_fast(self) -> Bool { @duration() < @reading_time }
 
 pub fn Timeline.new(words: [Word], limits: Limits) -> Timeline {
   var cues = List<Duration>()
@@ -38,14 +43,17 @@ pub fn Timeline.timing(self, first: Size, stop: Size) -> Timing {
   require first < stop <= @cues.size
 
   start = @cues[first]
-  var end = start + tick
-  for word_end in @word_ends[first..stop] { end = max(end, word_end) }
+  var speech_end = @word_ends[first]
+  for word_end in @word_ends[first..stop] { speech_end = max(speech_end, word_end) }
+
+  reading_time = @reading_time(first, stop)
+  needed = max(reading_time, max(@limits.min_duration, tick))
+  var end = max(start + needed, speech_end + @limits.linger)
   if @cues.get(stop) is some(next) { end = min(end, next) }
 
-  Timing { start, end, is_too_fast: end - start < @reading_time(first, stop) }
+  Timing { start, end, reading_time }
 }
 
-// It's rounded up, so a caption is over the reading speed exactly when it's shown for less.
 fn Timeline.reading_time(self, first: Size, stop: Size) -> Duration {
   spaces = if @limits.space_width > 0 { stop - first - 1 } else { 0 }
   characters = @word_characters[first..stop].sum() + spaces

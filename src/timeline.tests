@@ -14,6 +14,24 @@ test "a caption is up from its first word to its last" {
   expect shown(say("a b c d"), 1, 3) == (400ms, 1200ms)
 }
 
+test "a caption lingers in a silence, until the next one at the latest" {
+  expect shown(say("a b c") + say("d", from: 9s), 0, 3) == (0s, 1700ms)
+  expect shown(say("a b c") + say("d", from: 1300ms), 0, 3) == (0s, 1300ms)
+}
+
+test "a brief word stays for the least duration" {
+  expect shown(say("No!", pace: 100ms), 0, 1) == (0s, 800ms)
+}
+
+test "fast speech takes as much of a silence as it needs to be read" {
+  words = say("123456789 123456789 1234567890", pace: 100ms) + say("next", from: 9s)
+  expect shown(words, 0, 3, Limits { characters_per_second: 10 }) == (0s, 3s)
+}
+
+test "even an empty word that takes no time is shown" {
+  expect shown([Word("", 0s, 0s)], 0, 1, Limits { min_duration: 0s, linger: 0s }) == (0s, 1ms)
+}
+
 test "a caption gives way to a speaker who interrupts" {
   expect shown([Word("so", 0s, 2s, "Ann"), Word("no", 1s, 3s, "Bo")], 0, 1) == (0s, 1s)
 }
@@ -31,7 +49,7 @@ test "words that start together come up a tick apart" {
 fn is_too_fast(text: Str, next: Duration, space_width: Size = 1) -> Bool {
   words = say(text, pace: next / text.words().count()) + say("next", from: next)
   timeline = Timeline(words, Limits { characters_per_second: 10, space_width })
-  timeline.timing(0, words.size - 1).is_too_fast
+  timeline.timing(0, words.size - 1).is_too_fast()
 }
 
 test "a caption at exactly the reading speed isn't too fast" {

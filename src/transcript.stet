@@ -24,6 +24,10 @@ pub data Limits {
   space_width: Size = 1,
   // The reading speed. The spaces between words count as characters, unless they have no width.
   characters_per_second: Positive = 17,
+  // However few its words, a caption stays this long if there's room.
+  min_duration: Interval = 800ms,
+  // A caption stays this long after its last word if there's room.
+  linger: Interval = 500ms,
   // The words of one caption all start within this time of the first.
   max_span: Interval = 6s,
 }
