@@ -35,11 +35,17 @@ pub fn Caption.text(self, space: Str = " ") -> Text {
 }
 
 // Breaks a transcript into timed captions. The words have to be in order of their start times.
-pub fn break_words(words: [Word], limits: Limits = Limits {}) -> List<Caption> fails Problem {
+// `cuts` are the moments when the picture cuts, in any order.
+pub fn break_words(
+  words: [Word],
+  cuts: [Duration] = [],
+  limits: Limits = Limits {},
+) -> List<Caption> fails Problem {
   transcript.check_words(words)
 
-  timeline = Timeline(words, limits)
-  search.cheapest_captions(words, limits).map(layout => caption_of(layout, words, timeline, limits))
+  timeline = Timeline(words, cuts, limits)
+  layouts = search.cheapest_captions(words, timeline, limits)
+  layouts.map(layout => caption_of(layout, words, timeline, limits))
 }
 
 fn caption_of(layout: Layout, words: [Word], timeline: Timeline, limits: Limits) -> Caption {

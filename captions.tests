@@ -1,7 +1,7 @@
 import ./src/samples { say }
 
 fn texts(words: [Word], limits: Limits = Limits {}) -> List<Text> {
-  break_words(words, limits).map(caption => caption.text())
+  break_words(words, [], limits).map(caption => caption.text())
 }
 
 test "no words make no captions" { expect break_words([]) == [] }
@@ -23,20 +23,24 @@ test "each line says who speaks it" {
 
 test "speech that's too fast is flagged, and keeps its words" {
   words = say("far too many words", pace: 100ms) + say("slow", from: 400ms, pace: 2s, speaker: "Bo")
-  captions = break_words(words, Limits { max_lines: 1 })
+  captions = break_words(words, [], Limits { max_lines: 1 })
   expect captions.map(caption => (caption.text(), caption.is_too_fast))
     == [("far too many words", true), ("slow", false)]
 }
 
 test "a word that's wider than a line is flagged, and kept whole" {
-  captions =
-    break_words(say("visit example.org today", pace: 1s), Limits { line_width: 5, max_lines: 1 })
+  captions = break_words(say("visit example.org today", pace: 1s), [], Limits {
+    line_width: 5,
+    max_lines: 1,
+  })
+
   expect captions.map(caption => (caption.text(), caption.is_too_wide))
     == [("visit", false), ("example.org", true), ("today", false)]
 }
 
 test "words can be joined without spaces" {
-  expect break_words(say("字幕 です"), Limits { space_width: 0 })[0].text(space: "") == "字幕です"
+  expect break_words(say("字幕 です"), [], Limits { space_width: 0 })[0].text(space: "")
+    == "字幕です"
 }
 
 test "a line breaks at a comma, though another break would be more even" {
@@ -75,6 +79,38 @@ test "speakers who have time get a caption each" {
 
 test "fast speech isn't flagged if a silence gives time to read it" {
   captions =
-    break_words(say("far too many words", pace: 100ms), Limits { characters_per_second: 9 })
+    break_words(say("far too many words", pace: 100ms), [], Limits { characters_per_second: 9 })
   expect captions.map(caption => (caption.end, caption.is_too_fast)) == [(2s, false)]
+}
+
+test "a burst of speech shares a caption with slow speech, so that it can be read" {
+  rest = say("We will talk later.", from: 1600ms, pace: 500ms)
+  expect texts(say("Absolutely unbelievable.", pace: 800ms) + rest)
+    == ["Absolutely unbelievable.", "We will talk later."]
+
+  captions = break_words(say("Absolutely unbelievable.", from: 600ms, pace: 500ms) + rest)
+  expect captions.map(caption => (caption.text(), caption.is_too_fast))
+    == [("Absolutely unbelievable.\nWe will talk later.", false)]
+}
+
+test "a quick exchange shares a caption, with a line for each speaker" {
+  words = say("Tea?", pace: 300ms, speaker: "Ann") + say("Please.", from: 300ms, speaker: "Bo")
+  expect texts(words) == ["Tea?\nPlease."]
+}
+
+test "speech that's too fast throughout still breaks at its sentences" {
+  sentence = "Terms and conditions apply to every single offer we make."
+  expect texts(say("{sentence} ".repeat(4), pace: 200ms))
+    == List.filled(4, "Terms and conditions apply to\nevery single offer we make.")
+}
+
+test "a cut breaks a caption that would otherwise be whole" {
+  words = say("We went upstairs, and there it was.")
+  expect texts(words) == ["We went upstairs, and there it was."]
+  expect break_words(words, [1200ms]).map(caption => (caption.text(), caption.start))
+    == [("We went upstairs,", 0s), ("and there it was.", 1200ms)]
+}
+
+test "a cut doesn't strand one word of a phrase" {
+  expect break_words(say("We went up the stairs."), [400ms]).size == 1
 }

@@ -1,11 +1,35 @@
-// The package's taste. Every preference is a cost on one scale, on which 1,000 is about as bad as
-// breaking in the middle of a phrase, and the search finds the captions with the lowest total.
+// The package's taste. Every preference is a cost on one scale, and the search finds the captions
+// with the lowest total. No rule depends on these numbers, so they can be tuned freely.
 
 import ./phrases { Boundary, boundary_between }
+import ./timeline { Timing }
 import ./transcript { Limits, Word }
 
 // Each change of caption makes the viewer look away from the picture.
-pub const each_caption = 300
+const each_caption = 300
+
+// Viewers start reading again when the picture changes under a caption.
+const each_cut_crossed = 1_800
+
+// What a caption costs for its time on screen, wherever its lines break.
+pub fn caption_cost(timing: Timing, limits: Limits) -> Int {
+  brief = percent_short(timing.duration(), limits.min_duration)
+  var cost = each_caption + timing.cuts_crossed * each_cut_crossed + brief * brief
+
+  // This is charged for each character. If it were for each caption, speech that's too fast anyway
+  // would be crammed into as few as possible. Squaring shares a shortage of time among captions.
+  if timing.is_too_fast() {
+    rushed = percent_short(timing.duration(), timing.reading_time)
+    cost += timing.characters * (30 + rushed * rushed / 60)
+  }
+
+  cost
+}
+
+fn percent_short(shown: Duration, wanted: Duration) -> Int {
+  if shown >= wanted { return 0 }
+  Int(i128((wanted - shown).micros()) * 100 / i128(wanted.micros()))
+}
 
 // Squaring the unused width makes even lines cheaper than a long one and a short one.
 pub fn line_cost(width: Size, limits: Limits) -> Int {
@@ -19,9 +43,9 @@ pub data Gap { no_break: Int, line_break: Int, caption_break: Int }
 // A line never runs on past a new speaker, so that row has no use for `no_break`.
 table gap_at(boundary: Boundary) -> Gap {
   :attached     => Gap { no_break: 0, line_break: 3_000, caption_break: 6_000 }
-  :mid_phrase   => Gap { no_break: 0, line_break: 500, caption_break: 1_200 }
+  :mid_phrase   => Gap { no_break: 0, line_break: 500, caption_break: 1_500 }
   :clause_end   => Gap { no_break: 50, line_break: 100, caption_break: 300 }
-  :sentence_end => Gap { no_break: 800, line_break: 400, caption_break: 0 }
+  :sentence_end => Gap { no_break: 1_000, line_break: 400, caption_break: 0 }
   :new_speaker  => Gap { no_break: 0, line_break: 1_200, caption_break: 0 }
 }
 

@@ -2,11 +2,12 @@
 
 import ./costs
 import ./layout { Layout, cheapest_layouts }
+import ./timeline { Timeline }
 import ./transcript { Limits, Word }
 
 // Returns the layouts of the captions that have the lowest total cost, in order.
-pub fn cheapest_captions(words: [Word], limits: Limits) -> List<Layout> {
-  choices = best_choices(words, limits)
+pub fn cheapest_captions(words: [Word], timeline: Timeline, limits: Limits) -> List<Layout> {
+  choices = best_choices(words, timeline, limits)
 
   var chosen = List<Layout>(), first = 0
   while first < words.size {
@@ -21,7 +22,7 @@ pub fn cheapest_captions(words: [Word], limits: Limits) -> List<Layout> {
 data Choice { layout: Layout, total: Int }
 
 // Works back from the end, so that whatever follows a caption has already been solved.
-fn best_choices(words: [Word], limits: Limits) -> List<Choice> {
+fn best_choices(words: [Word], timeline: Timeline, limits: Limits) -> List<Choice> {
   gaps = costs.gaps_after(words)
   nothing_left = Choice { layout: Layout { bounds: [words.size], cost: 0 }, total: 0 }
   var choices = List.filled(words.size + 1, nothing_left)
@@ -31,8 +32,10 @@ fn best_choices(words: [Word], limits: Limits) -> List<Choice> {
     var best_count = 1, best_total = 0
     for count in 1..layouts.size {
       stop = first + count
-      own_cost = layouts[count].cost + gaps[stop - 1].caption_break + costs.each_caption
-      total = own_cost + choices[stop].total
+      total = layouts[count].cost
+        + costs.caption_cost(timeline.timing(first, stop), limits)
+        + gaps[stop - 1].caption_break
+        + choices[stop].total
       if count == 1 or total <= best_total { (best_count, best_total) = (count, total) }
     }
 

@@ -6,7 +6,7 @@ fn shown(
   stop: Size,
   limits: Limits = Limits {},
 ) -> (Duration, Duration) {
-  timing = Timeline(words, limits).timing(first, stop)
+  timing = Timeline(words, [], limits).timing(first, stop)
   (timing.start, timing.end)
 }
 
@@ -48,7 +48,7 @@ test "words that start together come up a tick apart" {
 // Whether a text is too fast for ten characters a second, if the next caption comes at `next`.
 fn is_too_fast(text: Str, next: Duration, space_width: Size = 1) -> Bool {
   words = say(text, pace: next / text.words().count()) + say("next", from: next)
-  timeline = Timeline(words, Limits { characters_per_second: 10, space_width })
+  timeline = Timeline(words, [], Limits { characters_per_second: 10, space_width })
   timeline.timing(0, words.size - 1).is_too_fast()
 }
 
@@ -61,4 +61,22 @@ test "reading counts the characters that a viewer sees" {
   expect not is_too_fast("cafe\u{301}", 400ms)
   expect not is_too_fast("字幕 です", 400ms, space_width: 0)
   expect is_too_fast("字幕 です", 400ms)
+}
+
+// The end of a caption of all the words, and the number of cuts that it crosses.
+fn ending(words: [Word], cuts: [Duration]) -> (Duration, Int) {
+  timing = Timeline(words, cuts, Limits { characters_per_second: 10 }).timing(0, words.size)
+  (timing.end, timing.cuts_crossed)
+}
+
+test "a caption doesn't linger past a cut" {
+  expect ending(say("a b c"), [1500ms, 1300ms]) == (1300ms, 0)
+  expect ending(say("a b c"), [0s, 1200ms]) == (1200ms, 0)
+  expect ending(say("a b c"), [9s]) == (1700ms, 0)
+}
+
+test "a caption stays past a cut while it's said or read" {
+  expect ending(say("a b c"), [700ms, 1100ms, 700ms]) == (1700ms, 2)
+  expect ending(say("123456789 1234567890"), [1s]) == (2s, 1)
+  expect ending(say("a"), [500ms]) == (900ms, 1)
 }
