@@ -114,3 +114,9 @@ test "a cut breaks a caption that would otherwise be whole" {
 test "a cut doesn't strand one word of a phrase" {
   expect break_words(say("We went up the stairs."), [400ms]).size == 1
 }
+
+test "captions change exactly on a cut that's close to their break" {
+  cut = each(1100ms, 1300ms)
+  captions = break_words(say("We went upstairs, and there it was."), [cut])
+  expect captions.map(caption => (caption.start, caption.end)) == [(0s, cut), (cut, 3300ms)]
+}

@@ -3,6 +3,7 @@
 import unicode
 import ./transcript { Word }
 
+// The cases go from the worst place for a break to the best.
 pub type Boundary =
   // The two belong together, as a title and a name do, or a word and a mark that's set apart.
   | attached

@@ -1,6 +1,7 @@
 // Decides when a run of words would be on screen as one caption, and whether it can be read there.
 
 import unicode
+import ./snapping { snapped_starts }
 import ./transcript { Limits, Word }
 
 // The step of the usual caption formats. A caption that's shown for less would vanish from them.
@@ -34,10 +35,8 @@ pub fn Timeline.new(words: [Word], cuts: [Duration], limits: Limits) -> Timeline
   sorted_cuts.dedup()
 
   var cues = List<Duration>()
-  for word in words {
-    cues.push(
-      if cues.last() is some(previous) { max(word.start, previous + tick) } else { word.start }
-    )
+  for start in snapped_starts(words, sorted_cuts, limits.snap) {
+    cues.push(if cues.last() is some(previous) { max(start, previous + tick) } else { start })
   }
 
   Timeline {

@@ -28,6 +28,8 @@ pub data Limits {
   min_duration: Interval = 800ms,
   // A caption stays this long after its last word if there's room.
   linger: Interval = 500ms,
+  // A caption may come up this much before or after its first word, to change on a cut.
+  snap: Interval = 250ms,
   // The words of one caption all start within this time of the first.
   max_span: Interval = 6s,
 }

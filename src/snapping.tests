@@ -1,0 +1,22 @@
+import ./samples { say }
+
+test "the nearest word moves onto a cut, from either side" {
+  expect snapped_starts(say("a b c"), [500ms], 250ms) == [0s, 500ms, 800ms]
+  expect snapped_starts(say("a b c"), [610ms], 250ms) == [0s, 400ms, 610ms]
+}
+
+test "a word moves no further than the snap" {
+  words = say("a b", from: 1s, pace: 1s)
+  expect snapped_starts(words, [750ms, 2250ms], 250ms) == [750ms, 2250ms]
+  expect snapped_starts(words, [749ms, 2251ms], 250ms) == [1s, 2s]
+}
+
+test "the start of a sentence is preferred to a nearer word" {
+  words = say("Go.") + say("I will", from: 400ms, pace: 100ms)
+  expect snapped_starts(words, [490ms], 250ms) == [0s, 490ms, 500ms]
+}
+
+test "a word doesn't overtake another to reach a cut" {
+  expect snapped_starts(say("so we go. Now", pace: 200ms), [390ms], 250ms)
+    == [0s, 200ms, 390ms, 600ms]
+}
