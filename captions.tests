@@ -53,7 +53,7 @@ test "a caption ends with its sentence, though more words would fit" {
     say("The tide was out that day. We walked for miles along the shore and found nothing at all.")
   expect texts(words) == [
     "The tide was out that day.",
-    "We walked for miles along the\nshore and found nothing at all.",
+    "We walked for miles along the shore\nand found nothing at all.",
   ]
 }
 
@@ -101,7 +101,7 @@ test "a quick exchange shares a caption, with a line for each speaker" {
 test "speech that's too fast throughout still breaks at its sentences" {
   sentence = "Terms and conditions apply to every single offer we make."
   expect texts(say("{sentence} ".repeat(4), pace: 200ms))
-    == List.filled(4, "Terms and conditions apply to\nevery single offer we make.")
+    == List.filled(4, "Terms and conditions apply\nto every single offer we make.")
 }
 
 test "a cut breaks a caption that would otherwise be whole" {
@@ -119,4 +119,15 @@ test "captions change exactly on a cut that's close to their break" {
   cut = each(1100ms, 1300ms)
   captions = break_words(say("We went upstairs, and there it was."), [cut])
   expect captions.map(caption => (caption.start, caption.end)) == [(0s, cut), (cut, 3300ms)]
+}
+
+test "a sentence that needs two captions doesn't begin in the one before" {
+  words = say(
+    "It was dark. I climbed the tower with a can of oil in one hand and a box of wet matches in the other."
+  )
+  expect texts(words) == [
+    "It was dark.",
+    "I climbed the tower\nwith a can of oil in one hand",
+    "and a box of wet matches in the other.",
+  ]
 }

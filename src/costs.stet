@@ -34,7 +34,7 @@ fn percent_short(shown: Duration, wanted: Duration) -> Int {
 // Squaring the unused width makes even lines cheaper than a long one and a short one.
 pub fn line_cost(width: Size, limits: Limits) -> Int {
   unused_percent = max(limits.line_width - width, 0) * 100 / limits.line_width
-  unused_percent * unused_percent / 10
+  unused_percent * unused_percent / 16
 }
 
 // What each of the three choices costs at the gap between two words.
@@ -42,11 +42,13 @@ pub data Gap { no_break: Int, line_break: Int, caption_break: Int }
 
 // A line never runs on past a new speaker, so that row has no use for `no_break`.
 table gap_at(boundary: Boundary) -> Gap {
-  :attached     => Gap { no_break: 0, line_break: 3_000, caption_break: 6_000 }
-  :mid_phrase   => Gap { no_break: 0, line_break: 500, caption_break: 1_500 }
-  :clause_end   => Gap { no_break: 50, line_break: 100, caption_break: 300 }
-  :sentence_end => Gap { no_break: 1_000, line_break: 400, caption_break: 0 }
-  :new_speaker  => Gap { no_break: 0, line_break: 1_200, caption_break: 0 }
+  :attached      => Gap { no_break: 0, line_break: 3_000, caption_break: 6_000 }
+  :after_lead_in => Gap { no_break: 0, line_break: 900, caption_break: 2_200 }
+  :mid_phrase    => Gap { no_break: 0, line_break: 500, caption_break: 1_500 }
+  :before_opener => Gap { no_break: 0, line_break: 300, caption_break: 900 }
+  :clause_end    => Gap { no_break: 50, line_break: 100, caption_break: 300 }
+  :sentence_end  => Gap { no_break: 1_000, line_break: 700, caption_break: 0 }
+  :new_speaker   => Gap { no_break: 0, line_break: 1_200, caption_break: 0 }
 }
 
 // A pause of this length makes a break as good as the end of a sentence does.

@@ -1,4 +1,4 @@
-// Reads from punctuation and speakers how strongly two neighboring words are divided.
+// Reads from punctuation, small words and speakers how strongly two neighboring words are divided.
 
 import unicode
 import ./transcript { Word }
@@ -7,13 +7,24 @@ import ./transcript { Word }
 pub type Boundary =
   // The two belong together, as a title and a name do, or a word and a mark that's set apart.
   | attached
+  | after_lead_in
   | mid_phrase
+  | before_opener
   | clause_end
   | sentence_end
   | new_speaker
 
 // A period after one of these doesn't end a sentence.
 const titles: List<Text> = ["Mr.", "Mrs.", "Ms.", "Dr.", "Prof."]
+
+// A long sentence may have no punctuation to break at, so these English words stand in for it. Both
+// kinds belong with the word after them, and an opener usually begins a phrase as well.
+const lead_ins: Set<Text> = Set.of(["a", "an", "the", "my", "your", "our", "their", "i", "of"])
+
+const openers: Set<Text> = Set.of([
+  "and", "but", "or", "because", "although", "unless", "when", "while", "which", "if",
+  "at", "for", "from", "in", "into", "to", "with",
+])
 
 pub fn boundary_between(before: Word, after: Word) -> Boundary {
   if before.speaker != after.speaker { return :new_speaker }
@@ -30,7 +41,11 @@ pub fn boundary_between(before: Word, after: Word) -> Boundary {
     return if goes_on { :clause_end } else { :sentence_end }
   }
 
-  if is_clause_mark(last) or rest.ends_with("--") { :clause_end } else { :mid_phrase }
+  if is_clause_mark(last) or rest.ends_with("--") { return :clause_end }
+
+  lowered = spelling.lower_ascii()
+  if lead_ins.has(lowered) or openers.has(lowered) { return :after_lead_in }
+  if openers.has(next.lower_ascii()) { :before_opener } else { :mid_phrase }
 }
 
 fn is_sentence_mark(c: Char) -> Bool {

@@ -3,7 +3,11 @@ fn between(before: Str, after: Str) -> Boundary {
 }
 
 test between {
-  "the", "cat"       => :mid_phrase
+  "black", "cat"     => :mid_phrase
+  "The", "cat"       => :after_lead_in
+  "and", "if"        => :after_lead_in
+  "cats", "and"      => :before_opener
+  "for.", "Then"     => :sentence_end
   "3.5", "Volts"     => :mid_phrase
   "dogs'", "bowls"   => :mid_phrase
   "", "Then"         => :mid_phrase
