@@ -1,0 +1,110 @@
+// Checks the rules in NOTES.md on generated transcripts, using only what a caller can see.
+
+import captions { Caption, Limits, Word, break_words }
+import unicode
+import ./scenes { Said, Settings, cuts_of, limits_of, words_of }
+
+test "the rules hold in a crowded scene" (script: List<Said>, cuts: List<u8>, settings: Settings) {
+  expect_rules(words_of(script), cuts_of(cuts), limits_of(settings))
+}
+
+// Generated values lean toward the ends of their ranges, where a sum might overflow.
+data Wild { text: Text, start: Duration, end: Duration, width: Size }
+
+test "the rules hold for any widths, times and limits" (
+  wild: List<Wild>,
+  cuts: List<Duration>,
+  limits: Limits,
+) {
+  thousand_years = 24h * 365_000
+  words = wild.map(word => Word {
+    text: word.text.replace("\n", "").replace("\r", ""),
+    start: min(word.start, word.end).clamp(-thousand_years, thousand_years),
+    end: max(word.start, word.end).clamp(-thousand_years, thousand_years),
+    width: word.width,
+  })
+
+  expect_rules(words.sorted_by(word => word.start), cuts, limits)
+}
+
+test "the order of the cuts doesn't matter" (script: List<Said>, cuts: List<u8>) {
+  words = words_of(script)
+  expect break_words(words, cuts_of(cuts)) == break_words(words, cuts_of(cuts.reversed() + cuts))
+}
+
+fn expect_rules(words: [Word], cuts: [Duration], limits: Limits) {
+  result = break_words(words, cuts, limits)
+  expect result.flat_map(caption => words_in(caption)) == words
+
+  var words_before = 0
+  for at, caption in result {
+    next_start = result.get(at + 1)?.start
+    expect_lines_fit(caption, limits)
+    expect_start_in_sync(caption, words[..words_before], cuts, limits)
+    expect_best_end(caption, next_start, cuts, limits)
+    expect caption.is_too_fast == is_over_speed(caption, caption.end, limits)
+    if caption.is_too_fast { expect caption.end == next_start }
+    words_before += words_in(caption).size
+  }
+}
+
+fn words_in(caption: Caption) -> List<Word> { caption.lines.flat_map(line => line.words) }
+
+fn expect_lines_fit(caption: Caption, limits: Limits) {
+  expect 1 <= caption.lines.size <= limits.max_lines
+  for line in caption.lines {
+    width = line.words.sum(word => word.width) + (line.words.size - 1) * limits.space_width
+    expect line.words.size == 1 or (line.words.size > 1 and width <= limits.line_width)
+    expect line.words.all(word => word.speaker == line.speaker)
+  }
+
+  said = words_in(caption)
+  expect said.all(word => word.start - said[0].start <= limits.max_span)
+  expect caption.is_too_wide == said.any(word => word.width > limits.line_width)
+}
+
+// It comes up with its first word or on a cut nearby, or else a millisecond for each word after an
+// earlier word did.
+fn expect_start_in_sync(caption: Caption, earlier: [Word], cuts: [Duration], limits: Limits) {
+  first = words_in(caption)[0]
+  expect caption.start >= first.start - limits.snap
+
+  var is_explained = false
+  for back, word in (earlier + [first]).reversed() {
+    time = caption.start - 1ms * back
+    if time == word.start or (cuts.has(time) and (time - word.start).abs() <= limits.snap) {
+      is_explained = true
+    }
+  }
+
+  expect is_explained
+}
+
+fn expect_best_end(caption: Caption, next_start: Duration?, cuts: [Duration], limits: Limits) {
+  expect caption.start < caption.end
+  if next_start is some(next) { expect caption.end <= next }
+
+  // It leaves only when it's done, unless the next caption needs the screen.
+  has_lingered = words_in(caption).all(word => caption.end >= word.end + limits.linger)
+  expect caption.end == next_start
+    or (is_done(caption, caption.end, limits) and (has_lingered or cuts.has(caption.end)))
+
+  // Once it's done, it stays neither past a cut nor longer than it may linger.
+  expect cuts.all(cut => cut >= caption.end or not is_done(caption, cut, limits))
+  expect not is_done(caption, caption.end - 1us, limits)
+    or words_in(caption).any(word => caption.end <= word.end + limits.linger)
+}
+
+// Whether the caption has been said and read by `time`.
+fn is_done(caption: Caption, time: Duration, limits: Limits) -> Bool {
+  time - caption.start >= max(limits.min_duration, 1ms)
+    and words_in(caption).all(word => word.end <= time)
+    and not is_over_speed(caption, time, limits)
+}
+
+fn is_over_speed(caption: Caption, end: Duration, limits: Limits) -> Bool {
+  said = words_in(caption)
+  spaces = if limits.space_width == 0 { 0 } else { said.size - 1 }
+  characters = said.sum(word => unicode.grapheme_count(word.text)) + spaces
+  i128(characters) * 1_000_000 > i128((end - caption.start).micros()) * limits.characters_per_second
+}
