@@ -1,0 +1,47 @@
+// Captions a day of made-up talk, and then transcripts whose times or limits are far from usual.
+
+import captions { Limits, Word }
+import random
+
+const spellings: List<Text> = [
+  "the", "and", "harbor", "we", "saw", "well,", "nothing", "of", "it.", "Boats",
+]
+
+fn talk(word_count: Size) -> List<Word> {
+  var rng = random.new(1), words = List<Word>(), start = 0s, speaker = 0
+  for _ in 0..word_count {
+    if rng.below(30) == 0 { speaker += 1 }
+    if rng.below(12) == 0 { start += 1ms * rng.below(1500) }
+
+    end = start + 1ms * (100 + rng.below(400))
+    words.push(Word(spellings[rng.below(spellings.size)], start, end, "speaker {speaker % 3}"))
+    start = end
+  }
+
+  words
+}
+
+fn run(name: Str, words: [Word], cuts: [Duration], limits: Limits) {
+  began = Clock.monotonic()
+  result = captions.break_words(words, cuts, limits)
+  took = Clock.monotonic() - began
+
+  if result.flat_map(caption => caption.lines.flat_map(line => line.words)) != words {
+    panic("{name}: the words changed")
+  }
+
+  for at in 1..result.size {
+    if result[at - 1].end > result[at].start { panic("{name}: caption {at} overlaps") }
+  }
+
+  flagged = result.count(caption => caption.is_too_fast)
+  Console.print("{name}: {words.size} words, {result.size} captions, {flagged} too fast, {took}")
+}
+
+fn main() {
+  day = talk(240_000)
+  cuts = List.filled_by(20_000, n => 4321ms * n)
+  run("a day", day, cuts, Limits {})
+  run("no limits on lines", day[..50_000], cuts, Limits { max_lines: 1 << 56, line_width: 1 << 56 })
+  run("all at once", day[..50_000].map(word => Word(word.text, 0s, 0s)), cuts, Limits {})
+}
