@@ -41,17 +41,42 @@ pub fn break_words(
   cuts: [Duration] = [],
   limits: Limits = Limits {},
 ) -> List<Caption> fails Problem {
+  claim succeeds == transcript.is_transcript(words)
+  claim if succeeds { result.flat_map(caption => words_in(caption)) == words }
+  claim if succeeds {
+    every caption in result { has_good_lines(caption, limits) }
+  }
+
   transcript.check_words(words)
 
   timeline = Timeline(words, cuts, limits)
   layouts = search.cheapest_captions(words, timeline, limits)
-  layouts.map(layout => caption_of(layout, words, timeline, limits))
+
+  var captions = List<Caption>()
+  for n, layout in layouts {
+    invariant captions.size == n
+    invariant captions.flat_map(caption => words_in(caption))
+      == words[..if n == 0 { 0 } else { layouts[n - 1].stop() }]
+    invariant every caption in captions { has_good_lines(caption, limits) }
+
+    captions.push(caption_of(layout, words, timeline, limits))
+  }
+
+  captions
 }
 
 fn caption_of(layout: Layout, words: [Word], timeline: Timeline, limits: Limits) -> Caption {
+  proved require search.is_caption(layout, words, limits)
+  claim words_in(result) == words[layout.first()..layout.stop()]
+  claim has_good_lines(result, limits)
+
   bounds = layout.bounds
   var lines = List<Line>()
   for n in 1..bounds.size {
+    invariant lines.size == n - 1 and bounds[0] <= bounds[n - 1] <= words.size
+    invariant lines.flat_map(line => line.words) == words[bounds[0]..bounds[n - 1]]
+    invariant every line in lines { is_good_line(line, limits) }
+
     lines.push(Line {
       speaker: words[bounds[n - 1]].speaker,
       words: words[bounds[n - 1]..bounds[n]],
@@ -66,4 +91,20 @@ fn caption_of(layout: Layout, words: [Word], timeline: Timeline, limits: Limits)
     is_too_fast: timing.is_too_fast(),
     is_too_wide: words[layout.first()..layout.stop()].any(word => word.width > limits.line_width),
   }
+}
+
+// The claims above are written in these terms.
+
+pub spec fn words_in(caption: Caption) -> [Word] { caption.lines.flat_map(line => line.words) }
+
+pub spec fn has_good_lines(caption: Caption, limits: Limits) -> Bool {
+  1 <= caption.lines.size <= limits.max_lines
+    and every line in caption.lines { is_good_line(line, limits) }
+}
+
+pub spec fn is_good_line(line: Line, limits: Limits) -> Bool {
+  width = line.words.sum(word => word.width) + (line.words.size - 1) * limits.space_width
+  line.words.size >= 1
+    and (line.words.size == 1 or width <= limits.line_width)
+    and every word in line.words { word.speaker == line.speaker }
 }

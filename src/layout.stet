@@ -14,13 +14,27 @@ pub fn Layout.stop(self) -> Size { @bounds[@bounds.size - 1] }
 // where no more words fit, and one word always does.
 pub fn cheapest_layouts(words: [Word], gaps: [Gap], first: Size, limits: Limits) -> List<Layout> {
   require first < words.size, gaps.size == words.size
+  claim result.size >= 2
+  claim are_layouts(result, words, first, limits)
 
   var layouts: List<Layout> = [Layout { bounds: [first], cost: 0 }]
   for line_count in 0..limits.max_lines {
+    invariant are_layouts(layouts, words, first, limits)
+    invariant if line_count > 0 {
+      layouts.size >= 2
+    } else {
+      layouts.size == 1 and layouts[0].bounds.size == 1
+    }
+
     var has_grown = false
 
     // A new line only changes longer layouts, so going backward gives none two lines in one pass.
     for count in reverse 0..layouts.size {
+      invariant are_layouts(layouts, words, first, limits)
+      invariant count <= layouts.size
+      invariant layouts.size >= 2
+        or (line_count == 0 and count == 1 and layouts[0].bounds.size == 1)
+
       if layouts[count].bounds.size == line_count + 1 {
         try_next_lines(edit layouts, count, words, gaps, first, limits)
         has_grown = true
@@ -42,11 +56,23 @@ fn try_next_lines(
   first: Size,
   limits: Limits,
 ) {
+  proved require are_layouts(layouts, words, first, limits)
+  proved require count < layouts.size and layouts[count].bounds.size <= limits.max_lines
+  claim are_layouts(layouts, words, first, limits)
+  claim layouts.size >= old layouts.size
+  claim if count == 0 and first < words.size { layouts.size >= 2 }
+
   from = first + count
   var width = 0, cost_so_far = layouts[count].cost
   if count > 0 { cost_so_far += gaps[from - 1].line_break }
 
   for last in from..words.size {
+    invariant are_layouts(layouts, words, first, limits)
+    invariant layouts.size >= old layouts.size and layouts.size > last - first
+    invariant layouts[count] == (old layouts)[count]
+    invariant every at in from..last { words[at].speaker == words[from].speaker }
+    invariant if last > from { width == width_of(words[from..last], limits) }
+
     word = words[last]
     if word.start - words[first].start > limits.max_span { break }
 
@@ -64,6 +90,30 @@ fn try_next_lines(
     if longer < layouts.size and layouts[longer].cost <= cost { continue }
 
     layout = Layout { bounds: layouts[count].bounds + [last + 1], cost }
+    prove is_line(words, from, last + 1, limits)
+    prove layout.is_valid(words, limits)
     if longer < layouts.size { layouts[longer] = layout } else { layouts.push(layout) }
+  }
+}
+
+// Whether the layout's lines follow one another, and each is allowed.
+pub spec fn Layout.is_valid(self, words: [Word], limits: Limits) -> Bool {
+  1 <= @bounds.size <= limits.max_lines + 1
+    and every n in 1..@bounds.size { is_line(words, @bounds[n - 1], @bounds[n], limits) }
+}
+
+pub spec fn is_line(words: [Word], from: Int, stop: Int, limits: Limits) -> Bool {
+  0 <= from < stop <= words.size
+    and (stop == from + 1 or width_of(words[from..stop], limits) <= limits.line_width)
+    and every at in from..stop { words[at].speaker == words[from].speaker }
+}
+
+pub spec fn width_of(line: [Word], limits: Limits) -> Int {
+  line.sum(word => word.width) + (line.size - 1) * limits.space_width
+}
+
+pub spec fn are_layouts(layouts: [Layout], words: [Word], first: Int, limits: Limits) -> Bool {
+  1 <= layouts.size <= words.size - first + 1 and every count, layout in layouts {
+    layout.is_valid(words, limits) and layout.first() == first and layout.stop() == first + count
   }
 }

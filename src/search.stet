@@ -7,10 +7,17 @@ import ./transcript { Limits, Word }
 
 // Returns the layouts of the captions that have the lowest total cost, in order.
 pub fn cheapest_captions(words: [Word], timeline: Timeline, limits: Limits) -> List<Layout> {
+  claim covers(result, words.size)
+  claim every layout in result { is_caption(layout, words, limits) }
+
   choices = best_choices(words, timeline, limits)
 
   var chosen = List<Layout>(), first = 0
   while first < words.size {
+    invariant first <= words.size and covers(chosen, first)
+    invariant every layout in chosen { is_caption(layout, words, limits) }
+    decreases words.size - first
+
     chosen.push(choices[first].layout)
     first = choices[first].layout.stop()
   }
@@ -23,11 +30,21 @@ data Choice { layout: Layout, total: Int }
 
 // Works back from the end, so that whatever follows a caption has already been solved.
 fn best_choices(words: [Word], timeline: Timeline, limits: Limits) -> List<Choice> {
+  claim result.size == words.size + 1
+  claim every at in 0..words.size {
+    is_caption(result[at].layout, words, limits) and result[at].layout.first() == at
+  }
+
   gaps = costs.gaps_after(words)
   nothing_left = Choice { layout: Layout { bounds: [words.size], cost: 0 }, total: 0 }
   var choices = List.filled(words.size + 1, nothing_left)
 
   for first in reverse 0..words.size {
+    invariant choices.size == words.size + 1
+    invariant every at in first..words.size {
+      is_caption(choices[at].layout, words, limits) and choices[at].layout.first() == at
+    }
+
     layouts = cheapest_layouts(words, gaps, first, limits)
     var best_count = 1, best_total = 0
     for count in 1..layouts.size {
@@ -43,4 +60,19 @@ fn best_choices(words: [Word], timeline: Timeline, limits: Limits) -> List<Choic
   }
 
   choices
+}
+
+pub spec fn is_caption(layout: Layout, words: [Word], limits: Limits) -> Bool {
+  layout.is_valid(words, limits) and layout.first() < layout.stop() <= words.size
+}
+
+// Whether the layouts hold the words before `stop`, with none skipped or repeated.
+pub spec fn covers(layouts: [Layout], stop: Int) -> Bool {
+  (every layout in layouts { layout.bounds.size >= 1 })
+    and (every n in 1..layouts.size { layouts[n - 1].stop() == layouts[n].first() })
+    and if layouts.size == 0 {
+      stop == 0
+    } else {
+      layouts[0].first() == 0 and layouts[layouts.size - 1].stop() == stop
+    }
 }

@@ -54,6 +54,8 @@ Problem is Shown {
 
 // Fails at the first word that can't be captioned. Words may overlap, or take no time.
 pub fn check_words(words: [Word]) fails Problem {
+  claim succeeds == is_transcript(words)
+
   for at, word in words {
     if word.end < word.start { fail :ends_before_start(at) }
     if word.start < -longest_time or word.end > longest_time { fail :out_of_range(at) }
@@ -64,4 +66,12 @@ pub fn check_words(words: [Word]) fails Problem {
     // Such a word would be drawn as more lines than were counted.
     if word.text.has('\n') or word.text.has('\r') { fail :has_line_break(at) }
   }
+}
+
+pub spec fn is_transcript(words: [Word]) -> Bool {
+  (every word in words {
+    -longest_time <= word.start <= word.end <= longest_time
+      and not word.text.has('\n')
+      and not word.text.has('\r')
+  }) and every at in 1..words.size { words[at - 1].start <= words[at].start }
 }
