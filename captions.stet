@@ -4,7 +4,7 @@ pub module
 
 import ./src/layout { Layout }
 import ./src/search
-import ./src/timeline { Timeline }
+import ./src/timeline { Timeline, are_a_tick_apart, is_over_speed }
 import ./src/transcript
 
 pub type Word = transcript.Word
@@ -42,9 +42,23 @@ pub fn break_words(
   limits: Limits = Limits {},
 ) -> List<Caption> fails Problem {
   claim succeeds == transcript.is_transcript(words)
+
+  // Every word appears exactly once, in order and unchanged.
   claim if succeeds { result.flat_map(caption => words_in(caption)) == words }
+
+  // No caption has too many lines, and two speakers never share one.
   claim if succeeds {
     every caption in result { has_good_lines(caption, limits) }
+  }
+
+  // Captions never overlap.
+  claim if succeeds { are_apart(result) }
+
+  // Each is up while its words are said, and is flagged exactly when it can't be read.
+  claim if succeeds {
+    every at, caption in result {
+      is_well_timed(caption, result.get(at + 1)?.start, words, limits)
+    }
   }
 
   transcript.check_words(words)
@@ -59,6 +73,16 @@ pub fn break_words(
       == words[..if n == 0 { 0 } else { layouts[n - 1].stop() }]
     invariant every caption in captions { has_good_lines(caption, limits) }
 
+    invariant every at, caption in captions {
+      is_well_timed(caption, timeline.cues.get(layouts[at].stop()), words, limits)
+        and caption.start == timeline.cues[layouts[at].first()]
+    }
+
+    invariant are_apart(captions)
+    invariant if n < layouts.size {
+      every caption in captions { caption.end <= timeline.cues[layouts[n].first()] }
+    }
+
     captions.push(caption_of(layout, words, timeline, limits))
   }
 
@@ -66,9 +90,12 @@ pub fn break_words(
 }
 
 fn caption_of(layout: Layout, words: [Word], timeline: Timeline, limits: Limits) -> Caption {
+  proved require timeline.words == words and timeline.limits == limits
   proved require search.is_caption(layout, words, limits)
   claim words_in(result) == words[layout.first()..layout.stop()]
   claim has_good_lines(result, limits)
+  claim result.start == timeline.cues[layout.first()]
+  claim is_well_timed(result, timeline.cues.get(layout.stop()), words, limits)
 
   bounds = layout.bounds
   var lines = List<Line>()
@@ -99,6 +126,7 @@ pub spec fn words_in(caption: Caption) -> [Word] { caption.lines.flat_map(line =
 
 pub spec fn has_good_lines(caption: Caption, limits: Limits) -> Bool {
   1 <= caption.lines.size <= limits.max_lines
+    and caption.is_too_wide == words_in(caption).any(word => word.width > limits.line_width)
     and every line in caption.lines { is_good_line(line, limits) }
 }
 
@@ -107,4 +135,28 @@ pub spec fn is_good_line(line: Line, limits: Limits) -> Bool {
   line.words.size >= 1
     and (line.words.size == 1 or width <= limits.line_width)
     and every word in line.words { word.speaker == line.speaker }
+}
+
+pub spec fn are_apart(captions: [Caption]) -> Bool {
+  every later in 0..captions.size {
+    every earlier in 0..later { captions[earlier].end <= captions[later].start }
+  }
+}
+
+pub spec fn is_well_timed(
+  caption: Caption,
+  next_start: Duration?,
+  words: [Word],
+  limits: Limits,
+) -> Bool {
+  said = words_in(caption)
+  gives_way = caption.end == next_start
+  caption.start + 1ms <= caption.end
+    and (if next_start is some(next) { caption.end <= next })
+    and said.size >= 1
+    and caption.start >= said[0].start - limits.snap
+    and (if are_a_tick_apart(words) { caption.start <= said[0].start + limits.snap })
+    and (gives_way or every word in said { word.end <= caption.end })
+    and caption.is_too_fast == is_over_speed(said, caption.end - caption.start, limits)
+    and if caption.is_too_fast { gives_way }
 }

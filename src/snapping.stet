@@ -5,8 +5,14 @@ import ./transcript { Interval, Word }
 
 // Returns when each word starts, with one word near each cut moved onto that cut.
 pub fn snapped_starts(words: [Word], cuts: [Duration], snap: Interval) -> List<Duration> {
+  claim result.size == words.size
+  claim every at, word in words { is_near(result[at], word.start, snap) }
+
   var starts = words.map(word => word.start)
   for cut in cuts {
+    invariant starts.size == words.size
+    invariant every at, word in words { is_near(starts[at], word.start, snap) }
+
     if word_to_snap(words, cut, snap) is some(at) { starts[at] = cut }
   }
 
@@ -15,8 +21,14 @@ pub fn snapped_starts(words: [Word], cuts: [Duration], snap: Interval) -> List<D
 
 // Picks the word in reach that would best begin a caption, and of equals, the nearest.
 fn word_to_snap(words: [Word], cut: Duration, snap: Interval) -> Size? {
+  claim if result is some(at) { at < words.size and is_near(cut, words[at].start, snap) }
+
   var best: Size? = none, best_rank = (0, 0s)
   for at in words.partition_point(word => word.start < cut - snap)..words.size {
+    invariant if best is some(found) {
+      found < words.size and is_near(cut, words[found].start, snap)
+    }
+
     distance = (words[at].start - cut).abs()
     if distance > snap { break }
 
@@ -34,4 +46,8 @@ fn word_to_snap(words: [Word], cut: Duration, snap: Interval) -> Size? {
   }
 
   best
+}
+
+pub spec fn is_near(a: Duration, b: Duration, snap: Duration) -> Bool {
+  -snap.micros() <= a.micros() - b.micros() <= snap.micros()
 }

@@ -2,20 +2,24 @@
 
 import unicode
 import ./snapping { snapped_starts }
-import ./transcript { Limits, Word }
+import ./transcript { Interval, Limits, Word, is_transcript, longest_time }
 
 // The step of the usual caption formats. A caption that's shown for less would vanish from them.
 const tick = 1ms
 
 pub type Timeline {
+  pub readonly words: [Word],
+  pub readonly limits: Limits,
   // For each word, when a caption that begins with it comes up. Each is later than the one before,
   // even if words start together, so captions can't overlap wherever the breaks fall.
-  cues: List<Duration>,
+  pub readonly cues: List<Duration>,
   cuts: List<Duration>,  // These are in order, with no repeats.
-  word_ends: List<Duration>,
   word_characters: List<Size>,
-  limits: Limits,
 }
+  claim is_transcript(@words)
+  claim @cues.size == @words.size and are_cues(@cues, @words, @limits)
+  claim @word_characters.size == @words.size
+    and every at, word in @words { @word_characters[at] == unicode.grapheme_count(word.text) }
 
 // The reading time is rounded up, so a caption is over the reading speed exactly when it's shown
 // for less.
@@ -23,7 +27,7 @@ pub data Timing {
   start: Duration,
   end: Duration,
   characters: Int,
-  reading_time: Duration,
+  reading_time: Interval,
   cuts_crossed: Int,
 }
 
@@ -31,31 +35,40 @@ pub fn Timing.duration(self) -> Duration { @end - @start }
 pub fn Timing.is_too_fast(self) -> Bool { @duration() < @reading_time }
 
 pub fn Timeline.new(words: [Word], cuts: [Duration], limits: Limits) -> Timeline {
+  proved require is_transcript(words)
+  claim result.words == words and result.limits == limits
+
   var sorted_cuts = cuts.sorted()
   sorted_cuts.dedup()
 
   var cues = List<Duration>()
-  for start in snapped_starts(words, sorted_cuts, limits.snap) {
+  for at, start in snapped_starts(words, sorted_cuts, limits.snap) {
+    invariant cues.size == at and are_cues(cues, words, limits)
+
     cues.push(if cues.last() is some(previous) { max(start, previous + tick) } else { start })
   }
 
   Timeline {
+    words,
+    limits,
     cues,
     cuts: sorted_cuts,
-    word_ends: words.map(word => word.end),
     word_characters: words.map(word => Size(unicode.grapheme_count(word.text))),
-    limits,
   }
 }
 
 // Times a caption of the words from `first` up to `stop`. It doesn't depend on the other breaks.
 pub fn Timeline.timing(self, first: Size, stop: Size) -> Timing {
   require first < stop <= @cues.size
+  spec next_cue = @cues.get(stop)
+  claim result.start == @cues[first] and result.start + tick <= result.end
+  claim if next_cue is some(cue) { result.end <= cue }
+  claim result.end == next_cue or every word in @words[first..stop] { word.end <= result.end }
+  claim if result.is_too_fast() { result.end == next_cue }
+  claim result.is_too_fast() == is_over_speed(@words[first..stop], result.duration(), @limits)
 
   start = @cues[first]
-  var speech_end = @word_ends[first]
-  for word_end in @word_ends[first..stop] { speech_end = max(speech_end, word_end) }
-
+  speech_end = latest_end(@words[first..stop])
   characters = @characters(first, stop)
   reading_time = 1us * (characters * 1_000_000).ceil_div(@limits.characters_per_second)
   read_by = start + max(reading_time, max(@limits.min_duration, tick))
@@ -69,9 +82,49 @@ pub fn Timeline.timing(self, first: Size, stop: Size) -> Timing {
   Timing { start, end, characters, reading_time, cuts_crossed }
 }
 
+// Words may overlap, so the last one isn't always the last to end.
+fn latest_end(said: [Word]) -> Duration {
+  require said.size >= 1
+  claim every word in said { word.end <= result }
+
+  var latest = said[0].end
+  for word in said { latest = max(latest, word.end) }
+  latest
+}
+
 fn Timeline.cuts_before(self, time: Duration) -> Size { @cuts.partition_point(cut => cut < time) }
 
 fn Timeline.characters(self, first: Size, stop: Size) -> Int {
+  require first < stop <= @cues.size
+  claim result == characters_in(@words[first..stop], @limits)
+
   spaces = if @limits.space_width > 0 { stop - first - 1 } else { 0 }
   @word_characters[first..stop].sum() + spaces
+}
+
+spec fn are_cues(cues: [Duration], words: [Word], limits: Limits) -> Bool {
+  cues.size <= words.size
+    and (every later in 0..cues.size {
+      every earlier in 0..later {
+        cues[earlier].micros() + tick.micros() <= cues[later].micros()
+      }
+    })
+    and every at, cue in cues {
+      words[at].start - limits.snap <= cue
+        and cue.micros() <= 2 * longest_time.micros() + at * tick.micros()
+        and if are_a_tick_apart(words) { cue <= words[at].start + limits.snap }
+    }
+}
+
+pub spec fn are_a_tick_apart(words: [Word]) -> Bool {
+  every at in 1..words.size { words[at - 1].start + tick <= words[at].start }
+}
+
+pub spec fn characters_in(said: [Word], limits: Limits) -> Int {
+  said.sum(word => unicode.grapheme_count(word.text))
+    + if limits.space_width > 0 { said.size - 1 } else { 0 }
+}
+
+pub spec fn is_over_speed(said: [Word], shown: Duration, limits: Limits) -> Bool {
+  characters_in(said, limits) * 1_000_000 > limits.characters_per_second * shown.micros()
 }
