@@ -64,7 +64,7 @@ pub fn break_words(
   transcript.check_words(words)
 
   timeline = Timeline(words, cuts, limits)
-  layouts = search.cheapest_captions(words, timeline, limits)
+  layouts = search.cheapest_captions(timeline)
 
   var captions = List<Caption>()
   for n, layout in layouts {
@@ -83,20 +83,21 @@ pub fn break_words(
       every caption in captions { caption.end <= timeline.cues[layouts[n].first()] }
     }
 
-    captions.push(caption_of(layout, words, timeline, limits))
+    captions.push(caption_of(layout, timeline))
   }
 
   captions
 }
 
-fn caption_of(layout: Layout, words: [Word], timeline: Timeline, limits: Limits) -> Caption {
-  proved require timeline.words == words and timeline.limits == limits
-  proved require search.is_caption(layout, words, limits)
-  claim words_in(result) == words[layout.first()..layout.stop()]
-  claim has_good_lines(result, limits)
+fn caption_of(layout: Layout, timeline: Timeline) -> Caption {
+  proved require search.is_caption(layout, timeline)
+  claim words_in(result) == timeline.words[layout.first()..layout.stop()]
+  claim has_good_lines(result, timeline.limits)
   claim result.start == timeline.cues[layout.first()]
-  claim is_well_timed(result, timeline.cues.get(layout.stop()), words, limits)
+  claim is_well_timed(result, timeline.cues.get(layout.stop()), timeline.words, timeline.limits)
 
+  words = timeline.words
+  limits = timeline.limits
   bounds = layout.bounds
   var lines = List<Line>()
   for n in 1..bounds.size {

@@ -3,20 +3,19 @@
 import ./costs
 import ./layout { Layout, cheapest_layouts }
 import ./timeline { Timeline }
-import ./transcript { Limits, Word }
 
 // Returns the layouts of the captions that have the lowest total cost, in order.
-pub fn cheapest_captions(words: [Word], timeline: Timeline, limits: Limits) -> List<Layout> {
-  claim covers(result, words.size)
-  claim every layout in result { is_caption(layout, words, limits) }
+pub fn cheapest_captions(timeline: Timeline) -> List<Layout> {
+  claim covers(result, timeline.words.size)
+  claim every layout in result { is_caption(layout, timeline) }
 
-  choices = best_choices(words, timeline, limits)
+  choices = best_choices(timeline)
 
   var chosen = List<Layout>(), first = 0
-  while first < words.size {
-    invariant first <= words.size and covers(chosen, first)
-    invariant every layout in chosen { is_caption(layout, words, limits) }
-    decreases words.size - first
+  while first < timeline.words.size {
+    invariant first <= timeline.words.size and covers(chosen, first)
+    invariant every layout in chosen { is_caption(layout, timeline) }
+    decreases timeline.words.size - first
 
     chosen.push(choices[first].layout)
     first = choices[first].layout.stop()
@@ -29,28 +28,28 @@ pub fn cheapest_captions(words: [Word], timeline: Timeline, limits: Limits) -> L
 data Choice { layout: Layout, total: Int }
 
 // Works back from the end, so that whatever follows a caption has already been solved.
-fn best_choices(words: [Word], timeline: Timeline, limits: Limits) -> List<Choice> {
-  claim result.size == words.size + 1
-  claim every at in 0..words.size {
-    is_caption(result[at].layout, words, limits) and result[at].layout.first() == at
+fn best_choices(timeline: Timeline) -> List<Choice> {
+  claim result.size == timeline.words.size + 1
+  claim every at in 0..timeline.words.size {
+    is_caption(result[at].layout, timeline) and result[at].layout.first() == at
   }
 
-  gaps = costs.gaps_after(words)
-  nothing_left = Choice { layout: Layout { bounds: [words.size], cost: 0 }, total: 0 }
-  var choices = List.filled(words.size + 1, nothing_left)
+  gaps = costs.gaps_after(timeline.words)
+  nothing_left = Choice { layout: Layout { bounds: [timeline.words.size], cost: 0 }, total: 0 }
+  var choices = List.filled(timeline.words.size + 1, nothing_left)
 
-  for first in reverse 0..words.size {
-    invariant choices.size == words.size + 1
-    invariant every at in first..words.size {
-      is_caption(choices[at].layout, words, limits) and choices[at].layout.first() == at
+  for first in reverse 0..timeline.words.size {
+    invariant choices.size == timeline.words.size + 1
+    invariant every at in first..timeline.words.size {
+      is_caption(choices[at].layout, timeline) and choices[at].layout.first() == at
     }
 
-    layouts = cheapest_layouts(words, gaps, first, limits)
+    layouts = cheapest_layouts(timeline.words, gaps, first, timeline.limits)
     var best_count = 1, best_total = 0
     for count in 1..layouts.size {
       stop = first + count
       total = layouts[count].cost
-        + costs.caption_cost(timeline.timing(first, stop), limits)
+        + costs.caption_cost(timeline.timing(first, stop), timeline.limits)
         + gaps[stop - 1].caption_break
         + choices[stop].total
       if count == 1 or total <= best_total { (best_count, best_total) = (count, total) }
@@ -62,8 +61,9 @@ fn best_choices(words: [Word], timeline: Timeline, limits: Limits) -> List<Choic
   choices
 }
 
-pub spec fn is_caption(layout: Layout, words: [Word], limits: Limits) -> Bool {
-  layout.is_valid(words, limits) and layout.first() < layout.stop() <= words.size
+pub spec fn is_caption(layout: Layout, timeline: Timeline) -> Bool {
+  layout.is_valid(timeline.words, timeline.limits)
+    and layout.first() < layout.stop() <= timeline.words.size
 }
 
 // Whether the layouts hold the words before `stop`, with none skipped or repeated.
