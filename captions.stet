@@ -41,6 +41,7 @@ pub fn break_words(
   cuts: [Duration] = [],
   limits: Limits = Limits {},
 ) -> List<Caption> fails Problem {
+  claim terminates
   claim succeeds == transcript.is_transcript(words)
 
   // Every word appears exactly once, in order and unchanged.
