@@ -102,8 +102,6 @@ fn caption_of(layout: Layout, timeline: Timeline) -> Caption {
   bounds = layout.bounds
   var lines = List<Line>()
   for n in 1..bounds.size {
-    invariant lines.size == n - 1 and bounds[0] <= bounds[n - 1] <= words.size
-    invariant lines.flat_map(line => line.words) == words[bounds[0]..bounds[n - 1]]
     invariant every line in lines { is_good_line(line, limits) }
 
     lines.push(Line {

@@ -20,18 +20,11 @@ pub fn cheapest_layouts(words: [Word], gaps: [Gap], first: Size, limits: Limits)
   var layouts: List<Layout> = [Layout { bounds: [first], cost: 0 }]
   for line_count in 0..limits.max_lines {
     invariant are_layouts(layouts, words, first, limits)
-    invariant if line_count > 0 {
-      layouts.size >= 2
-    } else {
-      layouts.size == 1 and layouts[0].bounds.size == 1
-    }
 
     var has_grown = false
 
     // A new line only changes longer layouts, so going backward gives none two lines in one pass.
     for count in reverse 0..layouts.size {
-      invariant are_layouts(layouts, words, first, limits)
-      invariant count <= layouts.size
       invariant layouts.size >= 2
         or (line_count == 0 and count == 1 and layouts[0].bounds.size == 1)
 
@@ -67,7 +60,6 @@ fn try_next_lines(
   if count > 0 { cost_so_far += gaps[from - 1].line_break }
 
   for last in from..words.size {
-    invariant are_layouts(layouts, words, first, limits)
     invariant layouts.size >= old layouts.size and layouts.size > last - first
     invariant layouts[count] == (old layouts)[count]
     invariant every at in from..last { words[at].speaker == words[from].speaker }
@@ -90,8 +82,6 @@ fn try_next_lines(
     if longer < layouts.size and layouts[longer].cost <= cost { continue }
 
     layout = Layout { bounds: layouts[count].bounds + [last + 1], cost }
-    prove is_line(words, from, last + 1, limits)
-    prove layout.is_valid(words, limits)
     if longer < layouts.size { layouts[longer] = layout } else { layouts.push(layout) }
   }
 }

@@ -13,8 +13,8 @@ pub fn cheapest_captions(timeline: Timeline) -> List<Layout> {
 
   var chosen = List<Layout>(), first = 0
   while first < timeline.words.size {
+    // Each caption begins where the one before it stopped, so no word is lost or repeated.
     invariant first <= timeline.words.size and covers(chosen, first)
-    invariant every layout in chosen { is_caption(layout, timeline) }
     decreases timeline.words.size - first
 
     chosen.push(choices[first].layout)

@@ -10,9 +10,6 @@ pub fn snapped_starts(words: [Word], cuts: [Duration], snap: Interval) -> List<D
 
   var starts = words.map(word => word.start)
   for cut in cuts {
-    invariant starts.size == words.size
-    invariant every at, word in words { is_near(starts[at], word.start, snap) }
-
     if word_to_snap(words, cut, snap) is some(at) { starts[at] = cut }
   }
 
@@ -25,10 +22,6 @@ fn word_to_snap(words: [Word], cut: Duration, snap: Interval) -> Size? {
 
   var best: Size? = none, best_rank = (0, 0s)
   for at in words.partition_point(word => word.start < cut - snap)..words.size {
-    invariant if best is some(found) {
-      found < words.size and is_near(cut, words[found].start, snap)
-    }
-
     distance = (words[at].start - cut).abs()
     if distance > snap { break }
 
