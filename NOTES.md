@@ -17,6 +17,17 @@
 3. No caption has too many lines, and no line is too wide unless it's a single word.
 4. Two speakers never share a line.
 5. A caption is flagged as too fast exactly when it's over the reading speed.
-6. A caption is on screen while its words are said: it comes up with its first word, and stays until
-   the last has ended or the next caption comes up.
+6. A caption is on screen while its words are said: it comes up with its first word, or on a cut
+   close to it, and stays until the last has ended or the next caption comes up.
 7. No caption is left too fast while there's silence after it that it could use.
+
+## Other rules
+- Words that start together are shown at least 1 ms apart if they fall in different captions. Such a
+  caption can be too brief to see, and is then flagged as too fast rather than pushing others later.
+- A caption that's shown for less than `min_duration` isn't flagged unless it's over the reading speed.
+- The reading speed is weighed against the other aims, so a caption can be flagged even though some
+  uglier breaks would have avoided it.
+- A line break inside a caption counts as one character to read, as a space does.
+- Speakers are the same only if their names are exactly the same.
+- Of the words within `snap` of a cut, the one that best begins a caption is moved onto it.
+- The package isn't told where the video ends, so the last caption may run past it.
