@@ -29,5 +29,6 @@
   uglier breaks would have avoided it.
 - A line break inside a caption counts as one character to read, as a space does.
 - Speakers are the same only if their names are exactly the same.
-- Of the words within `snap` of a cut, the one that best begins a caption is moved onto it.
+- Of the words within `snap` of a cut, the one that best begins a caption is moved onto it. A word
+  that's over by the time of the cut isn't moved.
 - The package isn't told where the video ends, so the last caption may run past it.

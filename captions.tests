@@ -121,6 +121,11 @@ test "captions change exactly on a cut that's close to their break" {
   expect captions.map(caption => (caption.start, caption.end)) == [(0s, cut), (cut, 3300ms)]
 }
 
+test "a caption doesn't wait for a cut that comes after its word" {
+  captions = break_words([Word("No!", 1s, 1150ms)], [1240ms])
+  expect captions.map(caption => (caption.start, caption.end)) == [(1s, 1800ms)]
+}
+
 test "a sentence that needs two captions doesn't begin in the one before" {
   words = say(
     "It was dark. I climbed the tower with a can of oil in one hand and a box of wet matches in the other."

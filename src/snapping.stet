@@ -25,6 +25,9 @@ fn word_to_snap(words: [Word], cut: Duration, snap: Interval) -> Size? {
     distance = (words[at].start - cut).abs()
     if distance > snap { break }
 
+    // Its caption would come up only after it had been said.
+    if words[at].start < cut and words[at].end <= cut { continue }
+
     boundary = if at == 0 {
       Boundary.new_speaker
     } else {

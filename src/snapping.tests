@@ -11,6 +11,17 @@ test "a word moves no further than the snap" {
   expect snapped_starts(words, [749ms, 2251ms], 250ms) == [1s, 2s]
 }
 
+test "a word moves later only while it's still being said" {
+  words = [Word("No!", 1s, 1150ms)]
+  expect snapped_starts(words, [1149ms], 250ms) == [1149ms]
+  expect snapped_starts(words, [1150ms], 250ms) == [1s]
+}
+
+test "a word that's over leaves the cut to the next one" {
+  words = say("Go.") + say("I will", from: 400ms, pace: 100ms)
+  expect snapped_starts(words, [550ms], 250ms) == [0s, 400ms, 550ms]
+}
+
 test "the start of a sentence is preferred to a nearer word" {
   words = say("Go.") + say("I will", from: 400ms, pace: 100ms)
   expect snapped_starts(words, [490ms], 250ms) == [0s, 490ms, 500ms]
