@@ -22,13 +22,15 @@
 7. No caption is left too fast while there's silence after it that it could use.
 
 ## Other rules
-- Words that start together are shown at least 1 ms apart if they fall in different captions. Such a
-  caption can be too brief to see, and is then flagged as too fast rather than pushing others later.
+- A word's *turn* is when it starts, or 1 ms after the turn of the word before it if that's later.
+  Rule 6 goes by turns, so words that start together come up 1 ms apart if they fall in different
+  captions. Such a caption can be too brief to see, and is then flagged as too fast.
 - A caption that's shown for less than `min_duration` isn't flagged unless it's over the reading speed.
 - The reading speed is weighed against the other aims, so a caption can be flagged even though some
   uglier breaks would have avoided it.
 - A line break inside a caption counts as one character to read, as a space does.
 - Speakers are the same only if their names are exactly the same.
-- Of the words within `snap` of a cut, the one that best begins a caption is moved onto it. A word
-  that's over by the time of the cut isn't moved.
+- Of the two words on either side of a cut, the one that best begins a caption is moved onto it. It
+  has to start within `snap` of the cut, not be over by then, and stay 1 ms from its neighbors. If
+  two cuts pick the same word, the later one gets it.
 - The package isn't told where the video ends, so the last caption may run past it.

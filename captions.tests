@@ -126,6 +126,12 @@ test "a caption doesn't wait for a cut that comes after its word" {
   expect captions.map(caption => (caption.start, caption.end)) == [(1s, 1800ms)]
 }
 
+test "words that start together don't move any other caption" {
+  words = [Word("Oh", 0s, 1s, "Ann"), Word("Ah", 0s, 1s, "Bo"), Word("Well.", 5s, 6s, "Ann")]
+  captions = break_words(words, [], Limits { max_lines: 1 })
+  expect captions.map(caption => caption.start) == [0s, 1ms, 5s]
+}
+
 test "a sentence that needs two captions doesn't begin in the one before" {
   words = say(
     "It was dark. I climbed the tower with a can of oil in one hand and a box of wet matches in the other."

@@ -31,3 +31,24 @@ test "a word doesn't overtake another to reach a cut" {
   expect snapped_starts(say("so we go. Now", pace: 200ms), [390ms], 250ms)
     == [0s, 200ms, 390ms, 600ms]
 }
+
+test "a word that's still being said doesn't overtake one that interrupts it" {
+  words = [Word("So", 1s, 2s, "Ann"), Word("no", 1050ms, 1080ms, "Bo")]
+  expect snapped_starts(words, [1100ms], 250ms) == [1s, 1050ms]
+}
+
+test "of words that start together, only the first can move earlier, and the last later" {
+  words = [Word("a", 1s, 2s), Word("b", 1s, 2s), Word("c", 1s, 2s)]
+  expect snapped_starts(words, [900ms], 250ms) == [900ms, 1001ms, 1002ms]
+  expect snapped_starts(words, [1100ms], 250ms) == [1s, 1001ms, 1100ms]
+}
+
+test "two words don't move onto cuts that are less than a tick apart" {
+  words = say("a b", from: 1s)
+  expect snapped_starts(words, [1199500us, 1200400us], 200ms) == [1199500us, 1400ms]
+  expect snapped_starts(words, [1199500us, 1200500us], 200ms) == [1199500us, 1200500us]
+}
+
+test "a word that two cuts pick moves to the later one" {
+  expect snapped_starts(say("a", from: 1s), [950ms, 1200ms], 250ms) == [1200ms]
+}

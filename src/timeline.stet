@@ -1,11 +1,8 @@
 // Decides when a run of words would be on screen as one caption, and whether it can be read there.
 
 import unicode
-import ./snapping { snapped_starts }
+import ./snapping { snapped_starts, tick }
 import ./transcript { Interval, Limits, Word, is_transcript, longest_time }
-
-// The step of the usual caption formats. A caption that's shown for less would vanish from them.
-const tick = 1ms
 
 pub type Timeline {
   pub readonly words: [Word],
@@ -41,17 +38,10 @@ pub fn Timeline.new(words: [Word], cuts: [Duration], limits: Limits) -> Timeline
   var sorted_cuts = cuts.sorted()
   sorted_cuts.dedup()
 
-  var cues = List<Duration>()
-  for at, start in snapped_starts(words, sorted_cuts, limits.snap) {
-    invariant cues.size == at and are_cues(cues, words, limits)
-
-    cues.push(if cues.last() is some(previous) { max(start, previous + tick) } else { start })
-  }
-
   Timeline {
     words,
     limits,
-    cues,
+    cues: snapped_starts(words, sorted_cuts, limits.snap),
     cuts: sorted_cuts,
     word_characters: words.map(word => Size(unicode.grapheme_count(word.text))),
   }

@@ -36,11 +36,12 @@ fn expect_rules(words: [Word], cuts: [Duration], limits: Limits) {
   result = break_words(words, cuts, limits)
   expect result.flat_map(caption => words_in(caption)) == words
 
+  turns = turns_of(words)
   var words_before = 0
   for at, caption in result {
     next_start = result.get(at + 1)?.start
     expect_lines_fit(caption, limits)
-    expect_start_in_sync(caption, words[..words_before], cuts, limits)
+    expect_in_sync(caption, turns[words_before..], cuts, limits)
     expect_best_end(caption, next_start, cuts, limits)
     expect caption.is_too_fast == is_over_speed(caption, caption.end, limits)
     if caption.is_too_fast { expect caption.end == next_start }
@@ -63,21 +64,26 @@ fn expect_lines_fit(caption: Caption, limits: Limits) {
   expect caption.is_too_wide == said.any(word => word.width > limits.line_width)
 }
 
-// It comes up with its first word or on a cut nearby, or else a millisecond for each word after an
-// earlier word did.
-fn expect_start_in_sync(caption: Caption, earlier: [Word], cuts: [Duration], limits: Limits) {
-  first = words_in(caption)[0]
-  expect caption.start >= first.start - limits.snap
+// When each word is due on screen: at its start, but a millisecond or more after the word before.
+fn turns_of(words: [Word]) -> List<Duration> {
+  List.filled_by(words.size, at => {
+    var turn = words[at].start
+    for back in 1..=at { turn = max(turn, words[at - back].start + 1ms * back) }
+    turn
+  })
+}
 
-  var is_explained = false
-  for back, word in (earlier + [first]).reversed() {
-    time = caption.start - 1ms * back
-    if time == word.start or (cuts.has(time) and (time - word.start).abs() <= limits.snap) {
-      is_explained = true
-    }
+// `turns` begins with the turn of the caption's first word.
+fn expect_in_sync(caption: Caption, turns: [Duration], cuts: [Duration], limits: Limits) {
+  said = words_in(caption)
+  is_on_near_cut = cuts.has(caption.start) and (caption.start - said[0].start).abs() <= limits.snap
+  expect caption.start == turns[0] or is_on_near_cut
+
+  // No word is shown only before it's said, or only after.
+  for at, word in said {
+    expect caption.start < word.end or caption.start <= turns[at]
+    expect word.start < caption.end or word.end <= caption.end
   }
-
-  expect is_explained
 }
 
 fn expect_best_end(caption: Caption, next_start: Duration?, cuts: [Duration], limits: Limits) {
