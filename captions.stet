@@ -4,7 +4,8 @@ pub module
 
 import ./src/layout { Layout }
 import ./src/search
-import ./src/timeline { Timeline, are_a_tick_apart, is_over_speed }
+import ./src/snapping { is_cut_for, turn_of }
+import ./src/timeline { Timeline, have_same_times, is_over_speed }
 import ./src/transcript
 
 pub type Word = transcript.Word
@@ -55,11 +56,18 @@ pub fn break_words(
   // Captions never overlap.
   claim if succeeds { are_apart(result) }
 
-  // Each is up while its words are said, and is flagged exactly when it can't be read.
+  // Each comes up with its first word or on a cut close to it, and is up while its words are said.
   claim if succeeds {
     every at, caption in result {
-      is_well_timed(caption, result.get(at + 1)?.start, words, limits)
+      first = word_count(result[..at])
+      comes_up_on_time(caption, words, first, cuts, limits)
+        and shows_each_word(caption, words, first)
     }
+  }
+
+  // Each stays until its words have ended, and is flagged exactly when it can't be read.
+  claim if succeeds {
+    every at, caption in result { is_well_timed(caption, result.get(at + 1)?.start, limits) }
   }
 
   transcript.check_words(words)
@@ -75,8 +83,15 @@ pub fn break_words(
     invariant every caption in captions { has_good_lines(caption, limits) }
 
     invariant every at, caption in captions {
-      is_well_timed(caption, timeline.cues.get(layouts[at].stop()), words, limits)
+      is_well_timed(caption, timeline.cues.get(layouts[at].stop()), limits)
         and caption.start == timeline.cues[layouts[at].first()]
+    }
+
+    invariant every at, caption in captions {
+      first = layouts[at].first()
+      word_count(captions[..at]) == first
+        and comes_up_on_time(caption, words, first, cuts, limits)
+        and shows_each_word(caption, words, first)
     }
 
     invariant are_apart(captions)
@@ -95,7 +110,9 @@ fn caption_of(layout: Layout, timeline: Timeline) -> Caption {
   claim words_in(result) == timeline.words[layout.first()..layout.stop()]
   claim has_good_lines(result, timeline.limits)
   claim result.start == timeline.cues[layout.first()]
-  claim is_well_timed(result, timeline.cues.get(layout.stop()), timeline.words, timeline.limits)
+  claim is_well_timed(result, timeline.cues.get(layout.stop()), timeline.limits)
+  claim comes_up_on_time(result, timeline.words, layout.first(), timeline.cuts, timeline.limits)
+  claim shows_each_word(result, timeline.words, layout.first())
 
   words = timeline.words
   limits = timeline.limits
@@ -124,6 +141,10 @@ fn caption_of(layout: Layout, timeline: Timeline) -> Caption {
 
 pub spec fn words_in(caption: Caption) -> [Word] { caption.lines.flat_map(line => line.words) }
 
+pub spec fn word_count(captions: [Caption]) -> Int {
+  captions.flat_map(caption => words_in(caption)).size
+}
+
 pub spec fn has_good_lines(caption: Caption, limits: Limits) -> Bool {
   1 <= caption.lines.size <= limits.max_lines
     and caption.is_too_wide == words_in(caption).any(word => word.width > limits.line_width)
@@ -143,19 +164,37 @@ pub spec fn are_apart(captions: [Caption]) -> Bool {
   }
 }
 
-pub spec fn is_well_timed(
+// The caption begins with words[first].
+pub spec fn comes_up_on_time(
   caption: Caption,
-  next_start: Duration?,
   words: [Word],
+  first: Int,
+  cuts: [Duration],
   limits: Limits,
 ) -> Bool {
+  0 <= first < words.size
+    and (caption.start == turn_of(words, first)
+      or (cuts.has(caption.start) and is_cut_for(words[first], caption.start, limits.snap)))
+}
+
+// Each word is on screen for some of the time that it's said. One that's over by its turn, as a
+// word that takes no time is, may have no such moment, but its caption is up by then.
+pub spec fn shows_each_word(caption: Caption, words: [Word], first: Int) -> Bool {
+  stop = first + words_in(caption).size
+  0 <= first and stop <= words.size and every at in first..stop {
+    if turn_of(words, at) < words[at].end {
+      caption.start < words[at].end and words[at].start < caption.end
+    } else {
+      caption.start <= turn_of(words, at) and words[at].start <= caption.end
+    }
+  }
+}
+
+pub spec fn is_well_timed(caption: Caption, next_start: Duration?, limits: Limits) -> Bool {
   said = words_in(caption)
   gives_way = caption.end == next_start
   caption.start + 1ms <= caption.end
     and (if next_start is some(next) { caption.end <= next })
-    and said.size >= 1
-    and caption.start >= said[0].start - limits.snap
-    and (if are_a_tick_apart(words) { caption.start <= said[0].start + limits.snap })
     and (gives_way or every word in said { word.end <= caption.end })
     and caption.is_too_fast == is_over_speed(said, caption.end - caption.start, limits)
     and if caption.is_too_fast { gives_way }

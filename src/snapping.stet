@@ -2,16 +2,21 @@
 // changes just before or after a cut seems to flash, so it changes on the cut.
 
 import ./phrases { Boundary, boundary_between }
-import ./transcript { Interval, Word }
+import ./transcript { Interval, Word, is_transcript, longest_time }
 
 // The step of the usual caption formats. A caption that's shown for less would vanish from them.
 pub const tick = 1ms
 
 // Returns each word's turn, with one word near each cut moved onto that cut.
 pub fn snapped_starts(words: [Word], cuts: [Duration], snap: Interval) -> List<Duration> {
+  proved require is_transcript(words)
+  claim are_cues(result, words, cuts, snap)
+
   turns = turns_of(words)
   var starts = copy turns
   for cut in cuts {
+    invariant are_cues(starts, words, cuts, snap)
+
     if word_to_snap(words, turns, starts, cut, snap) is some(at) { starts[at] = cut }
   }
 
@@ -20,8 +25,21 @@ pub fn snapped_starts(words: [Word], cuts: [Duration], snap: Interval) -> List<D
 
 // A word's turn comes when it starts, but at least a tick after the turn of the word before it.
 fn turns_of(words: [Word]) -> List<Duration> {
+  proved require is_transcript(words)
+  claim result.size == words.size and every at, turn in result { turn == turn_of(words, at) }
+  claim every turn in result {
+    turn.micros() <= longest_time.micros() + words.size * tick.micros()
+  }
+
+  claim are_in_step(result, result)
+
   var turns = List<Duration>()
-  for word in words {
+  for n, word in words {
+    invariant turns.size == n and are_in_step(turns, turns)
+    invariant every at, turn in turns {
+      turn == turn_of(words, at) and turn.micros() <= longest_time.micros() + at * tick.micros()
+    }
+
     turns.push(if turns.last() is some(last) { max(word.start, last + tick) } else { word.start })
   }
 
@@ -36,6 +54,14 @@ fn word_to_snap(
   cut: Duration,
   snap: Interval,
 ) -> Size? {
+  require turns.size == words.size, starts.size == words.size
+  claim if result is some(at) {
+    at < words.size
+      and is_cut_for(words[at], cut, snap)
+      and has_room(turns, at, cut)
+      and has_room(starts, at, cut)
+  }
+
   // Only the words on either side of the cut can reach it without overtaking another.
   after = turns.partition_point(turn => turn < cut)
 
@@ -64,5 +90,47 @@ fn can_come_up_on(word: Word, cut: Duration, snap: Interval) -> Bool {
 
 // Whether times[at] could move to the cut and stay a tick from both of its neighbors.
 fn has_room(times: [Duration], at: Size, cut: Duration) -> Bool {
+  require at < times.size
+
   (at == 0 or times[at - 1] + tick <= cut) and (at + 1 == times.size or cut + tick <= times[at + 1])
+}
+
+pub spec fn turn_of(words: [Word], at: Int) -> Duration {
+  require 0 <= at < words.size
+  claim result >= words[at].start
+
+  // A tie delays only the words that it crowds, since each turn is counted from some word's start.
+  claim any earlier in 0..=at {
+    result.micros() <= words[earlier].start.micros() + (at - earlier) * 1_000
+  }
+
+  claim if every n in 1..=at { words[n - 1].start + 1ms <= words[n].start } {
+    result == words[at].start
+  }
+
+  if at == 0 { words[0].start } else { max(words[at].start, turn_of(words, at - 1) + 1ms) }
+}
+
+pub spec fn is_cut_for(word: Word, cut: Duration, snap: Duration) -> Bool {
+  word.start - snap <= cut <= word.start + snap and (cut <= word.start or cut < word.end)
+}
+
+// Each cue is its word's turn or a cut close by, and stays between its neighbors' turns and cues.
+pub spec fn are_cues(cues: [Duration], words: [Word], cuts: [Duration], snap: Duration) -> Bool {
+  turns = range_list(0, words.size).map(at => turn_of(words, at))
+  cues.size == words.size
+    and are_in_step(cues, cues)
+    and are_in_step(cues, turns)
+    and are_in_step(turns, cues)
+    and every at, cue in cues {
+      cue.micros() <= 2 * longest_time.micros() + words.size * tick.micros()
+        and (cue == turns[at] or (cuts.has(cue) and is_cut_for(words[at], cue, snap)))
+    }
+}
+
+// Whether each time in `a` is a tick or more before all that come after its position in `b`.
+pub spec fn are_in_step(a: [Duration], b: [Duration]) -> Bool {
+  a.size == b.size and every later in 0..b.size {
+    every earlier in 0..later { a[earlier].micros() + tick.micros() <= b[later].micros() }
+  }
 }

@@ -1,8 +1,8 @@
 // Decides when a run of words would be on screen as one caption, and whether it can be read there.
 
 import unicode
-import ./snapping { snapped_starts, tick }
-import ./transcript { Interval, Limits, Word, is_transcript, longest_time }
+import ./snapping { are_cues, snapped_starts, tick }
+import ./transcript { Interval, Limits, Word, is_transcript }
 
 pub type Timeline {
   pub readonly words: [Word],
@@ -10,11 +10,11 @@ pub type Timeline {
   // For each word, when a caption that begins with it comes up. Each is later than the one before,
   // even if words start together, so captions can't overlap wherever the breaks fall.
   pub readonly cues: List<Duration>,
-  cuts: List<Duration>,  // These are in order, with no repeats.
+  pub readonly cuts: List<Duration>,  // These are in order, with no repeats.
   word_characters: List<Size>,
 }
   claim is_transcript(@words)
-  claim @cues.size == @words.size and are_cues(@cues, @words, @limits)
+  claim @cues.size == @words.size and are_cues(@cues, @words, @cuts, @limits.snap)
   claim @word_characters.size == @words.size
     and every at, word in @words { @word_characters[at] == unicode.grapheme_count(word.text) }
 
@@ -34,6 +34,7 @@ pub fn Timing.is_too_fast(self) -> Bool { @duration() < @reading_time }
 pub fn Timeline.new(words: [Word], cuts: [Duration], limits: Limits) -> Timeline {
   proved require is_transcript(words)
   claim result.words == words and result.limits == limits
+  claim have_same_times(result.cuts, cuts)
 
   var sorted_cuts = cuts.sorted()
   sorted_cuts.dedup()
@@ -92,22 +93,8 @@ fn Timeline.characters(self, first: Size, stop: Size) -> Int {
   @word_characters[first..stop].sum() + spaces
 }
 
-spec fn are_cues(cues: [Duration], words: [Word], limits: Limits) -> Bool {
-  cues.size <= words.size
-    and (every later in 0..cues.size {
-      every earlier in 0..later {
-        cues[earlier].micros() + tick.micros() <= cues[later].micros()
-      }
-    })
-    and every at, cue in cues {
-      words[at].start - limits.snap <= cue
-        and cue.micros() <= 2 * longest_time.micros() + at * tick.micros()
-        and if are_a_tick_apart(words) { cue <= words[at].start + limits.snap }
-    }
-}
-
-pub spec fn are_a_tick_apart(words: [Word]) -> Bool {
-  every at in 1..words.size { words[at - 1].start + tick <= words[at].start }
+pub spec fn have_same_times(a: [Duration], b: [Duration]) -> Bool {
+  (every time in a { b.has(time) }) and every time in b { a.has(time) }
 }
 
 pub spec fn characters_in(said: [Word], limits: Limits) -> Int {
