@@ -5,7 +5,7 @@ pub module
 import ./src/layout { Layout }
 import ./src/search
 import ./src/snapping { is_cut_for, turn_of }
-import ./src/timeline { Timeline, have_same_times, is_over_speed }
+import ./src/timeline { Timeline, have_same_times, is_best_end, is_over_speed }
 import ./src/transcript
 
 pub type Word = transcript.Word
@@ -70,6 +70,13 @@ pub fn break_words(
     every at, caption in result { is_well_timed(caption, result.get(at + 1)?.start, limits) }
   }
 
+  // Each leaves as soon as it has been said and read, and has lingered or reached a cut.
+  claim if succeeds {
+    every at, caption in result {
+      leaves_on_time(caption, result.get(at + 1)?.start, cuts, limits)
+    }
+  }
+
   transcript.check_words(words)
 
   timeline = Timeline(words, cuts, limits)
@@ -84,6 +91,7 @@ pub fn break_words(
 
     invariant every at, caption in captions {
       is_well_timed(caption, timeline.cues.get(layouts[at].stop()), limits)
+        and leaves_on_time(caption, timeline.cues.get(layouts[at].stop()), cuts, limits)
         and caption.start == timeline.cues[layouts[at].first()]
     }
 
@@ -111,6 +119,7 @@ fn caption_of(layout: Layout, timeline: Timeline) -> Caption {
   claim has_good_lines(result, timeline.limits)
   claim result.start == timeline.cues[layout.first()]
   claim is_well_timed(result, timeline.cues.get(layout.stop()), timeline.limits)
+  claim leaves_on_time(result, timeline.cues.get(layout.stop()), timeline.cuts, timeline.limits)
   claim comes_up_on_time(result, timeline.words, layout.first(), timeline.cuts, timeline.limits)
   claim shows_each_word(result, timeline.words, layout.first())
 
@@ -198,4 +207,13 @@ pub spec fn is_well_timed(caption: Caption, next_start: Duration?, limits: Limit
     and (gives_way or every word in said { word.end <= caption.end })
     and caption.is_too_fast == is_over_speed(said, caption.end - caption.start, limits)
     and if caption.is_too_fast { gives_way }
+}
+
+pub spec fn leaves_on_time(
+  caption: Caption,
+  next_start: Duration?,
+  cuts: [Duration],
+  limits: Limits,
+) -> Bool {
+  is_best_end(words_in(caption), caption.start, caption.end, next_start, cuts, limits)
 }

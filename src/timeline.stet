@@ -15,6 +15,7 @@ pub type Timeline {
 }
   claim is_transcript(@words)
   claim @cues.size == @words.size and are_cues(@cues, @words, @cuts, @limits.snap)
+  claim @cuts.is_sorted()
   claim @word_characters.size == @words.size
     and every at, word in @words { @word_characters[at] == unicode.grapheme_count(word.text) }
 
@@ -57,6 +58,7 @@ pub fn Timeline.timing(self, first: Size, stop: Size) -> Timing {
   claim result.end == next_cue or every word in @words[first..stop] { word.end <= result.end }
   claim if result.is_too_fast() { result.end == next_cue }
   claim result.is_too_fast() == is_over_speed(@words[first..stop], result.duration(), @limits)
+  claim is_best_end(@words[first..stop], result.start, result.end, next_cue, @cuts, @limits)
 
   start = @cues[first]
   speech_end = latest_end(@words[first..stop])
@@ -77,6 +79,7 @@ pub fn Timeline.timing(self, first: Size, stop: Size) -> Timing {
 fn latest_end(said: [Word]) -> Duration {
   require said.size >= 1
   claim every word in said { word.end <= result }
+  claim any word in said { word.end == result }
 
   var latest = said[0].end
   for word in said { latest = max(latest, word.end) }
@@ -91,6 +94,33 @@ fn Timeline.characters(self, first: Size, stop: Size) -> Int {
 
   spaces = if @limits.space_width > 0 { stop - first - 1 } else { 0 }
   @word_characters[first..stop].sum() + spaces
+}
+
+// Whether `end` is the right time for a caption of these words to leave.
+pub spec fn is_best_end(
+  said: [Word],
+  start: Duration,
+  end: Duration,
+  next_start: Duration?,
+  cuts: [Duration],
+  limits: Limits,
+) -> Bool {
+  has_lingered = every word in said { word.end + limits.linger <= end }
+  is_too_early = end != next_start
+    and not (is_done(said, start, end, limits) and (has_lingered or cuts.has(end)))
+
+  stays_past_cut = any cut in cuts { cut < end and is_done(said, start, cut, limits) }
+  stays_too_long = is_done(said, start, end - 1us, limits)
+    and every word in said { word.end + limits.linger < end }
+
+  not is_too_early and not stays_past_cut and not stays_too_long
+}
+
+// Whether a caption that came up at `start` has been said and read by `time`.
+pub spec fn is_done(said: [Word], start: Duration, time: Duration, limits: Limits) -> Bool {
+  time - start >= max(limits.min_duration, 1ms)
+    and (every word in said { word.end <= time })
+    and not is_over_speed(said, time - start, limits)
 }
 
 pub spec fn have_same_times(a: [Duration], b: [Duration]) -> Bool {
