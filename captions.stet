@@ -53,6 +53,11 @@ pub fn break_words(
     every caption in result { has_good_lines(caption, limits) }
   }
 
+  // A caption's words all start within `max_span` of its first.
+  claim if succeeds {
+    every caption in result { fits_span(caption, limits) }
+  }
+
   // Captions never overlap.
   claim if succeeds { are_apart(result) }
 
@@ -87,7 +92,9 @@ pub fn break_words(
     invariant captions.size == n
     invariant captions.flat_map(caption => words_in(caption))
       == words[..if n == 0 { 0 } else { layouts[n - 1].stop() }]
-    invariant every caption in captions { has_good_lines(caption, limits) }
+    invariant every caption in captions {
+      has_good_lines(caption, limits) and fits_span(caption, limits)
+    }
 
     invariant every at, caption in captions {
       is_well_timed(caption, timeline.cues.get(layouts[at].stop()), limits)
@@ -116,7 +123,7 @@ pub fn break_words(
 fn caption_of(layout: Layout, timeline: Timeline) -> Caption {
   proved require search.is_caption(layout, timeline)
   claim words_in(result) == timeline.words[layout.first()..layout.stop()]
-  claim has_good_lines(result, timeline.limits)
+  claim has_good_lines(result, timeline.limits) and fits_span(result, timeline.limits)
   claim result.start == timeline.cues[layout.first()]
   claim is_well_timed(result, timeline.cues.get(layout.stop()), timeline.limits)
   claim leaves_on_time(result, timeline.cues.get(layout.stop()), timeline.cuts, timeline.limits)
@@ -165,6 +172,11 @@ pub spec fn is_good_line(line: Line, limits: Limits) -> Bool {
   line.words.size >= 1
     and (line.words.size == 1 or width <= limits.line_width)
     and every word in line.words { word.speaker == line.speaker }
+}
+
+pub spec fn fits_span(caption: Caption, limits: Limits) -> Bool {
+  said = words_in(caption)
+  every word in said { word.start - said[0].start <= limits.max_span }
 }
 
 pub spec fn are_apart(captions: [Caption]) -> Bool {

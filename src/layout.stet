@@ -92,6 +92,13 @@ pub spec fn Layout.is_valid(self, words: [Word], limits: Limits) -> Bool {
     and every n in 1..@bounds.size { is_line(words, @bounds[n - 1], @bounds[n], limits) }
 }
 
+// Whether the words from `first` up to `stop` start soon enough to share a caption.
+pub spec fn is_in_span(words: [Word], first: Int, stop: Int, limits: Limits) -> Bool {
+  0 <= first
+    and stop <= words.size
+    and every at in first..stop { words[at].start - words[first].start <= limits.max_span }
+}
+
 pub spec fn is_line(words: [Word], from: Int, stop: Int, limits: Limits) -> Bool {
   0 <= from < stop <= words.size
     and (stop == from + 1 or width_of(words[from..stop], limits) <= limits.line_width)
@@ -103,7 +110,9 @@ pub spec fn width_of(line: [Word], limits: Limits) -> Int {
 }
 
 pub spec fn are_layouts(layouts: [Layout], words: [Word], first: Int, limits: Limits) -> Bool {
-  1 <= layouts.size <= words.size - first + 1 and every count, layout in layouts {
-    layout.is_valid(words, limits) and layout.first() == first and layout.stop() == first + count
-  }
+  1 <= layouts.size <= words.size - first + 1
+    and is_in_span(words, first, first + layouts.size - 1, limits)
+    and every count, layout in layouts {
+      layout.is_valid(words, limits) and layout.first() == first and layout.stop() == first + count
+    }
 }
