@@ -49,8 +49,8 @@ Words come in order of their start times, and may overlap. Cuts come in any orde
 | `max_span` | 6s | A caption's words all start within this time of its first |
 
 `break_words` fails with a `Problem` that gives a word's index if that word ends before it starts,
-starts before the one ahead of it, holds a line feed or a carriage return, or is timed over 1,000
-years from zero.
+starts before the one ahead of it, holds a line feed or a carriage return, is timed over 1,000 years
+from zero, or takes the transcript past 30 GB of text, counting a space after each word.
 
 ## What comes out
 A `Caption` has a `start`, an `end` and `lines`, and each `Line` has its `speaker` and its `words`.

@@ -5,6 +5,9 @@ import unicode
 // Durations stop growing at about 36,000 years. Keeping times far inside that makes sums exact.
 pub const longest_time = 24h * 365_000
 
+// Any text up to this many bytes can be read within `longest_time`, even at a character a second.
+pub const longest_text = 30_000_000_000
+
 // One word of a transcript, with its punctuation. Its width may be in any unit, such as columns or
 // pixels, that the limits also use.
 pub data Word { text: Text, start: Duration, end: Duration, width: Size, speaker: Text = "" }
@@ -40,6 +43,7 @@ pub type Problem =
   | out_of_order(Size)
   | out_of_range(Size)
   | has_line_break(Size)
+  | too_long(Size)
 
 Problem is Shown {
   fn text(self) -> Text {
@@ -48,15 +52,20 @@ Problem is Shown {
       :out_of_order(at) => "the word at index {at} starts before the one ahead of it"
       :out_of_range(at) => "the word at index {at} is timed more than 1,000 years from zero"
       :has_line_break(at) => "the word at index {at} has a line break in it"
+      :too_long(at) => "the word at index {at} takes the transcript past 30 GB of text"
     }
   }
 }
 
 // Fails at the first word that can't be captioned. Words may overlap, or take no time.
-pub fn check_words(words: [Word]) fails Problem {
-  claim succeeds == is_transcript(words)
+// Only tests pass `most_bytes`, since they can't hold a transcript that's really too long.
+pub fn check_words(words: [Word], most_bytes: Size = longest_text) fails Problem {
+  claim succeeds == (are_good_words(words) and text_size(words) <= most_bytes)
 
+  var bytes = 0
   for at, word in words {
+    invariant bytes == text_size(words[..at]) and bytes <= most_bytes
+
     if word.end < word.start { fail :ends_before_start(at) }
     if word.start < -longest_time or word.end > longest_time { fail :out_of_range(at) }
 
@@ -65,10 +74,20 @@ pub fn check_words(words: [Word]) fails Problem {
 
     // Such a word would be drawn as more lines than were counted.
     if word.text.has('\n') or word.text.has('\r') { fail :has_line_break(at) }
+
+    bytes += word.text.size + 1
+    if bytes > most_bytes { fail :too_long(at) }
   }
 }
 
 pub spec fn is_transcript(words: [Word]) -> Bool {
+  are_good_words(words) and text_size(words) <= longest_text
+}
+
+// The bytes in the words, with a space after each.
+pub spec fn text_size(words: [Word]) -> Int { words.sum(word => word.text.size + 1) }
+
+pub spec fn are_good_words(words: [Word]) -> Bool {
   (every word in words {
     -longest_time <= word.start <= word.end <= longest_time
       and not word.text.has('\n')

@@ -17,10 +17,18 @@ test "the first bad word is named" {
   expect check_words([Word(each("a\nb", "a\r"), 0s, 1s)]) fails :has_line_break(0)
 }
 
+test "a transcript is refused at the word that makes it too long" {
+  words = [Word("café", 0s, 1s), Word("", 1s, 2s), Word("ok", 2s, 3s)]
+  expect check_words(words, most_bytes: 10) succeeds
+  expect check_words(words, most_bytes: 9) fails :too_long(2)
+  expect check_words(words, most_bytes: 6) fails :too_long(1)
+}
+
 test "a problem says which word to look at" {
   expect "{Problem.ends_before_start(3)}" == "the word at index 3 ends before it starts"
   expect "{Problem.out_of_order(3)}" == "the word at index 3 starts before the one ahead of it"
   expect "{Problem.out_of_range(3)}"
     == "the word at index 3 is timed more than 1,000 years from zero"
   expect "{Problem.has_line_break(3)}" == "the word at index 3 has a line break in it"
+  expect "{Problem.too_long(3)}" == "the word at index 3 takes the transcript past 30 GB of text"
 }
