@@ -42,6 +42,7 @@ pub fn break_words(
   cuts: [Duration] = [],
   limits: Limits = Limits {},
 ) -> List<Caption> fails Problem {
+  claim never panics
   claim terminates
   claim succeeds == transcript.is_transcript(words)
 

@@ -5,6 +5,11 @@ import ./phrases { Boundary, boundary_between }
 import ./timeline { Timing }
 import ./transcript { Limits, Word }
 
+// What one choice costs. The range is far wider than any weight needs. Totals are kept in an i128,
+// so that no number of them can overflow.
+pub const most_cost = 1 << 60
+pub type Cost = Int where 0 <= it <= most_cost
+
 // Each change of caption makes the viewer look away from the picture.
 const each_caption = 300
 
@@ -12,7 +17,9 @@ const each_caption = 300
 const each_cut_crossed = 1_800
 
 // What a caption costs for its time on screen, wherever its lines break.
-pub fn caption_cost(timing: Timing, limits: Limits) -> Int {
+pub fn caption_cost(timing: Timing, limits: Limits) -> Cost {
+  proved require timing.is_valid()
+
   brief = percent_short(timing.duration(), limits.min_duration)
   var cost = each_caption + timing.cuts_crossed * each_cut_crossed + brief * brief
 
@@ -27,18 +34,21 @@ pub fn caption_cost(timing: Timing, limits: Limits) -> Int {
 }
 
 fn percent_short(shown: Duration, wanted: Duration) -> Int {
+  proved require shown > 0s
+  claim 0 <= result <= 100
+
   if shown >= wanted { return 0 }
   Int(i128((wanted - shown).micros()) * 100 / i128(wanted.micros()))
 }
 
 // Squaring the unused width makes even lines cheaper than a long one and a short one.
-pub fn line_cost(width: Size, limits: Limits) -> Int {
+pub fn line_cost(width: Size, limits: Limits) -> Cost {
   unused_percent = max(limits.line_width - width, 0) * 100 / limits.line_width
   unused_percent * unused_percent / 16
 }
 
 // What each of the three choices costs at the gap between two words.
-pub data Gap { no_break: Int, line_break: Int, caption_break: Int }
+pub data Gap { no_break: Cost, line_break: Cost, caption_break: Cost }
 
 // A line never runs on past a new speaker, so that row has no use for `no_break`.
 table gap_at(boundary: Boundary) -> Gap {
@@ -56,6 +66,8 @@ const full_pause_ms = 600
 
 // Item n is the gap after word n. The last word's is free.
 pub fn gaps_after(words: [Word]) -> List<Gap> {
+  claim result.size == words.size
+
   List.filled_by(words.size, at => match words.get(at + 1) {
     some(next) => gap_between(words[at], next)
     none => Gap { no_break: 0, line_break: 0, caption_break: 0 }

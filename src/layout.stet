@@ -1,10 +1,10 @@
 // Finds the best line breaks for every caption that could begin at one word.
 
-import ./costs { Gap }
+import ./costs { Gap, most_cost }
 import ./transcript { Limits, Word }
 
 // One caption's lines. Line n holds the words from bounds[n] up to bounds[n + 1].
-pub data Layout { bounds: List<Size>, cost: Int }
+pub data Layout { bounds: List<Size>, cost: i128 }
 
 // The index of the caption's first word, and the index just past its last.
 pub fn Layout.first(self) -> Size { @bounds[0] }
@@ -50,6 +50,7 @@ fn try_next_lines(
   limits: Limits,
 ) {
   proved require are_layouts(layouts, words, first, limits)
+  proved require gaps.size == words.size and first < words.size
   proved require count < layouts.size and layouts[count].bounds.size <= limits.max_lines
   claim are_layouts(layouts, words, first, limits)
   claim layouts.size >= old layouts.size
@@ -63,6 +64,10 @@ fn try_next_lines(
     invariant layouts.size >= old layouts.size and layouts.size > last - first
     invariant layouts[count] == (old layouts)[count]
     invariant every at in from..last { words[at].speaker == words[from].speaker }
+    invariant 0
+      <= cost_so_far
+      <= most_cost * (2 * (last - first) + if last == from { 1 } else { 0 })
+    invariant 0 <= width <= Size.largest()
     invariant if last > from { width == width_of(words[from..last], limits) }
 
     word = words[last]
@@ -113,6 +118,9 @@ pub spec fn are_layouts(layouts: [Layout], words: [Word], first: Int, limits: Li
   1 <= layouts.size <= words.size - first + 1
     and is_in_span(words, first, first + layouts.size - 1, limits)
     and every count, layout in layouts {
-      layout.is_valid(words, limits) and layout.first() == first and layout.stop() == first + count
+      layout.is_valid(words, limits)
+        and layout.first() == first
+        and layout.stop() == first + count
+        and 0 <= layout.cost <= 2 * most_cost * count
     }
 }

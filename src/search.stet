@@ -25,7 +25,7 @@ pub fn cheapest_captions(timeline: Timeline) -> List<Layout> {
 }
 
 // The best caption to begin at some word, and the cost of it and all the captions after it.
-data Choice { layout: Layout, total: Int }
+data Choice { layout: Layout, total: i128 }
 
 // Works back from the end, so that whatever follows a caption has already been solved.
 fn best_choices(timeline: Timeline) -> List<Choice> {
@@ -44,9 +44,16 @@ fn best_choices(timeline: Timeline) -> List<Choice> {
       is_caption(choices[at].layout, timeline) and choices[at].layout.first() == at
     }
 
+    invariant every at in first..=timeline.words.size {
+      0 <= choices[at].total <= 4 * costs.most_cost * (timeline.words.size - at)
+    }
+
     layouts = cheapest_layouts(timeline.words, gaps, first, timeline.limits)
-    var best_count = 1, best_total = 0
+    var best_count = 1, best_total = i128(0)
     for count in 1..layouts.size {
+      invariant 1 <= best_count < layouts.size
+      invariant 0 <= best_total <= 4 * costs.most_cost * (timeline.words.size - first)
+
       stop = first + count
       total = layouts[count].cost
         + costs.caption_cost(timeline.timing(first, stop), timeline.limits)

@@ -2,7 +2,7 @@
 
 import unicode
 import ./snapping { are_cues, snapped_starts, tick }
-import ./transcript { Interval, Limits, Word, is_transcript }
+import ./transcript { Interval, Limits, Word, is_transcript, longest_text, text_size }
 
 pub type Timeline {
   pub readonly words: [Word],
@@ -32,6 +32,10 @@ pub data Timing {
 pub fn Timing.duration(self) -> Duration { @end - @start }
 pub fn Timing.is_too_fast(self) -> Bool { @duration() < @reading_time }
 
+pub spec fn Timing.is_valid(self) -> Bool {
+  @start < @end and 0 <= @characters <= longest_text and 0 <= @cuts_crossed <= Size.max_items()
+}
+
 pub fn Timeline.new(words: [Word], cuts: [Duration], limits: Limits) -> Timeline {
   proved require is_transcript(words)
   claim result.words == words and result.limits == limits
@@ -53,6 +57,7 @@ pub fn Timeline.new(words: [Word], cuts: [Duration], limits: Limits) -> Timeline
 pub fn Timeline.timing(self, first: Size, stop: Size) -> Timing {
   require first < stop <= @cues.size
   spec next_cue = @cues.get(stop)
+  claim result.is_valid()
   claim result.start == @cues[first] and result.start + tick <= result.end
   claim if next_cue is some(cue) { result.end <= cue }
   claim result.end == next_cue or every word in @words[first..stop] { word.end <= result.end }
@@ -65,6 +70,10 @@ pub fn Timeline.timing(self, first: Size, stop: Size) -> Timing {
   characters = @characters(first, stop)
   reading_time = 1us * (characters * 1_000_000).ceil_div(@limits.characters_per_second)
   read_by = start + max(reading_time, max(@limits.min_duration, tick))
+
+  prove every time: Duration {
+    is_done(@words[first..stop], start, time, @limits) == (time >= max(read_by, speech_end))
+  }
 
   // A cut ends the lingering, but not the speech or the time that it takes to read.
   var end = max(read_by, speech_end + @limits.linger)
@@ -86,14 +95,29 @@ fn latest_end(said: [Word]) -> Duration {
   latest
 }
 
-fn Timeline.cuts_before(self, time: Duration) -> Size { @cuts.partition_point(cut => cut < time) }
+fn Timeline.cuts_before(self, time: Duration) -> Size {
+  claim result <= @cuts.size and every at, cut in @cuts { (at < result) == (cut < time) }
+
+  @cuts.partition_point(cut => cut < time)
+}
 
 fn Timeline.characters(self, first: Size, stop: Size) -> Int {
   require first < stop <= @cues.size
   claim result == characters_in(@words[first..stop], @limits)
+  claim 0 <= result <= longest_text
+
+  spec said = @words[first..stop]
+  prove @words == @words[..first] + said + @words[stop..]
+  prove text_size(said) <= text_size(@words)
+  proof text_bounds_characters(said)
+  prove @word_characters[first..stop].sum() == said.sum(word => unicode.grapheme_count(word.text))
 
   spaces = if @limits.space_width > 0 { stop - first - 1 } else { 0 }
   @word_characters[first..stop].sum() + spaces
+}
+
+proof fn text_bounds_characters(said: [Word]) {
+  claim said.sum(word => unicode.grapheme_count(word.text)) + said.size <= text_size(said)
 }
 
 // Whether `end` is the right time for a caption of these words to leave.

@@ -14,6 +14,8 @@ pub data Word { text: Text, start: Duration, end: Duration, width: Size, speaker
 
 // Makes a word whose width is the number of columns that it takes in a fixed-width font.
 pub fn Word.new(text: Str, start: Duration, end: Duration, speaker: Str = "") -> Word {
+  claim never panics
+
   Word { text, start, end, width: unicode.display_width(text), speaker }
 }
 
