@@ -1,10 +1,10 @@
-// Compares the search with trying every way to break a short transcript. The two share the costs,
-// which define what's best, and nothing about how to find it.
+// Compares the search with trying every way to break a short transcript, and with a slow model on
+// longer ones. They share the costs, which define what's best, and nothing about how to find it.
 
 import captions { Limits, Word, break_words }
 import ../src/costs
 import ../src/timeline { Timeline }
-import ./scenes { Said, Settings, cuts_of, limits_of, words_of }
+import ./scenes { Said, Settings, cuts_of, limits_of, long_scene, words_of }
 
 type After = nothing | line_break | caption_break
 type Script = List<Said> where it.size <= 7
@@ -16,7 +16,52 @@ test "no other breaks cost less" (script: Script, cut_steps: List<u8>, settings:
   limits = limits_of(settings)
   gaps = costs.gaps_after(words)
   timeline = Timeline(words, cuts, limits)
+  chosen = chosen_way(words, cuts, limits)
 
+  least = every_way(words.size).filter_map(way => cost_of(way, words, gaps, timeline, limits)).min()
+  expect least is not none and cost_of(chosen, words, gaps, timeline, limits) == least
+
+  // The tests below rely on the model.
+  expect least_cost(gaps, timeline) == least
+}
+
+test "no other breaks cost less in a crowded scene" (
+  script: List<Said>,
+  cut_steps: List<u8>,
+  settings: Settings,
+) {
+  set_time_limit(120s)
+  expect_cheapest(words_of(script), cuts_of(cut_steps), limits_of(settings))
+}
+
+test "no other breaks cost less in a long scene" (seed: u64) {
+  set_time_limit(120s)
+  scene = long_scene(seed)
+  expect_cheapest(scene.words, scene.cuts, scene.limits)
+}
+
+test "the long scenes have full captions, and captions of four lines" {
+  var most_words = 0, most_lines = 0
+  for seed in 0..50 {
+    scene = long_scene(u64(seed))
+    for caption in break_words(scene.words, scene.cuts, scene.limits) {
+      most_words = max(most_words, caption.lines.sum(line => line.words.size))
+      most_lines = max(most_lines, caption.lines.size)
+    }
+  }
+
+  expect most_words >= 16 and most_lines == 4
+}
+
+fn expect_cheapest(words: [Word], cuts: [Duration], limits: Limits) {
+  gaps = costs.gaps_after(words)
+  timeline = Timeline(words, cuts, limits)
+  expect cost_of(chosen_way(words, cuts, limits), words, gaps, timeline, limits)
+    == least_cost(gaps, timeline)
+}
+
+// What the package puts after each word.
+fn chosen_way(words: [Word], cuts: [Duration], limits: Limits) -> List<After> {
   var chosen = List<After>()
   for caption in break_words(words, cuts, limits) {
     for line in caption.lines {
@@ -27,8 +72,55 @@ test "no other breaks cost less" (script: Script, cut_steps: List<u8>, settings:
     chosen[chosen.size - 1] = :caption_break
   }
 
-  least = every_way(words.size).filter_map(way => cost_of(way, words, gaps, timeline, limits)).min()
-  expect least is not none and cost_of(chosen, words, gaps, timeline, limits) == least
+  chosen
+}
+
+// The model. It tries every allowed caption, in every layout, after the cheapest way to reach it.
+fn least_cost(gaps: [costs.Gap], timeline: Timeline) -> Int {
+  var least = Map.of_pairs([(0, 0)])
+  for first in 0..timeline.words.size {
+    before = least.get(first) else panic("a word always fits in a caption by itself")
+    for (stop, lines_cost) in every_layout(first, first, 1, gaps, timeline) {
+      total = before
+        + lines_cost
+        + costs.caption_cost(timeline.timing(first, stop), timeline.limits)
+        + gaps[stop - 1].caption_break
+      least[stop] = min(least.get(stop) else total, total)
+    }
+  }
+
+  least.get(timeline.words.size) else panic("the last word was never reached")
+}
+
+// Lists every way to finish a caption that began at `first`, with its next line beginning at
+// `from`. Each item is where the caption stops, and what those lines cost.
+fn every_layout(
+  first: Int,
+  from: Int,
+  line_number: Int,
+  gaps: [costs.Gap],
+  timeline: Timeline,
+) -> List<(Int, Int)> {
+  words = timeline.words
+  limits = timeline.limits
+  var layouts = List<(Int, Int)>()
+  for stop in from + 1..=words.size {
+    line = words[from..stop]
+    width = line.sum(word => word.width) + (line.size - 1) * limits.space_width
+    if line.size > 1 and width > limits.line_width { break }
+    if line.any(word => word.speaker != line[0].speaker) { break }
+    if line.any(word => word.start - words[first].start > limits.max_span) { break }
+
+    cost: Int = costs.line_cost(width, limits) + gaps[from..stop - 1].sum(gap => gap.no_break)
+    layouts.push((stop, cost))
+    if line_number == limits.max_lines { continue }
+
+    for (end, rest) in every_layout(first, stop, line_number + 1, gaps, timeline) {
+      layouts.push((end, cost + gaps[stop - 1].line_break + rest))
+    }
+  }
+
+  layouts
 }
 
 // Lists every choice of what comes after each word, given that the last one ends a caption.

@@ -2,10 +2,15 @@
 
 import captions { Caption, Limits, Word, break_words }
 import unicode
-import ./scenes { Said, Settings, cuts_of, limits_of, words_of }
+import ./scenes { Said, Settings, cuts_of, limits_of, long_scene, words_of }
 
 test "the rules hold in a crowded scene" (script: List<Said>, cuts: List<u8>, settings: Settings) {
   expect_rules(words_of(script), cuts_of(cuts), limits_of(settings))
+}
+
+test "the rules hold in a long scene" (seed: u64) {
+  scene = long_scene(seed)
+  expect_rules(scene.words, scene.cuts, scene.limits)
 }
 
 // Generated values lean toward the ends of their ranges, where a sum might overflow.
@@ -58,6 +63,10 @@ fn expect_lines_fit(caption: Caption, limits: Limits) {
     expect line.words.size == 1 or (line.words.size > 1 and width <= limits.line_width)
     expect line.words.all(word => word.speaker == line.speaker)
   }
+
+  // The text that's drawn has the lines and words that were counted.
+  expect caption.text("|").split('\n').map(line => Text(line))
+    == caption.lines.map(line => line.words.map(word => word.text).join("|"))
 
   said = words_in(caption)
   expect said.all(word => word.start - said[0].start <= limits.max_span)

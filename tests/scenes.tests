@@ -2,6 +2,7 @@
 // cuts far more often than random times would.
 
 import captions { Limits, Word }
+import random
 
 pub table Spelling | text: Str {
   empty            | ""
@@ -58,4 +59,40 @@ pub fn limits_of(settings: Settings) -> Limits {
     snap: 50ms * settings.snap,
     max_span: 500ms * settings.max_span,
   }
+}
+
+pub data Scene { words: List<Word>, cuts: List<Duration>, limits: Limits }
+
+// Generated lists are short and busy. This is 30 to 60 words at a natural pace, with limits near
+// the usual ones, so that it takes several full captions.
+pub fn long_scene(seed: u64) -> Scene {
+  var rng = random.new(seed), words = List<Word>(), start = 0s, speaker = 0
+  for _ in 0..30 + rng.below(31) {
+    if rng.below(20) == 0 { speaker += 1 }
+    if rng.below(12) == 0 { start += 10ms * rng.below(150) }
+
+    // Half of the words are plain ones, since much punctuation would keep the captions short.
+    spelling = if rng.below(2) == 0 {
+      Spelling.short
+    } else {
+      Spelling.all[rng.below(Spelling.all.size)]
+    }
+
+    length = 50ms * rng.below(10)
+    words.push(Word(spelling.text, start, start + length, "speaker {speaker % 2}"))
+    start += length
+  }
+
+  cuts = List.filled_by(rng.below(5), _ => 50ms * rng.below(300))
+  limits = if rng.below(2) == 0 {
+    Limits {}
+  } else {
+    Limits {
+      max_lines: 1 + rng.below(4),
+      line_width: 12 + rng.below(30),
+      max_span: 1s * (2 + rng.below(6)),
+    }
+  }
+
+  Scene { words, cuts, limits }
 }
