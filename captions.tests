@@ -62,6 +62,11 @@ test "with no punctuation, the break falls at a pause" {
   expect texts(words, Limits { line_width: 14, max_lines: 1 }) == ["aa bb", "cc dd ee ff"]
 }
 
+test "with no punctuation, a line breaks at a pause too" {
+  words = say("aa bb") + say("cc dd ee ff", from: 1s)
+  expect texts(words, Limits { line_width: 14 }) == ["aa bb\ncc dd ee ff"]
+}
+
 test "a caption isn't held through a long silence" {
   expect texts(say("and the winner is") + say("nobody", from: 4s))
     == ["and the winner is", "nobody"]

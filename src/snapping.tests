@@ -5,6 +5,14 @@ test "the nearest word moves onto a cut, from either side" {
   expect snapped_starts(say("a b c"), [610ms], 250ms) == [0s, 400ms, 610ms]
 }
 
+test "of two words that are as near and as good, the earlier moves" {
+  expect snapped_starts(say("x y z"), [600ms], 250ms) == [0s, 600ms, 800ms]
+}
+
+test "the first word is preferred to any other, since it always begins a caption" {
+  expect snapped_starts(say("Go. Now"), [240ms], 250ms) == [240ms, 400ms]
+}
+
 test "a word moves no further than the snap" {
   words = say("a b", from: 1s, pace: 1s)
   expect snapped_starts(words, [750ms, 2250ms], 250ms) == [750ms, 2250ms]
@@ -37,6 +45,12 @@ test "a word that's still being said doesn't overtake one that interrupts it" {
   expect snapped_starts(words, [1100ms], 250ms) == [1s, 1050ms]
 }
 
+test "a word can move up to a tick before the next" {
+  words = [Word("So", 1s, 2s), Word("no", 1050ms, 2s)]
+  expect snapped_starts(words, [1049ms], 250ms) == [1049ms, 1050ms]
+  expect snapped_starts(words, [1049001us], 250ms) == [1s, 1049001us]
+}
+
 test "of words that start together, only the first can move earlier, and the last later" {
   words = [Word("a", 1s, 2s), Word("b", 1s, 2s), Word("c", 1s, 2s)]
   expect snapped_starts(words, [900ms], 250ms) == [900ms, 1001ms, 1002ms]
@@ -51,4 +65,5 @@ test "two words don't move onto cuts that are less than a tick apart" {
 
 test "a word that two cuts pick moves to the later one" {
   expect snapped_starts(say("a", from: 1s), [950ms, 1200ms], 250ms) == [1200ms]
+  expect snapped_starts([Word("a", 1s, 1s)], [950ms, 1s], 250ms) == [1s]
 }
