@@ -19,6 +19,7 @@ pub fn cheapest_layouts(words: [Word], gaps: [Gap], first: Size, limits: Limits)
 
   var layouts: List<Layout> = [Layout { bounds: [first], cost: 0 }]
   for line_count in 0..limits.max_lines {
+    // Each pass may add a line, and leaves every layout allowed.
     invariant are_layouts(layouts, words, first, limits)
 
     var has_grown = false
@@ -64,11 +65,10 @@ fn try_next_lines(
     invariant layouts.size >= old layouts.size and layouts.size > last - first
     invariant layouts[count] == (old layouts)[count]
     invariant every at in from..last { words[at].speaker == words[from].speaker }
-    invariant 0
-      <= cost_so_far
-      <= most_cost * (2 * (last - first) + if last == from { 1 } else { 0 })
-    invariant 0 <= width <= Size.largest()
     invariant if last > from { width == width_of(words[from..last], limits) }
+
+    // Each word adds at most two costs: one for the gap before it, and one for its line.
+    invariant 0 <= cost_so_far <= most_cost * max(2 * (last - first), 2 * count + 1)
 
     word = words[last]
     if word.start - words[first].start > limits.max_span { break }

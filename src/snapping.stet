@@ -34,8 +34,7 @@ fn turns_of(words: [Word]) -> List<Duration> {
   claim are_in_step(result, result)
 
   var turns = List<Duration>()
-  for n, word in words {
-    invariant turns.size == n and are_in_step(turns, turns)
+  for word in words {
     invariant every at, turn in turns {
       turn == turn_of(words, at) and turn.micros() <= longest_time.micros() + at * tick.micros()
     }

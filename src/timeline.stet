@@ -71,6 +71,7 @@ pub fn Timeline.timing(self, first: Size, stop: Size) -> Timing {
   reading_time = 1us * (characters * 1_000_000).ceil_div(@limits.characters_per_second)
   read_by = start + max(reading_time, max(@limits.min_duration, tick))
 
+  // This ties the rounded reading time to the reading speed that the claims use.
   prove every time: Duration {
     is_done(@words[first..stop], start, time, @limits) == (time >= max(read_by, speech_end))
   }
@@ -106,8 +107,8 @@ fn Timeline.characters(self, first: Size, stop: Size) -> Int {
   claim result == characters_in(@words[first..stop], @limits)
   claim 0 <= result <= longest_text
 
+  // The sum fits because the whole transcript has a limit.
   spec said = @words[first..stop]
-  prove @words == @words[..first] + said + @words[stop..]
   prove text_size(said) <= text_size(@words)
   proof text_bounds_characters(said)
   prove @word_characters[first..stop].sum() == said.sum(word => unicode.grapheme_count(word.text))

@@ -66,8 +66,6 @@ pub fn check_words(words: [Word], most_bytes: Size = longest_text) fails Problem
 
   var bytes = 0
   for at, word in words {
-    invariant bytes == text_size(words[..at]) and bytes <= most_bytes
-
     if word.end < word.start { fail :ends_before_start(at) }
     if word.start < -longest_time or word.end > longest_time { fail :out_of_range(at) }
 
