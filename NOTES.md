@@ -5,6 +5,9 @@
   times are extended into silences. We extend the end alone, so that a caption gives nothing away.
 - **Which wins, a cut or the time to read?** We let a caption stay past a cut if it needs the time,
   since the spec's aim is captions that can be read.
+- **Which wins, a cut or showing a word as it's said?** A caption doesn't wait for a cut if its first
+  word would be over by then, or if a later word has started. It comes up with its word instead, and
+  may cross the cut just afterward. Any overlap with the word counts, however brief.
 - **What about crosstalk that's listed turn by turn,** so that a word starts before the one listed
   ahead of it? We refuse it and name the word, because it looks just like one wrong timestamp, which
   would drag later captions away from their speech. Words that only overlap are accepted.
@@ -18,8 +21,12 @@
 4. Two speakers never share a line.
 5. A caption is flagged as too fast exactly when it's over the reading speed.
 6. A caption is on screen while its words are said: it comes up with its first word, or on a cut
-   close to it, and stays until the last has ended or the next caption comes up.
+   close to it, and stays until the last has ended or the next caption comes up. No word is shown
+   only before it's said, or only after, unless it's over by its turn (see below).
 7. No caption is left too fast while there's silence after it that it could use.
+8. Once a caption has been said and read, and up for `min_duration`, it stays neither past a cut nor
+   more than `linger` after its words.
+9. No words, cuts or limits make it panic.
 
 ## Other rules
 - A word's *turn* is when it starts, or 1 ms after the turn of the word before it if that's later.

@@ -64,22 +64,38 @@ A day of talk (240,000 words) takes about a second. The time grows in step with 
 length, and faster than that with the number of words that one caption can hold.
 
 ## What's proved
-These hold of `break_words` for all words, cuts and limits, whenever it doesn't panic:
-- It comes to an end, and refuses a transcript only for the reasons above.
+These hold of `break_words` for all words, cuts and limits:
+- It never panics, it comes to an end, and it refuses a transcript only for the reasons above.
 - Every word appears exactly once, in order and unchanged.
 - Captions never overlap, and each is up for at least a millisecond.
 - No caption has too many lines, and two speakers never share a line.
 - No line is empty, and none is too wide unless it's one word, which is flagged.
-- A caption is flagged as too fast exactly when it's over the reading speed, with characters counted
-  by Stet's `unicode` library. A flagged caption has used all the time up to the next one.
-- A caption stays until its words have ended, or until the next one comes up.
-- A caption comes up no more than `snap` before its first word. If the transcript's words start at
-  least a millisecond apart, it also comes up no more than `snap` after it.
+- A caption's words all start within `max_span` of its first.
+- A caption is flagged as too fast exactly when it's over the reading speed. A flagged caption has
+  used all the time up to the next one.
+- A caption comes up on its first word's turn, or on a cut within `snap` of that word's start. It
+  waits for a cut only while that word is still being said.
+- Every word is on screen for some of the time that it's said, however briefly. The exception is a
+  word that's over by its turn, such as one that takes no time. Its caption is up by that turn, and
+  doesn't leave before the word starts.
+- Unless the next caption comes up first, a caption stays until it's done: its words have ended,
+  there has been time to read it, and `min_duration` has passed. It then stays until `linger` after
+  its words' end, or until a cut if that's sooner, and no longer.
+
+A word's *turn* is when it starts, or a millisecond after the turn of the word before it if that's
+later. So a tie delays only the words that it crowds, by a millisecond for each word in the crowd.
+
+The proofs assume that memory doesn't run out, and rely on the claims of Stet's own libraries.
+Characters are counted by its `unicode` library, and widths are taken as they're given. The proofs
+stop at the `Caption` values, and don't cover how their text is joined.
 
 ## What's only tested
-- That no other breaks cost less, by trying every way to break transcripts of up to seven words.
+- That no other breaks cost less. The search is compared with trying every way to break up to seven
+  words, and with a slow model on scenes of up to 60 words and four lines to a caption. All three
+  use the same costs.
 - That the breaks read well, on examples.
-- `min_duration`, `linger`, `max_span` and the handling of cuts, on examples and generated transcripts.
+- That a caption does move onto a nearby cut when it can, and which word moves, on examples.
+- That the order of the cuts doesn't matter, on generated transcripts.
+- Which `Problem` and which word a refusal names.
 - The `text()` methods, and the widths that `Word(…)` measures.
-- That it doesn't panic. Its indexes and sums are checked at run time, and it's tried on generated
-  widths, times and limits up to the ends of their ranges.
+- Its speed.
