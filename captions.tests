@@ -131,6 +131,24 @@ test "a caption doesn't wait for a cut that comes after its word" {
   expect captions.map(caption => (caption.start, caption.end)) == [(1s, 1800ms)]
 }
 
+// Ann's caption is followed by one of Bo's at `next`.
+fn first_caption(ann: [Word], next: Duration, cuts: [Duration]) -> (Duration, Duration, Bool) {
+  reply = "Well, you never asked, did you, in all the years that we lived in that house."
+  bo = say(reply, from: next, pace: 350ms, speaker: "Bo")
+  caption = break_words(ann + bo, cuts)[0]
+  (caption.start, caption.end, caption.is_too_fast)
+}
+
+test "a cut doesn't take the time that a caption needs to be read" {
+  ann = say("Nobody ever told me anything.", pace: 300ms, speaker: "Ann")
+  expect first_caption(ann, 1800ms, [each(240ms, 1600ms)]) == (0s, 1800ms, false)
+}
+
+test "a cut doesn't take a caption below the least duration" {
+  ann = say("No.", speaker: "Ann")
+  expect first_caption(ann, 850ms, [each(200ms, 600ms)]) == (0s, 850ms, false)
+}
+
 test "words that start together don't move any other caption" {
   words = [Word("Oh", 0s, 1s, "Ann"), Word("Ah", 0s, 1s, "Bo"), Word("Well.", 5s, 6s, "Ann")]
   captions = break_words(words, [], Limits { max_lines: 1 })
