@@ -83,6 +83,13 @@ pub fn break_words(
     }
   }
 
+  // A cut never takes time from a caption that's short of it.
+  claim if succeeds {
+    every at, caption in result {
+      has_its_time(caption, words, word_count(result[..at]), limits)
+    }
+  }
+
   transcript.check_words(words)
 
   timeline = Timeline(words, cuts, limits)
@@ -209,6 +216,16 @@ pub spec fn shows_each_word(caption: Caption, words: [Word], first: Int) -> Bool
     } else {
       caption.start <= turn_of(words, at) and words[at].start <= caption.end
     }
+  }
+}
+
+// A caption that's too fast or too brief has all the time from its first word to the next one's.
+pub spec fn has_its_time(caption: Caption, words: [Word], first: Int, limits: Limits) -> Bool {
+  stop = first + words_in(caption).size
+  if caption.is_too_fast or caption.end - caption.start < limits.min_duration {
+    0 <= first < stop < words.size
+      and caption.start <= turn_of(words, first)
+      and caption.end >= turn_of(words, stop)
   }
 }
 

@@ -50,7 +50,14 @@ fn expect_rules(words: [Word], cuts: [Duration], limits: Limits) {
     expect_best_end(caption, next_start, cuts, limits)
     expect caption.is_too_fast == is_over_speed(caption, caption.end, limits)
     if caption.is_too_fast { expect caption.end == next_start }
-    words_before += words_in(caption).size
+
+    // One that's short of time has lost none to a cut.
+    stop = words_before + words_in(caption).size
+    if caption.is_too_fast or caption.end - caption.start < limits.min_duration {
+      expect caption.start <= turns[words_before] and caption.end >= turns[stop]
+    }
+
+    words_before = stop
   }
 }
 
