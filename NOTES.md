@@ -4,7 +4,9 @@
 - **May a caption come up early, to borrow the silence before it?** The spec only says that display
   times are extended into silences. We extend the end alone, so that a caption gives nothing away.
 - **Which wins, a cut or the time to read?** We let a caption stay past a cut if it needs the time,
-  since the spec's aim is captions that can be read.
+  since the spec's aim is captions that can be read. For the same reason, a change of caption doesn't
+  move onto a cut if that takes time from one that's too fast, or briefer than `min_duration`. The
+  change then misses the cut by up to `snap`, which can look like a flash.
 - **Which wins, a cut or showing a word as it's said?** A caption doesn't wait for a cut if its first
   word would be over by then, or if a later word has started. It comes up with its word instead, and
   may cross the cut just afterward. Any overlap with the word counts, however brief.
@@ -23,7 +25,8 @@
 6. A caption is on screen while its words are said: it comes up with its first word, or on a cut
    close to it, and stays until the last has ended or the next caption comes up. No word is shown
    only before it's said, or only after, unless it's over by its turn (see below).
-7. No caption is left too fast while there's silence after it that it could use.
+7. No caption is left too fast while there's silence after it that it could use, and none that's
+   too fast or too brief has lost time to a cut.
 8. Once a caption has been said and read, and up for `min_duration`, it stays neither past a cut nor
    more than `linger` after its words.
 9. No words, cuts or limits make it panic.
@@ -39,5 +42,6 @@
 - Speakers are the same only if their names are exactly the same.
 - Of the two words on either side of a cut, the one that best begins a caption is moved onto it. It
   has to start within `snap` of the cut, not be over by then, and stay 1 ms from its neighbors. If
-  two cuts pick the same word, the later one gets it.
+  two cuts pick the same word, the later one gets it. It moves back if the caption that it would
+  shorten needs the time, and that caption doesn't count on the next one waiting for a cut.
 - The package isn't told where the video ends, so the last caption may run past it.

@@ -73,6 +73,8 @@ These hold of `break_words` for all words, cuts and limits:
 - A caption's words all start within `max_span` of its first.
 - A caption is flagged as too fast exactly when it's over the reading speed. A flagged caption has
   used all the time up to the next one.
+- A caption that's too fast, or briefer than `min_duration`, has lost no time to a cut. It's up from
+  its first word's turn until the turn of the word after its last.
 - A caption comes up on its first word's turn, or on a cut within `snap` of that word's start. It
   waits for a cut only while that word is still being said.
 - Every word is on screen for some of the time that it's said, however briefly. The exception is a
@@ -92,7 +94,8 @@ stop at the `Caption` values, and don't cover how their text is joined.
 ## What's only tested
 - That no other breaks cost less. The search is compared with trying every way to break up to seven
   words, and with a slow model on scenes of up to 60 words and four lines to a caption. All three
-  use the same costs.
+  use the same costs. Those are worked out with every word on its nearby cut, and charge for a cut
+  that a caption would then have to give up.
 - That the breaks read well, on examples.
 - That a caption does move onto a nearby cut when it can, and which word moves, on examples.
 - That the order of the cuts doesn't matter, on generated transcripts.

@@ -92,8 +92,9 @@ pub fn break_words(
 
   transcript.check_words(words)
 
-  timeline = Timeline(words, cuts, limits)
+  var timeline = Timeline(words, cuts, limits)
   layouts = search.cheapest_captions(timeline)
+  make_room(edit timeline, layouts)
 
   var captions = List<Caption>()
   for n, layout in layouts {
@@ -115,6 +116,7 @@ pub fn break_words(
       word_count(captions[..at]) == first
         and comes_up_on_time(caption, words, first, cuts, limits)
         and shows_each_word(caption, words, first)
+        and has_its_time(caption, words, first, limits)
     }
 
     invariant are_apart(captions)
@@ -128,8 +130,28 @@ pub fn break_words(
   captions
 }
 
+// Gives up the cuts that would leave a caption short of time.
+fn make_room(edit timeline: Timeline, layouts: [Layout]) {
+  proved require search.covers(layouts, timeline.words.size)
+  proved require every layout in layouts { search.is_caption(layout, timeline) }
+  claim timeline.words == old timeline.words and timeline.limits == old timeline.limits
+  claim timeline.cuts == old timeline.cuts
+  claim every layout in layouts { timeline.leaves_room(layout.first(), layout.stop()) }
+
+  for n, layout in layouts {
+    invariant timeline.words == old timeline.words and timeline.limits == old timeline.limits
+    invariant timeline.cuts == old timeline.cuts
+    invariant every done in layouts[..n] {
+      timeline.leaves_room(done.first(), done.stop()) and done.stop() <= layouts[n - 1].stop()
+    }
+
+    timeline.make_room(layout.first(), layout.stop())
+  }
+}
+
 fn caption_of(layout: Layout, timeline: Timeline) -> Caption {
   proved require search.is_caption(layout, timeline)
+  proved require timeline.leaves_room(layout.first(), layout.stop())
   claim words_in(result) == timeline.words[layout.first()..layout.stop()]
   claim has_good_lines(result, timeline.limits) and fits_span(result, timeline.limits)
   claim result.start == timeline.cues[layout.first()]
@@ -137,6 +159,7 @@ fn caption_of(layout: Layout, timeline: Timeline) -> Caption {
   claim leaves_on_time(result, timeline.cues.get(layout.stop()), timeline.cuts, timeline.limits)
   claim comes_up_on_time(result, timeline.words, layout.first(), timeline.cuts, timeline.limits)
   claim shows_each_word(result, timeline.words, layout.first())
+  claim has_its_time(result, timeline.words, layout.first(), timeline.limits)
 
   words = timeline.words
   limits = timeline.limits

@@ -131,11 +131,16 @@ test "a caption doesn't wait for a cut that comes after its word" {
   expect captions.map(caption => (caption.start, caption.end)) == [(1s, 1800ms)]
 }
 
-// Ann's caption is followed by one of Bo's at `next`.
-fn first_caption(ann: [Word], next: Duration, cuts: [Duration]) -> (Duration, Duration, Bool) {
+// Bo answers at `next`. With one line to a caption, he can't share Ann's.
+fn first_caption(
+  ann: [Word],
+  next: Duration,
+  cuts: [Duration],
+  max_lines: Positive = 1,
+) -> (Duration, Duration, Bool) {
   reply = "Well, you never asked, did you, in all the years that we lived in that house."
   bo = say(reply, from: next, pace: 350ms, speaker: "Bo")
-  caption = break_words(ann + bo, cuts)[0]
+  caption = break_words(ann + bo, cuts, Limits { max_lines })[0]
   (caption.start, caption.end, caption.is_too_fast)
 }
 
@@ -147,6 +152,19 @@ test "a cut doesn't take the time that a caption needs to be read" {
 test "a cut doesn't take a caption below the least duration" {
   ann = say("No.", speaker: "Ann")
   expect first_caption(ann, 850ms, [each(200ms, 600ms)]) == (0s, 850ms, false)
+}
+
+test "a caption that's short of time takes in more words, if it can then keep its cut" {
+  ann = say("Nobody ever told me anything.", pace: 300ms, speaker: "Ann")
+  expect first_caption(ann, 1800ms, [240ms], max_lines: 2) == (240ms, 3900ms, false)
+  expect first_caption(say("No.", speaker: "Ann"), 850ms, [200ms], max_lines: 2)
+    == (200ms, 2950ms, false)
+}
+
+test "a caption that's short of time keeps its other cut, if giving up the first is enough" {
+  ann = say("Nobody ever told me anything.", pace: 300ms, speaker: "Ann")
+  expect first_caption(ann, 2s, [200ms, 1800ms]) == (0s, 1800ms, false)
+  expect first_caption(ann, 2s, [94ms, 1800ms]) == (94ms, 1800ms, false)
 }
 
 test "words that start together don't move any other caption" {

@@ -24,7 +24,7 @@ pub fn snapped_starts(words: [Word], cuts: [Duration], snap: Interval) -> List<D
 }
 
 // A word's turn comes when it starts, but at least a tick after the turn of the word before it.
-fn turns_of(words: [Word]) -> List<Duration> {
+pub fn turns_of(words: [Word]) -> List<Duration> {
   proved require is_transcript(words)
   claim result.size == words.size and every at, turn in result { turn == turn_of(words, at) }
   claim every turn in result {

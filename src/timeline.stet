@@ -1,7 +1,7 @@
 // Decides when a run of words would be on screen as one caption, and whether it can be read there.
 
 import unicode
-import ./snapping { are_cues, snapped_starts, tick }
+import ./snapping { are_cues, snapped_starts, tick, turn_of, turns_of }
 import ./transcript { Interval, Limits, Word, is_transcript, longest_text, text_size }
 
 pub type Timeline {
@@ -10,11 +10,13 @@ pub type Timeline {
   // For each word, when a caption that begins with it comes up. Each is later than the one before,
   // even if words start together, so captions can't overlap wherever the breaks fall.
   pub readonly cues: List<Duration>,
-  pub readonly cuts: List<Duration>,  // These are in order, with no repeats.
+  pub readonly turns: List<Duration>,  // These are the cues as they'd be with no cuts.
+  pub readonly cuts: List<Duration>,   // These are in order, with no repeats.
   word_characters: List<Size>,
 }
   claim is_transcript(@words)
   claim @cues.size == @words.size and are_cues(@cues, @words, @cuts, @limits.snap)
+  claim @turns.size == @words.size and every at, turn in @turns { turn == turn_of(@words, at) }
   claim @cuts.is_sorted()
   claim @word_characters.size == @words.size
     and every at, word in @words { @word_characters[at] == unicode.grapheme_count(word.text) }
@@ -27,13 +29,18 @@ pub data Timing {
   characters: Int,
   reading_time: Interval,
   cuts_crossed: Int,
+  // How many of its two ends are on cuts that take time it needs. It would cross those as well.
+  cuts_in_the_way: Int = 0,
 }
 
 pub fn Timing.duration(self) -> Duration { @end - @start }
 pub fn Timing.is_too_fast(self) -> Bool { @duration() < @reading_time }
 
 pub spec fn Timing.is_valid(self) -> Bool {
-  @start < @end and 0 <= @characters <= longest_text and 0 <= @cuts_crossed <= Size.max_items()
+  @start < @end
+    and 0 <= @characters <= longest_text
+    and 0 <= @cuts_crossed <= Size.max_items()
+    and 0 <= @cuts_in_the_way <= 2
 }
 
 pub fn Timeline.new(words: [Word], cuts: [Duration], limits: Limits) -> Timeline {
@@ -48,6 +55,7 @@ pub fn Timeline.new(words: [Word], cuts: [Duration], limits: Limits) -> Timeline
     words,
     limits,
     cues: snapped_starts(words, sorted_cuts, limits.snap),
+    turns: turns_of(words),
     cuts: sorted_cuts,
     word_characters: words.map(word => Size(unicode.grapheme_count(word.text))),
   }
@@ -68,7 +76,7 @@ pub fn Timeline.timing(self, first: Size, stop: Size) -> Timing {
   start = @cues[first]
   speech_end = latest_end(@words[first..stop])
   characters = @characters(first, stop)
-  reading_time = 1us * (characters * 1_000_000).ceil_div(@limits.characters_per_second)
+  reading_time = time_to_read(characters, @limits)
   read_by = start + max(reading_time, max(@limits.min_duration, tick))
 
   // This ties the rounded reading time to the reading speed that the claims use.
@@ -82,7 +90,52 @@ pub fn Timeline.timing(self, first: Size, stop: Size) -> Timing {
   if @cues.get(stop) is some(next) { end = min(end, next) }
 
   cuts_crossed = @cuts_before(end) - @cuts.partition_point(cut => cut <= start)
-  Timing { start, end, characters, reading_time, cuts_crossed }
+
+  var cuts_in_the_way = 0
+  if @is_cramped(first, stop, reading_time) {
+    if start > @turns[first] { cuts_in_the_way += 1 }
+    if @cues[stop] < @turns[stop] { cuts_in_the_way += 1 }
+  }
+
+  Timing { start, end, characters, reading_time, cuts_crossed, cuts_in_the_way }
+}
+
+// Takes a caption's start, and then the next one's, back off its cut if being there leaves this
+// caption short of time. Call it for each caption in order, once the breaks are chosen.
+pub fn Timeline.make_room(edit self, first: Size, stop: Size) {
+  require first < stop <= @cues.size
+  claim @words == old @words and @limits == old @limits and @cuts == old @cuts
+  claim @leaves_room(first, stop)
+
+  // The captions before it keep their room.
+  claim @turns == old @turns and @cues[..first] == (old @cues)[..first]
+  claim @cues[first] == (old @cues)[first] or @turns[first] == @cues[first] < (old @cues)[first]
+
+  reading_time = time_to_read(@characters(first, stop), @limits)
+  if @is_cramped(first, stop, reading_time) { @cues[first] = min(@cues[first], @turns[first]) }
+  if @is_cramped(first, stop, reading_time) { @cues[stop] = max(@cues[stop], @turns[stop]) }
+}
+
+// It doesn't count on the next caption waiting for a cut, since that one may need the time itself.
+fn Timeline.is_cramped(self, first: Size, stop: Size, reading_time: Duration) -> Bool {
+  require first < stop <= @cues.size
+
+  needed = max(reading_time, @limits.min_duration)
+  stop < @cues.size and min(@cues[stop], @turns[stop]) < @cues[first] + needed
+}
+
+// Whether a caption of these words has the time that it needs, or at least loses none to a cut.
+pub spec fn Timeline.leaves_room(self, first: Int, stop: Int) -> Bool {
+  0 <= first < stop <= @cues.size
+    and if stop < @cues.size {
+      room = min(@cues[stop], @turns[stop]) - @cues[first]
+      (room >= @limits.min_duration and not is_over_speed(@words[first..stop], room, @limits))
+        or (@cues[first] <= @turns[first] and @cues[stop] >= @turns[stop])
+    }
+}
+
+fn time_to_read(characters: Int, limits: Limits) -> Duration {
+  1us * (characters * 1_000_000).ceil_div(limits.characters_per_second)
 }
 
 // Words may overlap, so the last one isn't always the last to end.

@@ -80,3 +80,15 @@ test "a caption stays past a cut while it's said or read" {
   expect ending(say("123456789 1234567890"), [1s]) == (2s, 1)
   expect ending(say("a"), [500ms]) == (900ms, 1)
 }
+
+// The first caption has a second, and needs 800 ms.
+fn cuts_in_the_way(cuts: [Duration]) -> Int {
+  Timeline(say("first second", pace: 1s), cuts, Limits {}).timing(0, 1).cuts_in_the_way
+}
+
+test "a cut is in the way only if it takes time that the caption needs" {
+  expect cuts_in_the_way([each(200ms, 800ms)]) == 0
+  expect cuts_in_the_way([each(201ms, 799ms)]) == 1
+  expect cuts_in_the_way([150ms, 850ms]) == 2
+  expect cuts_in_the_way([-100ms, 750ms]) == 0
+}
