@@ -32,3 +32,7 @@ test "a problem says which word to look at" {
   expect "{Problem.has_line_break(3)}" == "the word at index 3 has a line break in it"
   expect "{Problem.too_long(3)}" == "the word at index 3 takes the transcript past 30 GB of text"
 }
+
+test "a word that holds a line separator or a vertical tab is refused" {
+  expect check_words([Word(each("a\u{2028}b", "a\u{b}b"), 0s, 1s)]) fails :has_line_break(0)
+}
