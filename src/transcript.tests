@@ -1,3 +1,5 @@
+import unicode
+
 test "a word's width is measured in columns" {
   expect Word("café", 0s, 1s).width == 4
   expect Word("字幕", 0s, 1s).width == 4
@@ -35,4 +37,22 @@ test "a problem says which word to look at" {
 
 test "a word that holds a line separator or a vertical tab is refused" {
   expect check_words([Word(each("a\u{2028}b", "a\u{b}b"), 0s, 1s)]) fails :has_line_break(0)
+}
+
+test "of all characters, just those that Unicode says end a line are refused" {
+  for code in 0..=0x10ffff {
+    c = Char.of(u32(code)) else continue
+    ends_line = match unicode.category(c) {
+      :line_separator | :paragraph_separator => true
+      :control => c != '\t' and unicode.trim("{c}").is_empty()
+      else => false
+    }
+
+    words = [Word("a{c}b", 0s, 1s)]
+    if ends_line {
+      expect check_words(words) fails :has_line_break(0)
+    } else {
+      expect check_words(words) succeeds
+    }
+  }
 }
