@@ -49,8 +49,9 @@ Words come in order of their start times, and may overlap. Cuts come in any orde
 | `max_span` | 6s | A caption's words all start within this time of its first |
 
 `break_words` fails with a `Problem` that gives a word's index if that word ends before it starts,
-starts before the one ahead of it, holds a line feed or a carriage return, is timed over 1,000 years
-from zero, or takes the transcript past 30 GB of text, counting a space after each word.
+starts before the one ahead of it, holds a line break, is timed over 1,000 years from zero, or takes
+the transcript past 30 GB of text, counting a space after each word. A line break is any of Unicode's
+seven: LF, VT, FF, CR, U+0085, U+2028 and U+2029.
 
 ## What comes out
 A `Caption` has a `start`, an `end` and `lines`, and each `Line` has its `speaker` and its `words`.
@@ -99,6 +100,6 @@ stop at the `Caption` values, and don't cover how their text is joined.
 - That the breaks read well, on examples.
 - That a caption does move onto a nearby cut when it can, and which word moves, on examples.
 - That the order of the cuts doesn't matter, on generated transcripts.
-- Which `Problem` and which word a refusal names.
+- Which `Problem` and which word a refusal names, and which characters count as line breaks.
 - The `text()` methods, and the widths that `Word(…)` measures.
 - Its speed.

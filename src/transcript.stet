@@ -73,11 +73,16 @@ pub fn check_words(words: [Word], most_bytes: Size = longest_text) fails Problem
     if at > 0 and word.start < words[at - 1].start { fail :out_of_order(at) }
 
     // Such a word would be drawn as more lines than were counted.
-    if word.text.has('\n') or word.text.has('\r') { fail :has_line_break(at) }
+    if word.text.chars.any(ends_line) { fail :has_line_break(at) }
 
     bytes += word.text.size + 1
     if bytes > most_bytes { fail :too_long(at) }
   }
+}
+
+// These are the characters that Unicode says always end a line.
+fn ends_line(c: Char) -> Bool {
+  c is '\n' | '\u{b}' | '\u{c}' | '\r' | '\u{85}' | '\u{2028}' | '\u{2029}'
 }
 
 pub spec fn is_transcript(words: [Word]) -> Bool {
@@ -89,8 +94,6 @@ pub spec fn text_size(words: [Word]) -> Int { words.sum(word => word.text.size +
 
 pub spec fn are_good_words(words: [Word]) -> Bool {
   (every word in words {
-    -longest_time <= word.start <= word.end <= longest_time
-      and not word.text.has('\n')
-      and not word.text.has('\r')
+    -longest_time <= word.start <= word.end <= longest_time and not word.text.chars.any(ends_line)
   }) and every at in 1..words.size { words[at - 1].start <= words[at].start }
 }

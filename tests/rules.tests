@@ -23,13 +23,18 @@ test "the rules hold for any widths, times and limits" (
 ) {
   thousand_years = 24h * 365_000
   words = wild.map(word => Word {
-    text: word.text.replace("\n", "").replace("\r", ""),
+    text: without_line_breaks(word.text),
     start: min(word.start, word.end).clamp(-thousand_years, thousand_years),
     end: max(word.start, word.end).clamp(-thousand_years, thousand_years),
     width: word.width,
   })
 
   expect_rules(words.sorted_by(word => word.start), cuts, limits)
+}
+
+fn without_line_breaks(text: Str) -> Text {
+  breaks = "\n\u{b}\u{c}\r\u{85}\u{2028}\u{2029}".char_list()
+  unicode.split_where(text, c => breaks.has(c)).join("")
 }
 
 test "the order of the cuts doesn't matter" (script: List<Said>, cuts: List<u8>) {
