@@ -77,6 +77,11 @@ test "a title stays with its name" {
     == ["We asked Dr. Lee\nto come by"]
 }
 
+test "a title stays with its name after a quotation mark, and in capitals" {
+  text = each("She said \"Dr. Lee is here now\" to me.", "WE ASKED DR. LEE TO COME BY THE HOUSE.")
+  expect texts(say(text)) == [text]
+}
+
 test "speakers who have time get a caption each" {
   words = say("Is there any tea?", speaker: "Ann") + say("Not a drop.", from: 1600ms, speaker: "Bo")
   expect texts(words) == ["Is there any tea?", "Not a drop."]
