@@ -29,3 +29,27 @@ test between {
 test "a new speaker outranks any punctuation" {
   expect boundary_between(Word("Dr.", 0s, 1s, "Ann"), Word("Lee", 1s, 2s, "Bo")) == :new_speaker
 }
+
+// Every word that the module knows, and some that it doesn't.
+fn spellings() -> List<Text> {
+  titles + lead_ins.keys() + openers.keys() + ["cat", "well,", "over.", "quoi?", "です。"]
+}
+
+const opening_marks: List<Text> = [
+  "\"", "'", "“", "‘", "„", "«", "(", "[", "「", "¿", "-", "—", "(\"",
+]
+
+test "the marks that open a word don't change the boundary after it" {
+  next = each("Lee", "and")
+  for spelling in spellings() {
+    for mark in opening_marks {
+      expect between(mark + spelling, next) == between(spelling, next)
+    }
+  }
+}
+
+test "a word keeps its boundary in a transcript that's all capitals" {
+  for spelling in spellings() {
+    expect between(spelling.upper_ascii(), "LEE") == between(spelling, "Lee")
+  }
+}
