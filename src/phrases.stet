@@ -31,7 +31,8 @@ pub fn boundary_between(before: Word, after: Word) -> Boundary {
 
   spelling = unicode.trim(before.text)
   next = unicode.trim(after.text)
-  if titles.any(title => title == spelling) or next.chars.all(is_trailing_mark) { return :attached }
+  (_, bare) = unicode.split_prefix_where(spelling, unicode.is_punctuation_or_symbol)
+  if is_title(bare, next) or next.chars.all(is_trailing_mark) { return :attached }
 
   (rest, _) = unicode.split_suffix_where(spelling, is_quote_or_closer)
   last = rest.chars.last() else return :mid_phrase
@@ -43,9 +44,16 @@ pub fn boundary_between(before: Word, after: Word) -> Boundary {
 
   if is_clause_mark(last) or rest.ends_with("--") { return :clause_end }
 
-  lowered = spelling.lower_ascii()
+  lowered = bare.lower_ascii()
   if lead_ins.has(lowered) or openers.has(lowered) { return :after_lead_in }
   if openers.has(next.lower_ascii()) { :before_opener } else { :mid_phrase }
+}
+
+// "MS." can end a sentence, so a title in capitals counts only if the name is in capitals too.
+fn is_title(spelling: Str, name: Str) -> Bool {
+  title = titles.first_where(each => each.equals_no_case_ascii(spelling)) else return false
+  spelling == title
+    or (spelling == title.upper_ascii() and name.size > 1 and name == name.upper_ascii())
 }
 
 fn is_sentence_mark(c: Char) -> Bool {

@@ -22,6 +22,9 @@ test between {
   "vorbei.“", "Dann" => :sentence_end
   "です。」", "次"   => :sentence_end
   "Dr.", "Lee"       => :attached
+  "MS.", "Then"      => :sentence_end
+  "MS.", "I"         => :sentence_end
+  "ms.", "Then"      => :sentence_end
   "quoi", "?"        => :attached
   "fini.", "»"       => :attached
 }
