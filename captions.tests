@@ -57,6 +57,22 @@ test "a caption ends with its sentence, though more words would fit" {
   ]
 }
 
+test "a sentence still ends a caption if its closing quotation mark is set apart" {
+  words = say("« C'est fini. » Nous avons marché longtemps le long de la côte sans rien trouver.")
+  expect texts(words)[0] == "« C'est fini. »"
+}
+
+test "a sentence still ends a caption if a blank word follows it" {
+  rest = say("We walked for miles along the shore and found nothing at all.", from: 2400ms)
+  words = say("The tide was out that day.") + [Word("", 2400ms, 2400ms)] + rest
+  expect texts(words)[0] == "The tide was out that day. "
+}
+
+test "a line doesn't end with an opening mark that's set apart" {
+  lines = texts(say("Il répète le mot « liberté » sans fin."), Limits { line_width: 24 })
+  expect lines.all(text => not text.contains("«\n") and not text.ends_with("«"))
+}
+
 test "with no punctuation, the break falls at a pause" {
   words = say("aa bb") + say("cc dd ee ff", from: 1200ms)
   expect texts(words, Limits { line_width: 14, max_lines: 1 }) == ["aa bb", "cc dd ee ff"]
