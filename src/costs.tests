@@ -13,3 +13,52 @@ test "a cut that a caption would have to give up costs as much as one that it cr
 test "two captions share a shortage of time, so that neither is very rushed" {
   expect 2 * cost_if_shown_for(1400ms) < cost_if_shown_for(1900ms) + cost_if_shown_for(900ms)
 }
+
+table Stem | text: Str {
+  plain    | "cat"
+  name     | "Lee"
+  article  | "the"
+  opener   | "and"
+  title    | "Dr"
+}
+
+table Opening | text: Str {
+  guillemet   | "«"
+  quote       | "“"
+  corner      | "「"
+  round       | "("
+  question    | "¿"
+}
+
+table Closing | text: Str {
+  guillemet   | "»"
+  quote       | "”"
+  corner      | "」"
+  round       | ")"
+  period      | "."
+  question    | "?"
+  comma       | ","
+  empty       | ""
+  space       | " "
+}
+
+data Marked { openings: List<Opening>, stem: Stem, closings: List<Closing>, is_guest: Bool }
+
+test "setting a word's marks apart only adds gaps that hold together" (script: List<Marked>) {
+  var whole = List<Word>(), apart = List<Word>(), last_pieces = Set<Int>()
+  for word in script {
+    speaker = if word.is_guest { "guest" } else { "host" }
+    pieces =
+      word.openings.map(mark => mark.text) + [word.stem.text] + word.closings.map(mark => mark.text)
+    whole.push(Word(pieces.map(piece => piece.trim()).join(""), 0s, 0s, speaker))
+    for piece in pieces { apart.push(Word(piece, 0s, 0s, speaker)) }
+    last_pieces.add(apart.size - 1)
+  }
+
+  var between_words = List<Gap>()
+  for at, gap in gaps_after(apart) {
+    if last_pieces.has(at) { between_words.push(gap) } else { expect gap == gap_at(:attached) }
+  }
+
+  expect between_words == gaps_after(whole)
+}
