@@ -58,8 +58,9 @@ A `Caption` has a `start`, an `end` and `lines`, and each `Line` has its `speake
 Both have `text()`. `is_too_fast` flags a caption that's over the reading speed, and `is_too_wide`
 flags one with a word that's wider than a line. Words are never dropped, split or changed.
 
-Punctuation is read in several scripts. Only English gets help from its words, such as keeping "the"
-or "Dr." with what follows. The weights of all the preferences are in src/costs.stet.
+Punctuation is read in several scripts, and a mark may be a word of its own. Only English gets help
+from its words, such as keeping "the" or "Dr." with what follows. The weights of all the preferences
+are in src/costs.stet.
 
 A day of talk (240,000 words) takes about a second. The time grows in step with the transcript's
 length, and faster than that with the number of words that one caption can hold.

@@ -69,8 +69,8 @@ test "a sentence still ends a caption if a blank word follows it" {
 }
 
 test "a line doesn't end with an opening mark that's set apart" {
-  lines = texts(say("Il répète le mot « liberté » sans fin."), Limits { line_width: 24 })
-  expect lines.all(text => not text.contains("«\n") and not text.ends_with("«"))
+  expect texts(say("Il répète le mot « liberté » sans fin."), Limits { line_width: 24 })
+    == ["Il répète le mot\n« liberté » sans fin."]
 }
 
 test "with no punctuation, the break falls at a pause" {

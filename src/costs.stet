@@ -1,7 +1,7 @@
 // The package's taste. Every preference is a cost on one scale, and the search finds the captions
 // with the lowest total. No rule depends on these numbers, so they can be tuned freely.
 
-import ./phrases { Boundary, boundary_between }
+import ./phrases { Boundary, boundary_before }
 import ./timeline { Timing }
 import ./transcript { Limits, Word }
 
@@ -70,13 +70,13 @@ pub fn gaps_after(words: [Word]) -> List<Gap> {
   claim result.size == words.size
 
   List.filled_by(words.size, at => match words.get(at + 1) {
-    some(next) => gap_between(words[at], next)
+    some(next) => gap_between(words[at], next, boundary_before(words, at + 1))
     none => Gap { no_break: 0, line_break: 0, caption_break: 0 }
   })
 }
 
-fn gap_between(before: Word, after: Word) -> Gap {
-  gap = gap_at(boundary_between(before, after))
+fn gap_between(before: Word, after: Word, boundary: Boundary) -> Gap {
+  gap = gap_at(boundary)
   pause_ms = max((after.start - before.end).ms(), 0)
   short_of_full = max(full_pause_ms - pause_ms, 0)
 

@@ -26,13 +26,43 @@ const openers: Set<Text> = Set.of([
   "at", "for", "from", "in", "into", "to", "with",
 ])
 
-pub fn boundary_between(before: Word, after: Word) -> Boundary {
-  if before.speaker != after.speaker { return :new_speaker }
+// The boundary just before words[at]. The first word has a new speaker.
+pub fn boundary_before(words: [Word], at: Size) -> Boundary {
+  require at < words.size
 
-  spelling = unicode.trim(before.text)
-  next = unicode.trim(after.text)
+  if is_new_speaker(words, at) { return :new_speaker }
+  if is_trailing(words, at) { return :attached }
+
+  var before = at - 1
+  while is_trailing(words, before) { before -= 1 }
+  boundary_between(spelling_at(words, before), spelling_at(words, at))
+}
+
+fn is_new_speaker(words: [Word], at: Size) -> Bool {
+  at == 0 or words[at - 1].speaker != words[at].speaker
+}
+
+// Whether words[at] is only a blank, or marks that are set apart from the word before it.
+fn is_trailing(words: [Word], at: Size) -> Bool {
+  not is_new_speaker(words, at) and unicode.trim(words[at].text).chars.all(is_trailing_mark)
+}
+
+// A word's text, with any marks that trail it joined on.
+fn spelling_at(words: [Word], at: Size) -> Text {
+  var spelling = Text(unicode.trim(words[at].text))
+  for next in at + 1..words.size {
+    if not is_trailing(words, next) { break }
+    spelling.add(unicode.trim(words[next].text))
+  }
+
+  spelling
+}
+
+fn boundary_between(spelling: Str, next: Str) -> Boundary {
+  if not spelling.is_empty() and spelling.chars.all(is_opening_mark) { return :attached }
+
   (_, bare) = unicode.split_prefix_where(spelling, unicode.is_punctuation_or_symbol)
-  if is_title(bare, next) or next.chars.all(is_trailing_mark) { return :attached }
+  if is_title(bare, next) { return :attached }
 
   (rest, _) = unicode.split_suffix_where(spelling, is_quote_or_closer)
   last = rest.chars.last() else return :mid_phrase
@@ -68,6 +98,10 @@ fn is_clause_mark(c: Char) -> Bool {
 fn is_quote_or_closer(c: Char) -> Bool {
   c is '"' | '\''
     or unicode.category(c) is :initial_punctuation | :final_punctuation | :close_punctuation
+}
+
+fn is_opening_mark(c: Char) -> Bool {
+  c is '¿' | '¡' or unicode.category(c) is :initial_punctuation | :open_punctuation
 }
 
 fn is_trailing_mark(c: Char) -> Bool {

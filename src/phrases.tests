@@ -1,5 +1,5 @@
 fn between(before: Str, after: Str) -> Boundary {
-  boundary_between(Word(before, 0s, 1s), Word(after, 1s, 2s))
+  boundary_before([Word(before, 0s, 1s), Word(after, 1s, 2s)], 1)
 }
 
 test between {
@@ -30,7 +30,18 @@ test between {
 }
 
 test "a new speaker outranks any punctuation" {
-  expect boundary_between(Word("Dr.", 0s, 1s, "Ann"), Word("Lee", 1s, 2s, "Bo")) == :new_speaker
+  expect boundary_before([Word("Dr.", 0s, 1s, "Ann"), Word("Lee", 1s, 2s, "Bo")], 1) == :new_speaker
+}
+
+test "a word is read with its marks, on either side of a boundary" {
+  words = ["asked", "for", ".", "»", "Then"].map(text => Word(text, 0s, 0s))
+  expect [1, 2, 3, 4].map(at => boundary_before(words, at))
+    == [:mid_phrase, :attached, :attached, :sentence_end]
+}
+
+test "a mark isn't read as part of another speaker's word" {
+  words = [Word("over.", 0s, 1s, "Ann"), Word(")", 1s, 1s, "Bo"), Word("Then", 1s, 2s, "Bo")]
+  expect boundary_before(words, 2) == :mid_phrase
 }
 
 // Every word that the module knows, and some that it doesn't.

@@ -1,7 +1,7 @@
 // Decides when a caption would come up, for each word that it could begin with. A caption that
 // changes just before or after a cut seems to flash, so it changes on the cut.
 
-import ./phrases { Boundary, boundary_between }
+import ./phrases { boundary_before }
 import ./transcript { Interval, Word, is_transcript, longest_time }
 
 // The step of the usual caption formats. A caption that's shown for less would vanish from them.
@@ -69,13 +69,7 @@ fn word_to_snap(
     if not can_come_up_on(words[at], cut, snap) { continue }
     if not (has_room(turns, at, cut) and has_room(starts, at, cut)) { continue }
 
-    boundary = if at == 0 {
-      Boundary.new_speaker
-    } else {
-      boundary_between(words[at - 1], words[at])
-    }
-
-    rank = (Int(boundary), -(words[at].start - cut).abs())
+    rank = (Int(boundary_before(words, at)), -(words[at].start - cut).abs())
     if best is none or rank > best_rank { (best, best_rank) = (at, rank) }
   }
 
