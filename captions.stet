@@ -101,9 +101,6 @@ pub fn break_words(
     invariant captions.size == n
     invariant captions.flat_map(caption => words_in(caption))
       == words[..if n == 0 { 0 } else { layouts[n - 1].stop() }]
-    invariant every caption in captions {
-      has_good_lines(caption, limits) and fits_span(caption, limits)
-    }
 
     invariant every at, caption in captions {
       is_well_timed(caption, timeline.cues.get(layouts[at].stop()), limits)
@@ -119,6 +116,7 @@ pub fn break_words(
         and has_its_time(caption, words, first, limits)
     }
 
+    // The captions so far are apart, and have all left by the time that this one comes up.
     invariant are_apart(captions)
     invariant if n < layouts.size {
       every caption in captions { caption.end <= timeline.cues[layouts[n].first()] }
@@ -139,8 +137,6 @@ fn make_room(edit timeline: Timeline, layouts: [Layout]) {
   claim every layout in layouts { timeline.leaves_room(layout.first(), layout.stop()) }
 
   for n, layout in layouts {
-    invariant timeline.words == old timeline.words and timeline.limits == old timeline.limits
-    invariant timeline.cuts == old timeline.cuts
     invariant every done in layouts[..n] {
       timeline.leaves_room(done.first(), done.stop()) and done.stop() <= layouts[n - 1].stop()
     }

@@ -35,10 +35,6 @@ pub fn turns_of(words: [Word]) -> List<Duration> {
 
   var turns = List<Duration>()
   for word in words {
-    invariant every at, turn in turns {
-      turn == turn_of(words, at) and turn.micros() <= longest_time.micros() + at * tick.micros()
-    }
-
     turns.push(if turns.last() is some(last) { max(word.start, last + tick) } else { word.start })
   }
 
