@@ -13,6 +13,19 @@
 - **What about crosstalk that's listed turn by turn,** so that a word starts before the one listed
   ahead of it? We refuse it and name the word, because it looks just like one wrong timestamp, which
   would drag later captions away from their speech. Words that only overlap are accepted.
+- **Should a flag be avoided at any price?** We weigh reading speed against the other aims, so a
+  caption can be flagged though uglier breaks would have avoided it. In the day-long script, that's
+  about half of the flags. With `min_duration: 0s`, the first of two speakers who start together can
+  even get a caption of 1 ms, though a second line would have shown both.
+- **What about words that start together and don't fit in one caption,** such as three speakers at
+  once, or a long sentence whose words all carry the sentence's times? Every caption but the last is
+  up for 1 ms a word, which is too brief to see, and is flagged as too fast. Sharing the time out
+  would show them all, but would put captions up later than their words.
+- **Should a caption that's briefer than `min_duration` be flagged?** The spec only flags reading
+  speed, so "I" can be up for 70 ms with no flag.
+- **Does the period of an initial or an abbreviation end a sentence?** Before a capital we take it
+  that it does, except after Mr., Mrs., Ms., Dr. and Prof., since it may really be the end. So a
+  caption is likely to break inside "J. K. Rowling", "St. Louis" or "U.S. Army".
 - **Is reading speed measured in widths or in characters?** We count characters, as caption
   standards do, so that widths can be pixels.
 
@@ -34,10 +47,10 @@
 ## Other rules
 - A word's *turn* is when it starts, or 1 ms after the turn of the word before it if that's later.
   Rule 6 goes by turns, so words that start together come up 1 ms apart if they fall in different
-  captions. Such a caption can be too brief to see, and is then flagged as too fast.
-- A caption that's shown for less than `min_duration` isn't flagged unless it's over the reading speed.
-- The reading speed is weighed against the other aims, so a caption can be flagged even though some
-  uglier breaks would have avoided it.
+  captions.
+- A title in capitals, such as "DR.", counts as one only if the word after it is in capitals too.
+- A word that's blank, or only a closing mark, is kept with the word before it. One that's only an
+  opening mark is kept with the word after it. « and “ are taken to open, and » and ” to close.
 - A line break inside a caption counts as one character to read, as a space does.
 - Speakers are the same only if their names are exactly the same.
 - Of the two words on either side of a cut, the one that best begins a caption is moved onto it. It

@@ -63,15 +63,17 @@ from its words, such as keeping "the" or "Dr." with what follows. The weights of
 are in src/costs.stet.
 
 A day of talk (240,000 words) takes about a second. The time grows in step with the transcript's
-length, and faster than that with the number of words that one caption can hold.
+length, and with the square of the number of words that one caption can hold. So keep either
+`max_lines` or `max_span` small: with neither limit, 2,000 words take about seven seconds.
 
 ## What's proved
 These hold of `break_words` for all words, cuts and limits:
 - It never panics, it comes to an end, and it refuses a transcript only for the reasons above.
 - Every word appears exactly once, in order and unchanged.
-- Captions never overlap, and each is up for at least a millisecond.
+- Captions never overlap, and each is up for at least a millisecond. That can be too brief to see.
 - No caption has too many lines, and two speakers never share a line.
-- No line is empty, and none is too wide unless it's one word, which is flagged.
+- Every line has a word, though it may be a blank one that you gave. No line is too wide unless it's
+  one word, which is flagged.
 - A caption's words all start within `max_span` of its first.
 - A caption is flagged as too fast exactly when it's over the reading speed. A flagged caption has
   used all the time up to the next one.
@@ -98,7 +100,8 @@ stop at the `Caption` values, and don't cover how their text is joined.
   words, and with a slow model on scenes of up to 60 words and four lines to a caption. All three
   use the same costs. Those are worked out with every word on its nearby cut, and charge for a cut
   that a caption would then have to give up.
-- That the breaks read well, on examples.
+- That the breaks read well, on examples. Nothing that's proved says that a flag couldn't have been
+  avoided by other breaks, and some could.
 - That a caption does move onto a nearby cut when it can, and which word moves, on examples.
 - That the order of the cuts doesn't matter, on generated transcripts.
 - Which `Problem` and which word a refusal names, and which characters count as line breaks.
