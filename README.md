@@ -2,7 +2,7 @@
 
 A Stet package that cuts a timed transcript into captions. It chooses caption breaks and line breaks
 together, favoring punctuation, pauses, even lines and changes of speaker or scene. It extends each
-caption into the silence after it, and flags those that are still too fast to read.
+caption into the silence after it, and flags those that are still too fast or too brief.
 
 Add it to a project with `stet add PATH/TO/THIS/FOLDER video/captions`.
 
@@ -21,8 +21,9 @@ fn main() {
   ]
 
   for caption in captions.break_words(words, cuts: [1250ms], limits: Limits { line_width: 32 }) {
-    flag = if caption.is_too_fast { " (too fast)" } else { "" }
-    Console.print("{caption.start} to {caption.end}{flag}: {caption.text()}")
+    fast = if caption.is_too_fast { " (too fast)" } else { "" }
+    brief = if caption.is_too_brief { " (too brief)" } else { "" }
+    Console.print("{caption.start} to {caption.end}{fast}{brief}: {caption.text()}")
   }
 }
 ```
@@ -55,8 +56,9 @@ seven: LF, VT, FF, CR, U+0085, U+2028 and U+2029.
 
 ## What comes out
 A `Caption` has a `start`, an `end` and `lines`, and each `Line` has its `speaker` and its `words`.
-Both have `text()`. `is_too_fast` flags a caption that's over the reading speed, and `is_too_wide`
-flags one with a word that's wider than a line. Words are never dropped, split or changed.
+Both have `text()`. `is_too_fast` flags a caption that's over the reading speed, `is_too_brief` one
+that's up for less than `min_duration`, and `is_too_wide` one with a word that's wider than a line.
+Words are never dropped, split or changed.
 
 Punctuation is read in several scripts, and a mark may be a word of its own. Only English gets help
 from its words, such as keeping "the" or "Dr." with what follows. The weights of all the preferences
@@ -75,10 +77,11 @@ These hold of `break_words` for all words, cuts and limits:
 - Every line has a word, though it may be a blank one that you gave. No line is too wide unless it's
   one word, which is flagged.
 - A caption's words all start within `max_span` of its first.
-- A caption is flagged as too fast exactly when it's over the reading speed. A flagged caption has
-  used all the time up to the next one.
-- A caption that's too fast, or briefer than `min_duration`, has lost no time to a cut. It's up from
-  its first word's turn until the turn of the word after its last.
+- A caption is flagged as too fast exactly when it's over the reading speed, and as too brief
+  exactly when it's up for less than `min_duration`. With either flag, it has used all the time up
+  to the next one.
+- A caption that's too fast or too brief has lost no time to a cut. It's up from its first word's
+  turn until the turn of the word after its last.
 - A caption comes up on its first word's turn, or on a cut within `snap` of that word's start. It
   waits for a cut only while that word is still being said.
 - Every word is on screen for some of the time that it's said, however briefly. The exception is a

@@ -26,6 +26,8 @@ pub data Caption {
   lines: List<Line>,
   // It's over the reading speed. Its words are all there, so an editor may want to shorten them.
   is_too_fast: Bool,
+  // It's up for less than `min_duration`, whether or not it's too fast.
+  is_too_brief: Bool,
   // One of its words is wider than a line. That word is whole, on a line of its own.
   is_too_wide: Bool,
 }
@@ -71,7 +73,7 @@ pub fn break_words(
     }
   }
 
-  // Each stays until its words have ended, and is flagged exactly when it can't be read.
+  // Each stays until its words have ended, and is flagged exactly when it's too fast or too brief.
   claim if succeeds {
     every at, caption in result { is_well_timed(caption, result.get(at + 1)?.start, limits) }
   }
@@ -176,6 +178,7 @@ fn caption_of(layout: Layout, timeline: Timeline) -> Caption {
     end: timing.end,
     lines,
     is_too_fast: timing.is_too_fast(),
+    is_too_brief: timing.duration() < limits.min_duration,
     is_too_wide: words[layout.first()..layout.stop()].any(word => word.width > limits.line_width),
   }
 }
@@ -255,7 +258,8 @@ pub spec fn is_well_timed(caption: Caption, next_start: Duration?, limits: Limit
     and (if next_start is some(next) { caption.end <= next })
     and (gives_way or every word in said { word.end <= caption.end })
     and caption.is_too_fast == is_over_speed(said, caption.end - caption.start, limits)
-    and if caption.is_too_fast { gives_way }
+    and caption.is_too_brief == (caption.end - caption.start < limits.min_duration)
+    and if caption.is_too_fast or caption.is_too_brief { gives_way }
 }
 
 pub spec fn leaves_on_time(

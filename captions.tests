@@ -28,6 +28,39 @@ test "speech that's too fast is flagged, and keeps its words" {
     == [("far too many words", true), ("slow", false)]
 }
 
+type Flag = too_fast | too_brief | too_wide
+
+// Each caption's start, end and flags.
+fn showings(
+  words: [Word],
+  cuts: [Duration] = [],
+  limits: Limits = Limits { max_lines: 1 },
+) -> List<(Duration, Duration, List<Flag>)> {
+  break_words(words, cuts, limits).map(caption => {
+    flags = Flag.all.filter(flag => match flag {
+      :too_fast => caption.is_too_fast
+      :too_brief => caption.is_too_brief
+      :too_wide => caption.is_too_wide
+    })
+
+    (caption.start, caption.end, flags)
+  })
+}
+
+test "a caption that's up for less than the least duration is flagged" {
+  words = [Word("I", 0s, 70ms, "Ann"), Word("No.", 70ms, 600ms, "Bo")]
+  expect showings(words) == [(0s, 70ms, [:too_brief]), (70ms, 1100ms, [])]
+  expect showings(words, [], Limits { max_lines: 1, min_duration: 70ms })
+    == [(0s, 70ms, []), (70ms, 1100ms, [])]
+  expect showings(words, [], Limits { max_lines: 1, min_duration: 70ms + 1us })
+    == [(0s, 70ms, [:too_brief]), (70ms, 1100ms, [])]
+}
+
+test "a caption can be both too fast and too brief" {
+  words = [Word("Oh", 1s, 1s, "Ann"), Word("Right.", 1s, 1600ms, "Bo")]
+  expect showings(words) == [(1s, 1001ms, [:too_fast, :too_brief]), (1001ms, 2100ms, [])]
+}
+
 test "a word that's wider than a line is flagged, and kept whole" {
   captions = break_words(say("visit example.org today", pace: 1s), [], Limits {
     line_width: 5,

@@ -50,8 +50,9 @@ fn scene() -> List<Word> {
 fn main() {
   cuts = [3200ms, 11900ms, 15900ms]
   for caption in captions.break_words(scene(), cuts, Limits { line_width: 40 }) {
-    flag = if caption.is_too_fast { " (too fast)" } else { "" }
-    Console.print("{caption.start} to {caption.end}{flag}")
+    fast = if caption.is_too_fast { " (too fast)" } else { "" }
+    brief = if caption.is_too_brief { " (too brief)" } else { "" }
+    Console.print("{caption.start} to {caption.end}{fast}{brief}")
     for line in caption.lines { Console.print("  {line.speaker.pad_end(6)} | {line.text()}") }
   }
 }

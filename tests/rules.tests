@@ -54,7 +54,8 @@ fn expect_rules(words: [Word], cuts: [Duration], limits: Limits) {
     expect_in_sync(caption, turns[words_before..], cuts, limits)
     expect_best_end(caption, next_start, cuts, limits)
     expect caption.is_too_fast == is_over_speed(caption, caption.end, limits)
-    if caption.is_too_fast { expect caption.end == next_start }
+    expect caption.is_too_brief == (caption.end - caption.start < limits.min_duration)
+    if caption.is_too_fast or caption.is_too_brief { expect caption.end == next_start }
 
     // One that's short of time has lost none to a cut.
     stop = words_before + words_in(caption).size
