@@ -131,6 +131,20 @@ test "a title stays with its name after a quotation mark, and in capitals" {
   expect texts(say(text)) == [text]
 }
 
+test "a caption doesn't end inside a name, at \"St.\" or at initials" {
+  text = each(
+    "We flew to St. Louis last week.",
+    "She served in the U.S. Army for years.",
+    "That book is by J. K. Rowling herself.",
+  )
+  expect texts(say(text)) == [text]
+}
+
+test "a sentence can still end with \"I.\"" {
+  expect texts(say("And so do I. Nobody else does, though."))
+    == ["And so do I.", "Nobody else does, though."]
+}
+
 test "speakers who have time get a caption each" {
   words = say("Is there any tea?", speaker: "Ann") + say("Not a drop.", from: 1600ms, speaker: "Bo")
   expect texts(words) == ["Is there any tea?", "Not a drop."]
