@@ -20,6 +20,7 @@ table Stem | text: Str {
   article  | "the"
   opener   | "and"
   title    | "Dr"
+  initials | "U.S"
 }
 
 table Opening | text: Str {

@@ -25,6 +25,21 @@ test between {
   "MS.", "Then"      => :sentence_end
   "MS.", "I"         => :sentence_end
   "ms.", "Then"      => :sentence_end
+  "St.", "Louis"     => :mid_phrase
+  "ST.", "Louis"     => :mid_phrase
+  "U.S.", "and"      => :before_opener
+  "A.", "Milne"      => :after_lead_in
+  "st.", "Then"      => :sentence_end
+  "1ST.", "Then"     => :sentence_end
+  "USA.", "Then"     => :sentence_end
+  "U.SA.", "Then"    => :sentence_end
+  "Ph.D.", "Then"    => :sentence_end
+  "I.", "Then"       => :sentence_end
+  "“I.", "Then"      => :sentence_end
+  "U.S.,", "then"    => :clause_end
+  "U.S.”", "Then"    => :sentence_end
+  "St.)", "Then"     => :sentence_end
+  "J..", "Then"      => :sentence_end
   "quoi", "?"        => :attached
   "fini.", "»"       => :attached
 }
@@ -46,7 +61,8 @@ test "a mark isn't read as part of another speaker's word" {
 
 // Every word that the module knows, and some that it doesn't.
 fn spellings() -> List<Text> {
-  titles + lead_ins.keys() + openers.keys() + ["cat", "well,", "over.", "quoi?", "です。"]
+  others: List<Text> = ["cat", "well,", "over.", "quoi?", "です。", "St.", "U.S.", "I."]
+  titles + lead_ins.keys() + openers.keys() + others
 }
 
 const opening_marks: List<Text> = [
@@ -65,5 +81,42 @@ test "the marks that open a word don't change the boundary after it" {
 test "a word keeps its boundary in a transcript that's all capitals" {
   for spelling in spellings() {
     expect between(spelling.upper_ascii(), "LEE") == between(spelling, "Lee")
+  }
+}
+
+table Capital | text: Str {
+  article     | "A"
+  pronoun     | "I"
+  plain       | "J"
+  accented    | "É"
+  combined    | "I\u{301}"
+  greek       | "Ω"
+  cyrillic    | "Ж"
+}
+
+test "the gap after any initials is judged as if they had no last period" (
+  first: Capital,
+  rest: List<Capital>,
+) {
+  letters = ([first] + rest).map(letter => letter.text).join(".")
+  for mark in opening_marks + [""] {
+    expect between("{mark}{letters}.", "Lee")
+      == if letters == "I" { :sentence_end } else { between(mark + letters, "Lee") }
+
+    for next in ["and", "army"] {
+      expect between("{mark}{letters}.", next)
+        == if letters == "I" { :clause_end } else { between(mark + letters, next) }
+    }
+  }
+}
+
+test "of all characters, just the capital letters other than I are initials" {
+  for code in 0..=0x10ffff {
+    c = Char.of(u32(code)) else continue
+    kind = unicode.category(c)
+    if kind is :unassigned | :private_use { continue }
+
+    is_initial = kind.label is "Lu" | "Lt" and c != 'I'
+    expect (between("{c}.", "Lee") != :sentence_end) == is_initial
   }
 }
