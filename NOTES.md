@@ -5,9 +5,6 @@
   once, or a long sentence whose words all carry the sentence's times? Every caption but the last is
   up for 1 ms a word, which is too brief to see, and is flagged as too fast. Sharing the time out
   would show them all, but would put captions up later than their words.
-- **Does the period of an initial or an abbreviation end a sentence?** Before a capital we take it
-  that it does, except after Mr., Mrs., Ms., Dr. and Prof., since it may really be the end. So a
-  caption is likely to break inside "J. K. Rowling", "St. Louis" or "U.S. Army".
 
 ## Rules that must always hold
 1. Every word appears exactly once, in order and unchanged.
@@ -37,6 +34,9 @@
   can be flagged though uglier breaks would have avoided it.
 - Reading speed counts characters, whatever their widths.
 - A title in capitals, such as "DR.", counts as one only if the word after it is in capitals too.
+- The gap after "St.", "ST." or a word of initials is judged as if its last period weren't there, so
+  "A." counts as the article. Opening marks make no difference, and a capital may have accents. If a
+  mark follows the period, it's read like any other period.
 - A word that's blank, or only a closing mark, is kept with the word before it. One that's only an
   opening mark is kept with the word after it. « and “ are taken to open, and » and ” to close.
 - A line break inside a caption counts as one character to read, as a space does.

@@ -64,6 +64,10 @@ Punctuation is read in several scripts, and a mark may be a word of its own. Onl
 from its words, such as keeping "the" or "Dr." with what follows. The weights of all the preferences
 are in src/costs.stet.
 
+The period of "St.", "ST." or initials in any script, such as "J." or "U.S.", doesn't end a sentence
+unless a mark follows it. "I." isn't taken for an initial. So a sentence that really ends this way,
+as in "plan B.", is missed, and other abbreviations, such as "Mt.", still end one.
+
 A day of talk (240,000 words) takes about a second. The time grows in step with the transcript's
 length, and with the square of the number of words that one caption can hold. So keep either
 `max_lines` or `max_span` small: with neither limit, 2,000 words take about seven seconds.
@@ -105,6 +109,7 @@ stop at the `Caption` values, and don't cover how their text is joined.
   that a caption would then have to give up.
 - That the breaks read well, on examples. Nothing that's proved says that a flag couldn't have been
   avoided by other breaks, and some could.
+- Which periods end a sentence, on examples, on generated initials and on every capital letter.
 - That a caption does move onto a nearby cut when it can, and which word moves, on examples.
 - That the order of the cuts doesn't matter, on generated transcripts.
 - Which `Problem` and which word a refusal names, and which characters count as line breaks.

@@ -63,6 +63,9 @@ fn boundary_between(spelling: Str, next: Str) -> Boundary {
 
   (_, bare) = unicode.split_prefix_where(spelling, unicode.is_punctuation_or_symbol)
   if is_title(bare, next) { return :attached }
+  if bare.strip_suffix(".") is some(stem) and is_short_for_name(stem) {
+    return boundary_by_words(stem, next)
+  }
 
   (rest, _) = unicode.split_suffix_where(spelling, is_quote_or_closer)
   last = rest.chars.last() else return :mid_phrase
@@ -73,8 +76,12 @@ fn boundary_between(spelling: Str, next: Str) -> Boundary {
   }
 
   if is_clause_mark(last) or rest.ends_with("--") { return :clause_end }
+  boundary_by_words(bare, next)
+}
 
-  lowered = bare.lower_ascii()
+// The boundary where no punctuation marks one.
+fn boundary_by_words(word: Str, next: Str) -> Boundary {
+  lowered = word.lower_ascii()
   if lead_ins.has(lowered) or openers.has(lowered) { return :after_lead_in }
   if openers.has(next.lower_ascii()) { :before_opener } else { :mid_phrase }
 }
@@ -84,6 +91,19 @@ fn is_title(spelling: Str, name: Str) -> Bool {
   title = titles.first_where(each => each.equals_no_case_ascii(spelling)) else return false
   spelling == title
     or (spelling == title.upper_ascii() and name.size > 1 and name == name.upper_ascii())
+}
+
+// Whether a period after `stem` makes "St." or initials, which are more often in a name than at the
+// end of a sentence. It's the other way around for "I.".
+fn is_short_for_name(stem: Str) -> Bool {
+  stem is "St" | "ST" or (stem != "I" and stem.split('.').all(is_one_capital))
+}
+
+// A capital may be followed by its accents. `unicode.is_upper` would take in numerals such as Ⅷ.
+fn is_one_capital(text: Str) -> Bool {
+  text.chars.first() is some(letter)
+    and unicode.category(letter) is :uppercase_letter | :titlecase_letter
+    and unicode.grapheme_count(text) == 1
 }
 
 fn is_sentence_mark(c: Char) -> Bool {
