@@ -235,6 +235,55 @@ test "a caption that's short of time keeps its other cut, if giving up the first
   expect first_caption(ann, 2s, [94ms, 1800ms]) == (94ms, 1800ms, false)
 }
 
+test "a sentence whose words all carry its times is shown a part at a time" {
+  lines: List<Text> = [
+    "When the river rose in the night,",
+    "the whole village climbed the hill behind the church,",
+    "and nobody came down until morning.",
+  ]
+
+  words = lines.join(" ").words().map(text => Word(text, 0s, 9s))
+  expect showings(words, [], Limits {})
+    == [(0s, 2467ms, []), (2467ms, 6387ms, []), (6387ms, 9500ms, [])]
+
+  captions = break_words(words)
+  expect captions.map(caption => caption.text().replace("\n", " ")) == lines
+  expect captions.map(caption => caption.lines.size) == [1, 2, 1]
+  expect captions.flat_map(caption => caption.lines.flat_map(line => line.words)) == words
+}
+
+// Their shares are 5, 4 and 7 parts of 16.
+fn three_answers(bo_ends: Duration = 3200ms) -> List<Word> {
+  [
+    Word("Yes.", 0s, 3200ms, "Ann"),
+    Word("No.", 0s, bo_ends, "Bo"),
+    Word("Maybe.", 0s, 3200ms, "Cy"),
+  ]
+}
+
+test "speakers who start together share out their time" {
+  expect showings(three_answers()) == [(0s, 1s, []), (1s, 1800ms, []), (1800ms, 3700ms, [])]
+}
+
+test "a word moves onto a cut that's close to its share" {
+  expect showings(three_answers(), [1900ms])
+    == [(0s, 1s, []), (1s, 1900ms, []), (1900ms, 3700ms, [])]
+}
+
+test "the time that's shared ends when the next word starts" {
+  expect showings(three_answers() + [Word("Stop!", 1600ms, 2s, "Di")]) == [
+    (0s, 500ms, [:too_brief]),
+    (500ms, 900ms, [:too_brief]),
+    (900ms, 1600ms, [:too_brief]),
+    (1600ms, 2500ms, []),
+  ]
+}
+
+test "the time that's shared ends when the first of its words does" {
+  expect showings(three_answers(bo_ends: 1s))
+    == [(0s, 312ms, [:too_brief]), (312ms, 562ms, [:too_brief]), (562ms, 3700ms, [])]
+}
+
 test "words that start together don't move any other caption" {
   words = [Word("Oh", 0s, 1s, "Ann"), Word("Ah", 0s, 1s, "Bo"), Word("Well.", 5s, 6s, "Ann")]
   captions = break_words(words, [], Limits { max_lines: 1 })
