@@ -2,7 +2,7 @@
 
 import captions { Caption, Limits, Word, break_words }
 import unicode
-import ./scenes { Said, Settings, cuts_of, limits_of, long_scene, words_of }
+import ./scenes { Said, Settings, cuts_of, limits_of, long_scene, timed_by_sentence, words_of }
 
 test "the rules hold in a crowded scene" (script: List<Said>, cuts: List<u8>, settings: Settings) {
   expect_rules(words_of(script), cuts_of(cuts), limits_of(settings))
@@ -11,6 +11,27 @@ test "the rules hold in a crowded scene" (script: List<Said>, cuts: List<u8>, se
 test "the rules hold in a long scene" (seed: u64) {
   scene = long_scene(seed)
   expect_rules(scene.words, scene.cuts, scene.limits)
+}
+
+test "the rules hold in a long scene that's timed by the sentence" (seed: u64) {
+  scene = long_scene(seed)
+  expect_rules(timed_by_sentence(scene.words), scene.cuts, scene.limits)
+}
+
+// This doesn't depend on the model of shares below, or on where the breaks fall.
+test "words that start together can all be read, if they last long enough" (
+  script: List<Said>,
+  settings: Settings,
+) {
+  said = words_of(script)
+  end = 100ms * said.sum(word => unicode.grapheme_count(word.text) + 1)
+  words = said.map(word => Word { ..word, start: 0s, end })
+  for caption in break_words(words, [], Limits {
+    ..limits_of(settings),
+    characters_per_second: 10,
+  }) {
+    expect not caption.is_too_fast and caption.start < end
+  }
 }
 
 // Generated values lean toward the ends of their ranges, where a sum might overflow.
@@ -46,19 +67,20 @@ fn expect_rules(words: [Word], cuts: [Duration], limits: Limits) {
   result = break_words(words, cuts, limits)
   expect result.flat_map(caption => words_in(caption)) == words
 
-  turns = turns_of(words)
+  starts = shared_starts(words)
+  turns = turns_of(starts)
   var words_before = 0
   for at, caption in result {
     next_start = result.get(at + 1)?.start
+    stop = words_before + words_in(caption).size
     expect_lines_fit(caption, limits)
-    expect_in_sync(caption, turns[words_before..], cuts, limits)
+    expect_in_sync(caption, starts[words_before..stop], turns[words_before..stop], cuts, limits)
     expect_best_end(caption, next_start, cuts, limits)
     expect caption.is_too_fast == is_over_speed(caption, caption.end, limits)
     expect caption.is_too_brief == (caption.end - caption.start < limits.min_duration)
     if caption.is_too_fast or caption.is_too_brief { expect caption.end == next_start }
 
     // One that's short of time has lost none to a cut.
-    stop = words_before + words_in(caption).size
     if caption.is_too_fast or caption.end - caption.start < limits.min_duration {
       expect caption.start <= turns[words_before] and caption.end >= turns[stop]
     }
@@ -81,28 +103,52 @@ fn expect_lines_fit(caption: Caption, limits: Limits) {
   expect caption.text("|").split('\n').map(line => Text(line))
     == caption.lines.map(line => line.words.map(word => word.text).join("|"))
 
-  said = words_in(caption)
-  expect said.all(word => word.start - said[0].start <= limits.max_span)
-  expect caption.is_too_wide == said.any(word => word.width > limits.line_width)
+  expect caption.is_too_wide == words_in(caption).any(word => word.width > limits.line_width)
+}
+
+// When each word counts as starting, once those with the same start have shared out their time.
+fn shared_starts(words: [Word]) -> List<Duration> {
+  List.filled_by(words.size, at => {
+    start = words[at].start
+    var until = words[at].end, all_parts = 0, parts_ahead = 0
+    for n, other in words {
+      if other.start > start { until = min(until, other.start) }
+      if other.start != start { continue }
+
+      until = min(until, other.end)
+      parts = unicode.grapheme_count(other.text) + 1
+      all_parts += parts
+      if n < at { parts_ahead += parts }
+    }
+
+    start + 1ms * Int(i128((until - start).micros()) * parts_ahead / all_parts / 1_000)
+  })
 }
 
 // When each word is due on screen: at its start, but a millisecond or more after the word before.
-fn turns_of(words: [Word]) -> List<Duration> {
-  List.filled_by(words.size, at => {
-    var turn = words[at].start
-    for back in 1..=at { turn = max(turn, words[at - back].start + 1ms * back) }
+fn turns_of(starts: [Duration]) -> List<Duration> {
+  List.filled_by(starts.size, at => {
+    var turn = starts[at]
+    for back in 1..=at { turn = max(turn, starts[at - back] + 1ms * back) }
     turn
   })
 }
 
-// `turns` begins with the turn of the caption's first word.
-fn expect_in_sync(caption: Caption, turns: [Duration], cuts: [Duration], limits: Limits) {
-  said = words_in(caption)
-  is_on_near_cut = cuts.has(caption.start) and (caption.start - said[0].start).abs() <= limits.snap
+// `starts` and `turns` are those of the caption's words.
+fn expect_in_sync(
+  caption: Caption,
+  starts: [Duration],
+  turns: [Duration],
+  cuts: [Duration],
+  limits: Limits,
+) {
+  expect starts.all(start => start - starts[0] <= limits.max_span)
+
+  is_on_near_cut = cuts.has(caption.start) and (caption.start - starts[0]).abs() <= limits.snap
   expect caption.start == turns[0] or is_on_near_cut
 
   // No word is shown only before it's said, or only after.
-  for at, word in said {
+  for at, word in words_in(caption) {
     expect caption.start < word.end or caption.start <= turns[at]
     expect word.start < caption.end or word.end <= caption.end
   }

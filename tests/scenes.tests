@@ -96,3 +96,16 @@ pub fn long_scene(seed: u64) -> Scene {
 
   Scene { words, cuts, limits }
 }
+
+// Gives each word the times of its whole sentence.
+pub fn timed_by_sentence(words: [Word]) -> List<Word> {
+  var timed = List<Word>()
+  for at, last in words {
+    if not last.text.ends_with(".") and at + 1 < words.size { continue }
+
+    sentence = words[timed.size..=at]
+    for word in sentence { timed.push(Word { ..word, start: sentence[0].start, end: last.end }) }
+  }
+
+  timed
+}
