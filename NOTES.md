@@ -1,10 +1,10 @@
 # Notes
 
 ## Open questions
-- **What about words that start together and don't fit in one caption,** such as three speakers at
-  once, or a long sentence whose words all carry the sentence's times? Every caption but the last is
-  up for 1 ms a word, which is too brief to see, and is flagged as too fast. Sharing the time out
-  would show them all, but would put captions up later than their words.
+- **Should a share that's under 1 ms be widened, at the cost of the words ahead of it?** We keep the
+  shares in proportion and the turns 1 ms apart, and take "beyond the 1 ms between turns" to excuse
+  what follows. If "Absolutely.", "I" and "I" all run from 0 to 4 ms, their turns are at 0, 3 and
+  4 ms, so the last is just over by its turn, and a word that starts at 4 ms waits until 5 ms.
 
 ## Rules that must always hold
 1. Every word appears exactly once, in order and unchanged.
@@ -20,11 +20,14 @@
    too fast or too brief has lost time to a cut.
 8. Once a caption has been said and read, and up for `min_duration`, it stays neither past a cut nor
    more than `linger` after its words.
-9. No words, cuts or limits make it panic.
+9. Sharing time never puts a word on screen only after it has been said, and never delays any other
+   word, beyond the 1 ms between turns.
+10. No words, cuts or limits make it panic.
 
 ## Other rules
 - A word's *turn* is when it starts, or 1 ms after the turn of the word before it if that's later.
-  Rule 6 goes by turns, so words that start together come up 1 ms apart if they fall in different
+  Words that start together count as starting where their shares begin, as README.md describes.
+  Rule 6 goes by turns, so words with no time to share come up 1 ms apart if they fall in different
   captions.
 - Only a caption's end is extended into silence. It doesn't come up early to borrow any.
 - The time to read wins over a cut: a caption that needs it stays past the cut, or misses the cut by

@@ -54,6 +54,14 @@ starts before the one ahead of it, holds a line break, is timed over 1,000 years
 the transcript past 30 GB of text, counting a space after each word. A line break is any of Unicode's
 seven: LF, VT, FF, CR, U+0085, U+2028 and U+2029.
 
+### Words that start together
+Words with exactly the same start share out their time, whoever says them, so a transcript may give
+every word the times of its sentence. That time runs until the earliest of their ends, or until the
+next word starts if that's sooner. They take it in the order given, each in proportion to its
+characters plus one. Each is then timed as if it started where its share begins, with the delay
+rounded down to a millisecond, and `snap` and `max_span` go by that start. Its end stays its own, and
+it comes back with the times that you gave. If one of the words takes no time, there's none to share.
+
 ## What comes out
 A `Caption` has a `start`, an `end` and `lines`, and each `Line` has its `speaker` and its `words`.
 Both have `text()`. `is_too_fast` flags a caption that's over the reading speed, `is_too_brief` one
@@ -68,9 +76,10 @@ The period of "St.", "ST." or initials in any script, such as "J." or "U.S.", do
 unless a mark follows it. "I." isn't taken for an initial. So a sentence that really ends this way,
 as in "plan B.", is missed, and other abbreviations, such as "Mt.", still end one.
 
-A day of talk (240,000 words) takes about a second. The time grows in step with the transcript's
-length, and with the square of the number of words that one caption can hold. So keep either
-`max_lines` or `max_span` small: with neither limit, 2,000 words take about seven seconds.
+A day of talk (240,000 words) takes about a second, whether it's timed by the word or by the
+sentence. The time grows in step with the transcript's length, and with the square of the number of
+words that one caption can hold. So keep either `max_lines` or `max_span` small: with neither limit,
+2,000 words take about seven seconds.
 
 ## What's proved
 These hold of `break_words` for all words, cuts and limits:

@@ -4,6 +4,7 @@ pub module
 
 import ./src/layout { Layout }
 import ./src/search
+import ./src/sharing { share_time }
 import ./src/snapping { is_cut_for, turn_of }
 import ./src/timeline { Timeline, have_same_times, is_best_end, is_over_speed }
 import ./src/transcript
@@ -94,7 +95,8 @@ pub fn break_words(
 
   transcript.check_words(words)
 
-  var timeline = Timeline(words, cuts, limits)
+  timed = share_time(words)
+  var timeline = Timeline(timed, cuts, limits)
   layouts = search.cheapest_captions(timeline)
   make_room(edit timeline, layouts)
 
@@ -124,7 +126,7 @@ pub fn break_words(
       every caption in captions { caption.end <= timeline.cues[layouts[n].first()] }
     }
 
-    captions.push(caption_of(layout, timeline))
+    captions.push(caption_of(layout, timeline, words))
   }
 
   captions
@@ -147,7 +149,8 @@ fn make_room(edit timeline: Timeline, layouts: [Layout]) {
   }
 }
 
-fn caption_of(layout: Layout, timeline: Timeline) -> Caption {
+// The caption gets `words` as they were given, since the timeline's may start later.
+fn caption_of(layout: Layout, timeline: Timeline, words: [Word]) -> Caption {
   proved require search.is_caption(layout, timeline)
   proved require timeline.leaves_room(layout.first(), layout.stop())
   claim words_in(result) == timeline.words[layout.first()..layout.stop()]
@@ -159,7 +162,6 @@ fn caption_of(layout: Layout, timeline: Timeline) -> Caption {
   claim shows_each_word(result, timeline.words, layout.first())
   claim has_its_time(result, timeline.words, layout.first(), timeline.limits)
 
-  words = timeline.words
   limits = timeline.limits
   bounds = layout.bounds
   var lines = List<Line>()

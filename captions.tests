@@ -287,7 +287,7 @@ test "the time that's shared ends when the first of its words does" {
 test "words that start together don't move any other caption" {
   words = [Word("Oh", 0s, 1s, "Ann"), Word("Ah", 0s, 1s, "Bo"), Word("Well.", 5s, 6s, "Ann")]
   captions = break_words(words, [], Limits { max_lines: 1 })
-  expect captions.map(caption => caption.start) == [0s, 1ms, 5s]
+  expect captions.map(caption => caption.start) == [0s, 500ms, 5s]
 }
 
 test "a sentence that needs two captions doesn't begin in the one before" {
@@ -299,4 +299,25 @@ test "a sentence that needs two captions doesn't begin in the one before" {
     "I climbed the tower\nwith a can of oil in one hand",
     "and a box of wet matches in the other.",
   ]
+}
+
+test "a caption's span goes by its words' shares" {
+  words = ["aa", "bb", "cc"].map(text => Word(text, 0s, 3s))
+  expect texts(words, Limits { max_span: 2s }) == ["aa bb cc"]
+  expect texts(words, Limits { max_span: 999ms }) == ["aa", "bb", "cc"]
+
+  // "dd" starts three seconds after "cc" does, but less than one after its share.
+  more = [Word("aa", 0s, 3s), Word("Bb.", 0s, 3s), Word("cc", 0s, 3s), Word("dd", 3s, 4s)]
+  expect texts(more, Limits { max_span: 2s }) == ["aa Bb.", "cc dd"]
+}
+
+test "turns stay a millisecond apart if the shares are shorter than that" {
+  words = [
+    Word("Absolutely.", 0s, 4ms, "Ann"),
+    Word("I", 0s, 4ms, "Bo"),
+    Word("I", 0s, 4ms, "Cy"),
+    Word("Stop!", 4ms, 1s, "Di"),
+  ]
+
+  expect showings(words).map(showing => showing.0) == [0s, 3ms, 4ms, 5ms]
 }

@@ -21,6 +21,21 @@ fn talk(word_count: Size) -> List<Word> {
   words
 }
 
+// Gives each word the times of its whole sentence.
+fn timed_by_sentence(words: [Word]) -> List<Word> {
+  var timed = List<Word>()
+  for at, last in words {
+    if not last.text.ends_with(".") and at + 1 < words.size { continue }
+
+    sentence = words[timed.size..=at]
+    for word in sentence {
+      timed.push(Word { ..word, start: sentence[0].start, end: last.end })
+    }
+  }
+
+  timed
+}
+
 fn run(name: Str, words: [Word], cuts: [Duration], limits: Limits) {
   began = Clock.monotonic()
   result = captions.break_words(words, cuts, limits)
@@ -42,6 +57,8 @@ fn main() {
   day = talk(240_000)
   cuts = List.filled_by(20_000, n => 4321ms * n)
   run("a day", day, cuts, Limits {})
+  run("a day by the sentence", timed_by_sentence(day), cuts, Limits {})
+  run("a day as one sentence", day.map(word => Word(word.text, 0s, 24h)), cuts, Limits {})
   run("no limits on lines", day[..50_000], cuts, Limits { max_lines: 1 << 56, line_width: 1 << 56 })
   run("all at once", day[..50_000].map(word => Word(word.text, 0s, 0s)), cuts, Limits {})
 }

@@ -3,20 +3,22 @@
 
 import captions { Limits, Word, break_words }
 import ../src/costs
+import ../src/sharing { share_time }
 import ../src/timeline { Timeline }
-import ./scenes { Said, Settings, cuts_of, limits_of, long_scene, words_of }
+import ./scenes { Said, Settings, cuts_of, limits_of, long_scene, timed_by_sentence, words_of }
 
 type After = nothing | line_break | caption_break
 type Script = List<Said> where it.size <= 7
 
 test "no other breaks cost less" (script: Script, cut_steps: List<u8>, settings: Settings) {
   set_time_limit(120s)
-  words = words_of(script)
+  said = words_of(script)
+  words = share_time(said)
   cuts = cuts_of(cut_steps)
   limits = limits_of(settings)
   gaps = costs.gaps_after(words)
   timeline = Timeline(words, cuts, limits)
-  chosen = chosen_way(words, cuts, limits)
+  chosen = chosen_way(said, cuts, limits)
 
   least = every_way(words.size).filter_map(way => cost_of(way, words, gaps, timeline, limits)).min()
   expect least is not none and cost_of(chosen, words, gaps, timeline, limits) == least
@@ -38,6 +40,7 @@ test "no other breaks cost less in a long scene" (seed: u64) {
   set_time_limit(120s)
   scene = long_scene(seed)
   expect_cheapest(scene.words, scene.cuts, scene.limits)
+  expect_cheapest(timed_by_sentence(scene.words), scene.cuts, scene.limits)
 }
 
 test "the long scenes have full captions, and captions of four lines" {
@@ -53,10 +56,11 @@ test "the long scenes have full captions, and captions of four lines" {
   expect most_words >= 16 and most_lines == 4
 }
 
-fn expect_cheapest(words: [Word], cuts: [Duration], limits: Limits) {
+fn expect_cheapest(said: [Word], cuts: [Duration], limits: Limits) {
+  words = share_time(said)
   gaps = costs.gaps_after(words)
   timeline = Timeline(words, cuts, limits)
-  expect cost_of(chosen_way(words, cuts, limits), words, gaps, timeline, limits)
+  expect cost_of(chosen_way(said, cuts, limits), words, gaps, timeline, limits)
     == least_cost(gaps, timeline)
 }
 

@@ -104,7 +104,9 @@ pub fn timed_by_sentence(words: [Word]) -> List<Word> {
     if not last.text.ends_with(".") and at + 1 < words.size { continue }
 
     sentence = words[timed.size..=at]
-    for word in sentence { timed.push(Word { ..word, start: sentence[0].start, end: last.end }) }
+    for word in sentence {
+      timed.push(Word { ..word, start: sentence[0].start, end: last.end })
+    }
   }
 
   timed
