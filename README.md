@@ -89,6 +89,9 @@ These hold of `break_words` for all words, cuts and limits:
 - No caption has too many lines, and two speakers never share a line.
 - Every line has a word, though it may be a blank one that you gave. No line is too wide unless it's
   one word, which is flagged.
+- Words that start together share out their time exactly as described above. Sharing moves a word's
+  start only if it starts with the word before it, and then only to a time before its own end, and
+  before any word that starts later. From here on, a word *starts* where its share begins.
 - A caption's words all start within `max_span` of its first.
 - A caption is flagged as too fast exactly when it's over the reading speed, and as too brief
   exactly when it's up for less than `min_duration`. With either flag, it has used all the time up
@@ -105,7 +108,8 @@ These hold of `break_words` for all words, cuts and limits:
   its words' end, or until a cut if that's sooner, and no longer.
 
 A word's *turn* is when it starts, or a millisecond after the turn of the word before it if that's
-later. So a tie delays only the words that it crowds, by a millisecond for each word in the crowd.
+later. So where there's no time to share, or a share is under a millisecond, the words that are
+crowded wait up to a millisecond for each word in the crowd, and some can be over by their turns.
 
 The proofs assume that memory doesn't run out, and rely on the claims of Stet's own libraries.
 Characters are counted by its `unicode` library, and widths are taken as they're given. The proofs
@@ -119,6 +123,8 @@ stop at the `Caption` values, and don't cover how their text is joined.
 - That the breaks read well, on examples. Nothing that's proved says that a flag couldn't have been
   avoided by other breaks, and some could.
 - Which periods end a sentence, on examples, on generated initials and on every capital letter.
+- That words that start together aren't too fast if their time is enough to read them, on generated
+  transcripts with no cuts.
 - That a caption does move onto a nearby cut when it can, and which word moves, on examples.
 - That the order of the cuts doesn't matter, on generated transcripts.
 - Which `Problem` and which word a refusal names, and which characters count as line breaks.

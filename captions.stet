@@ -2,9 +2,10 @@
 
 pub module
 
+import unicode
 import ./src/layout { Layout }
 import ./src/search
-import ./src/sharing { share_time }
+import ./src/sharing { differ_only_in_starts, share_time }
 import ./src/snapping { is_cut_for, turn_of }
 import ./src/timeline { Timeline, have_same_times, is_best_end, is_over_speed }
 import ./src/transcript
@@ -57,9 +58,12 @@ pub fn break_words(
     every caption in result { has_good_lines(caption, limits) }
   }
 
-  // A caption's words all start within `max_span` of its first.
+  // A caption's words all start within `max_span` of its first. Here and below, a word starts where
+  // its share of the time begins, and `share_time` has the claims that say where that is.
   claim if succeeds {
-    every caption in result { fits_span(caption, limits) }
+    every at, caption in result {
+      fits_span(caption, share_time(words), word_count(result[..at]), limits)
+    }
   }
 
   // Captions never overlap.
@@ -69,8 +73,8 @@ pub fn break_words(
   claim if succeeds {
     every at, caption in result {
       first = word_count(result[..at])
-      comes_up_on_time(caption, words, first, cuts, limits)
-        and shows_each_word(caption, words, first)
+      comes_up_on_time(caption, share_time(words), first, cuts, limits)
+        and shows_each_word(caption, share_time(words), first)
     }
   }
 
@@ -89,7 +93,7 @@ pub fn break_words(
   // A cut never takes time from a caption that's short of it.
   claim if succeeds {
     every at, caption in result {
-      has_its_time(caption, words, word_count(result[..at]), limits)
+      has_its_time(caption, share_time(words), word_count(result[..at]), limits)
     }
   }
 
@@ -115,9 +119,10 @@ pub fn break_words(
     invariant every at, caption in captions {
       first = layouts[at].first()
       word_count(captions[..at]) == first
-        and comes_up_on_time(caption, words, first, cuts, limits)
-        and shows_each_word(caption, words, first)
-        and has_its_time(caption, words, first, limits)
+        and fits_span(caption, timed, first, limits)
+        and comes_up_on_time(caption, timed, first, cuts, limits)
+        and shows_each_word(caption, timed, first)
+        and has_its_time(caption, timed, first, limits)
     }
 
     // The captions so far are apart, and have all left by the time that this one comes up.
@@ -153,8 +158,10 @@ fn make_room(edit timeline: Timeline, layouts: [Layout]) {
 fn caption_of(layout: Layout, timeline: Timeline, words: [Word]) -> Caption {
   proved require search.is_caption(layout, timeline)
   proved require timeline.leaves_room(layout.first(), layout.stop())
-  claim words_in(result) == timeline.words[layout.first()..layout.stop()]
-  claim has_good_lines(result, timeline.limits) and fits_span(result, timeline.limits)
+  proved require differ_only_in_starts(timeline.words, words)
+  claim words_in(result) == words[layout.first()..layout.stop()]
+  claim has_good_lines(result, timeline.limits)
+  claim fits_span(result, timeline.words, layout.first(), timeline.limits)
   claim result.start == timeline.cues[layout.first()]
   claim is_well_timed(result, timeline.cues.get(layout.stop()), timeline.limits)
   claim leaves_on_time(result, timeline.cues.get(layout.stop()), timeline.cuts, timeline.limits)
@@ -168,13 +175,33 @@ fn caption_of(layout: Layout, timeline: Timeline, words: [Word]) -> Caption {
   for n in 1..bounds.size {
     invariant every line in lines { is_good_line(line, limits) }
 
+    proof reads_alike(timeline.words, words, bounds[n - 1], bounds[n])
     lines.push(Line {
       speaker: words[bounds[n - 1]].speaker,
       words: words[bounds[n - 1]..bounds[n]],
     })
   }
 
+  proof reads_alike(timeline.words, words, layout.first(), layout.stop())
   timing = timeline.timing(layout.first(), layout.stop())
+
+  // Cues stay between their neighbors' turns, so the caption spans each word's turn or its end.
+  prove every at in layout.first()..layout.stop() {
+    word = timeline.words[at]
+    turn = turn_of(timeline.words, at)
+    word.start <= turn
+      and (timing.start <= turn or timing.start < word.end)
+      and (turn < timing.end or word.end <= timing.end)
+  }
+
+  // A caption that's short of time runs to the next cue, so `leaves_room` applies to all of it.
+  prove if timing.is_too_fast() or timing.duration() < limits.min_duration {
+    layout.stop() < words.size
+      and timing.end == timeline.cues[layout.stop()]
+      and timing.start <= timeline.turns[layout.first()]
+      and timing.end >= timeline.turns[layout.stop()]
+  }
+
   Caption {
     start: timing.start,
     end: timing.end,
@@ -183,6 +210,14 @@ fn caption_of(layout: Layout, timeline: Timeline, words: [Word]) -> Caption {
     is_too_brief: timing.duration() < limits.min_duration,
     is_too_wide: words[layout.first()..layout.stop()].any(word => word.width > limits.line_width),
   }
+}
+
+// Sharing time changes neither how wide some words are, nor how much there is to read.
+proof fn reads_alike(timed: [Word], words: [Word], first: Int, stop: Int) {
+  require differ_only_in_starts(timed, words), 0 <= first <= stop <= words.size
+  claim timed[first..stop].sum(word => word.width) == words[first..stop].sum(word => word.width)
+  claim timed[first..stop].sum(word => unicode.grapheme_count(word.text))
+    == words[first..stop].sum(word => unicode.grapheme_count(word.text))
 }
 
 // The claims above are written in these terms.
@@ -206,9 +241,12 @@ pub spec fn is_good_line(line: Line, limits: Limits) -> Bool {
     and every word in line.words { word.speaker == line.speaker }
 }
 
-pub spec fn fits_span(caption: Caption, limits: Limits) -> Bool {
-  said = words_in(caption)
-  every word in said { word.start - said[0].start <= limits.max_span }
+// Here and below, the caption begins with words[first].
+pub spec fn fits_span(caption: Caption, words: [Word], first: Int, limits: Limits) -> Bool {
+  stop = first + words_in(caption).size
+  0 <= first
+    and stop <= words.size
+    and every at in first..stop { words[at].start - words[first].start <= limits.max_span }
 }
 
 pub spec fn are_apart(captions: [Caption]) -> Bool {
@@ -217,7 +255,6 @@ pub spec fn are_apart(captions: [Caption]) -> Bool {
   }
 }
 
-// The caption begins with words[first].
 pub spec fn comes_up_on_time(
   caption: Caption,
   words: [Word],
