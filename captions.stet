@@ -125,8 +125,10 @@ pub fn break_words(
         and has_its_time(caption, timed, first, limits)
     }
 
-    // The captions so far are apart, and have all left by the time that this one comes up.
+    // The captions so far are apart.
     invariant are_apart(captions)
+
+    // They have all left by the time that this one comes up.
     invariant if n < layouts.size {
       every caption in captions { caption.end <= timeline.cues[layouts[n].first()] }
     }

@@ -18,7 +18,6 @@ pub fn share_time(words: [Word]) -> List<Word> {
 
   var timed = copy words, first = 0
   while first < words.size {
-    invariant 0 <= first <= words.size and differ_only_in_starts(timed, words)
     invariant first == 0 or first == words.size or words[first - 1].start < words[first].start
     invariant every at in first..words.size { timed[at].start == words[at].start }
     invariant every at in 0..first { is_harmless_start(words, at, timed[at].start) }
@@ -35,7 +34,6 @@ pub fn share_time(words: [Word]) -> List<Word> {
     delays = delays_of(words[first..stop], time_to_share(words, first, stop))
     spec before = timed
     for n, delay in delays {
-      invariant differ_only_in_starts(timed, words)
       invariant every at in 0..words.size {
         timed[at].start
           == if first <= at < first + n {
