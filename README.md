@@ -59,8 +59,9 @@ Words with exactly the same start share out their time, whoever says them, so a 
 every word the times of its sentence. That time runs until the earliest of their ends, or until the
 next word starts if that's sooner. They take it in the order given, each in proportion to its
 characters plus one. Each is then timed as if it started where its share begins, with the delay
-rounded down to a millisecond, and `snap` and `max_span` go by that start. Its end stays its own, and
-it comes back with the times that you gave. If one of the words takes no time, there's none to share.
+rounded down to a millisecond, and `snap` and `max_span` go by that start. Its end stays its own,
+and it comes back with the times that you gave. If one of the words takes no time, there's none to
+share.
 
 ## What comes out
 A `Caption` has a `start`, an `end` and `lines`, and each `Line` has its `speaker` and its `words`.
@@ -123,8 +124,8 @@ stop at the `Caption` values, and don't cover how their text is joined.
 - That the breaks read well, on examples. Nothing that's proved says that a flag couldn't have been
   avoided by other breaks, and some could.
 - Which periods end a sentence, on examples, on generated initials and on every capital letter.
-- That words that start together aren't too fast if their time is enough to read them, on generated
-  transcripts with no cuts.
+- That words that start together aren't too fast if their time is enough to read them with a space
+  after each, on generated transcripts with no cuts.
 - That a caption does move onto a nearby cut when it can, and which word moves, on examples.
 - That the order of the cuts doesn't matter, on generated transcripts.
 - Which `Problem` and which word a refusal names, and which characters count as line breaks.

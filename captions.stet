@@ -40,6 +40,7 @@ pub fn Caption.text(self, space: Str = " ") -> Text {
 }
 
 // Breaks a transcript into timed captions. The words have to be in order of their start times.
+// Those that start together share out their time, and the limits go by where each share begins.
 // `cuts` are the moments when the picture cuts, in any order.
 pub fn break_words(
   words: [Word],

@@ -10,6 +10,8 @@ pub fn share_time(words: [Word]) -> List<Word> {
   claim terminates
   claim is_transcript(result) and differ_only_in_starts(result, words)
   claim every at in 0..words.size { is_harmless_start(words, at, result[at].start) }
+
+  // Words that start together take their time in order, in proportion to their characters plus one.
   claim every first in 0..words.size {
     every stop in first + 1..=words.size {
       if is_tie(words, first, stop) { have_shares(result, words, first, stop) }
