@@ -1,10 +1,12 @@
 # Notes
 
 ## Open questions
-- **Should a share that's under 1 ms be widened, at the cost of the words ahead of it?** We keep the
-  shares in proportion and the turns 1 ms apart, and take "beyond the 1 ms between turns" to excuse
-  what follows. If "Absolutely.", "I" and "I" all run from 0 to 4 ms, their turns are at 0, 3 and
-  4 ms, so the last is just over by its turn, and a word that starts at 4 ms waits until 5 ms.
+- **Should a caption that's already done be kept up for its last word's turn?** Words that crowd into
+  a few frames can be said and read before the last of them gets its turn. We let the caption leave
+  then, as rule 8 asks, and take the ticket to mean that only the *gap* gives way for that frame. So
+  such a caption can leave on a cut, and still be too close to the next.
+- **Should a caption that holds U+0000 be refused?** WebVTT can't carry that character, and a reader
+  shows U+FFFD for it. The ticket lists no such refusal, so we write it as it is.
 
 ## Rules that must always hold
 1. Every word appears exactly once, in order and unchanged.
@@ -13,22 +15,31 @@
 4. Two speakers never share a line.
 5. A caption is flagged as too fast exactly when it's over the reading speed, and as too brief
    exactly when it's up for less than `min_duration`.
-6. A caption is on screen while its words are said: it comes up with its first word, or on a cut
-   close to it, and stays until the last has ended or the next caption comes up. No word is shown
-   only before it's said, or only after, unless it's over by its turn (see below).
-7. No caption is left too fast while there's silence after it that it could use, and none that's
-   too fast or too brief has lost time to a cut.
-8. Once a caption has been said and read, and up for `min_duration`, it stays neither past a cut nor
-   more than `linger` after its words.
+6. A caption is on screen while its words are said: it comes up on its first word's turn, or on a cut
+   close to it, and stays until the last has ended or it has to give way. It gives way to the next
+   caption, and with a video, to the gap before that and to the video's end. No word is shown only
+   before it's said, or only after, unless it's over by its turn (see below).
+7. No caption is left too fast while there's silence after it that it could use, apart from the gap,
+   and none that's too fast, too brief or too close has lost time to a cut.
+8. Once a caption has been said and read, and up for `min_duration`, it doesn't stay past a cut. Nor
+   does it stay more than `linger` after its words, except that with a video it stays to the next
+   frame, or to a deadline that's less than `hold` after that.
 9. Sharing time never puts a word on screen only after it has been said, and never delays any other
-   word, beyond the 1 ms between turns.
-10. No words, cuts or limits make it panic.
+   word, beyond the 1 ms or the frame between turns.
+10. No words, cuts, limits or video make it panic.
+11. With a video, every caption starts and ends on a frame within it, and lasts at least one.
+12. Captions are at least `gap` frames apart, except exactly those that are flagged as too close.
+13. A WebVTT file reads back as the same captions, with the same times and lines, except that times
+    are rounded down to a millisecond and a blank line becomes a no-break space.
 
 ## Other rules
 - A word's *turn* is when it starts, or 1 ms after the turn of the word before it if that's later.
   Words that start together count as starting where their shares begin, as README.md describes.
   Rule 6 goes by turns, so words with no time to share come up 1 ms apart if they fall in different
-  captions.
+  captions. With a video, a turn is the frame in which the word starts, or the frame after the turn
+  before it if that's later.
+- A share that's under 1 ms isn't widened. If "Absolutely.", "I" and "I" all run from 0 to 4 ms, their
+  turns are at 0, 3 and 4 ms, and a word that starts at 4 ms waits until 5 ms.
 - Only a caption's end is extended into silence. It doesn't come up early to borrow any.
 - The time to read wins over a cut: a caption that needs it stays past the cut, or misses the cut by
   up to `snap`. So does showing a word as it's said, for which any overlap counts, however brief.
@@ -45,7 +56,15 @@
 - A line break inside a caption counts as one character to read, as a space does.
 - Speakers are the same only if their names are exactly the same.
 - Of the two words on either side of a cut, the one that best begins a caption is moved onto it. It
-  has to start within `snap` of the cut, not be over by then, and stay 1 ms from its neighbors. If
-  two cuts pick the same word, the later one gets it. It moves back if the caption that it would
-  shorten needs the time, and that caption doesn't count on the next one waiting for a cut.
-- The package isn't told where the video ends, so the last caption may run past it.
+  has to start within `snap` of the cut, not be over by then, and stay 1 ms from its neighbors, or
+  with a video, a frame. If two cuts pick the same word, the later one gets it. It moves back if the
+  caption that it would shorten needs the time, or would be too close, and that caption doesn't count
+  on the next one waiting for a cut.
+- With a video, `snap` is measured from a word's own start to the frame that the cut has moved to.
+- A cut that's less than half a frame before zero moves to zero, and counts. Earlier ones are ignored.
+- A caption that's too close is the earlier of the two. Being too close isn't weighed in choosing the
+  breaks, beyond the time that the caption has and the cuts that it gives up.
+- A rate that isn't from 1 to 240 can't be built, just as a limit that's out of range can't.
+- In a file, a line break is any of the seven that a word may not hold, even in what joins the words,
+  and white space is all that Unicode calls so. Captions are written in the order given, and aren't
+  checked for overlaps or for ending before they start.
