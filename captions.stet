@@ -2,6 +2,8 @@
 
 pub module
 
+part src/files
+
 import unicode
 import ./src/layout { Layout }
 import ./src/search

@@ -81,7 +81,7 @@ pub fn check_words(words: [Word], most_bytes: Size = longest_text) fails Problem
 }
 
 // These are the characters that Unicode says always end a line.
-fn ends_line(c: Char) -> Bool {
+pub fn ends_line(c: Char) -> Bool {
   c is '\n' | '\u{b}' | '\u{c}' | '\r' | '\u{85}' | '\u{2028}' | '\u{2029}'
 }
 

@@ -1,0 +1,51 @@
+// Writes captions as the text of a caption file.
+
+part of captions
+
+// Why a list of captions can't be written. Each case holds the caption's index.
+pub type Unwritable = negative_time(Size) | has_line_break(Size)
+
+Unwritable is Shown {
+  fn text(self) -> Text {
+    match self {
+      :negative_time(at) => "the caption at index {at} is timed before zero"
+      :has_line_break(at) => "the caption at index {at} has a line break within a line"
+    }
+  }
+}
+
+// Writes an SRT file, with `space` between words. SRT has no escapes, so a player may misread text
+// such as "<b>" or "-->".
+pub fn to_srt(captions: [Caption], space: Str = " ") -> Text fails Unwritable {
+  var file = ""
+  for at, caption in captions {
+    lines = lines_to_write(caption, at, space)
+    file.add("{at + 1}\n{timestamp(caption.start, ",")} --> {timestamp(caption.end, ",")}\n")
+    for line in lines { file.add("{line}\n") }
+    file.add("\n")
+  }
+
+  file
+}
+
+// The text of each of the caption's lines. A refusal names the caption by `at`.
+fn lines_to_write(caption: Caption, at: Size, space: Str) -> List<Text> fails Unwritable {
+  if caption.start < 0s or caption.end < 0s { fail :negative_time(at) }
+
+  var lines = List<Text>()
+  for line in caption.lines {
+    text = line.text(space)
+    if text.chars.any(transcript.ends_line) { fail :has_line_break(at) }
+
+    // A blank line would end the caption early.
+    lines.push(if unicode.trim(text).is_empty() { "\u{a0}" } else { text })
+  }
+
+  lines
+}
+
+fn timestamp(time: Duration, decimal_mark: Str) -> Text {
+  seconds = time.seconds()
+  clock = [seconds / 3_600, seconds / 60 % 60, seconds % 60].map(number => number.zero_pad(2))
+  "{clock.join(":")}{decimal_mark}{(time.ms() % 1_000).zero_pad(3)}"
+}
