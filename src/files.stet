@@ -28,6 +28,24 @@ pub fn to_srt(captions: [Caption], space: Str = " ") -> Text fails Unwritable {
   file
 }
 
+// Writes a WebVTT file, with `space` between words.
+pub fn to_webvtt(captions: [Caption], space: Str = " ") -> Text fails Unwritable {
+  var file = "WEBVTT\n\n"
+  for at, caption in captions {
+    lines = lines_to_write(caption, at, space)
+    file.add("{timestamp(caption.start, ".")} --> {timestamp(caption.end, ".")}\n")
+    for line in lines { file.add("{escape(line)}\n") }
+    file.add("\n")
+  }
+
+  file
+}
+
+// The ampersands go first, so that those of the other escapes are left alone.
+fn escape(text: Str) -> Text {
+  text.replace("&", "&amp;").replace("<", "&lt;").replace(">", "&gt;")
+}
+
 // The text of each of the caption's lines. A refusal names the caption by `at`.
 fn lines_to_write(caption: Caption, at: Size, space: Str) -> List<Text> fails Unwritable {
   if caption.start < 0s or caption.end < 0s { fail :negative_time(at) }

@@ -1,6 +1,6 @@
 // Checks the text of caption files.
 
-import captions { Caption, Line, Word, break_words, to_srt }
+import captions { Caption, Line, Word, break_words, to_srt, to_webvtt }
 
 // A caption as a caller might build it. Each line is a list of its words.
 fn caption(lines: [List<Text>], start: Duration = 0s, end: Duration = 1s) -> Caption {
@@ -21,6 +21,19 @@ test "an SRT file numbers its captions, and leaves out speakers and flags" {
   expect to_srt([caption([["Yes."], ["No."]], 0s, 1320ms), caption([["Welcome."]], 5s, 6s)])
     == "1\n00:00:00,000 --> 00:00:01,320\nYes.\nNo.\n\n2\n00:00:05,000 --> 00:00:06,000\nWelcome.\n\n"
   expect to_srt([]) == ""
+}
+
+test "a WebVTT file has a header, and no numbers" {
+  expect to_webvtt([caption([["Yes."], ["No."]], 0s, 1320ms), caption([["Welcome."]], 5s, 6s)])
+    == "WEBVTT\n\n00:00:00.000 --> 00:00:01.320\nYes.\nNo.\n\n00:00:05.000 --> 00:00:06.000\nWelcome.\n\n"
+  expect to_webvtt([]) == "WEBVTT\n\n"
+}
+
+test "only WebVTT has escapes" {
+  marked = [caption([["R&D", "-->", "<b>"]])]
+  expect to_webvtt(marked).lines()[3] == "R&amp;D --&gt; &lt;b&gt;"
+  expect to_webvtt(marked, space: "&").lines()[3] == "R&amp;D&amp;--&gt;&amp;&lt;b&gt;"
+  expect to_srt(marked).lines()[2] == "R&D --> <b>"
 }
 
 test "times are rounded down, and hours take the digits that they need" {
@@ -44,21 +57,127 @@ test "a caption with a negative time is refused" {
   early = break_words([Word("Hello.", -1s, -500ms)])
   expect early.map(each => (each.start, each.end)) == [(-1s, 0s)]
   expect to_srt(early) fails :negative_time(0)
+  expect to_webvtt(early) fails :negative_time(0)
 
   (start, end) = each((-1us, 1s), (0s, -1us))
   expect to_srt([caption([["a"]]), caption([["b"]], start, end)]) fails :negative_time(1)
+  expect to_webvtt([caption([["a"]]), caption([["b"]], start, end)]) fails :negative_time(1)
 }
 
 test "a caption with a line break within a line is refused" {
   line_break = each("\n", "\u{b}", "\u{c}", "\r", "\u{85}", "\u{2028}", "\u{2029}")
   good = caption([["a"]])
   expect to_srt([good, caption([["a"], ["b{line_break}c"]])]) fails :has_line_break(1)
+  expect to_webvtt([good, caption([["a"], ["b{line_break}c"]])]) fails :has_line_break(1)
   expect to_srt([caption([[line_break]]), caption([["a"]], -1s)]) fails :has_line_break(0)
+  expect to_webvtt([caption([[line_break]]), caption([["a"]], -1s)]) fails :has_line_break(0)
   expect to_srt([good, caption([["a", "b"]])], space: line_break) fails :has_line_break(1)
+  expect to_webvtt([good, caption([["a", "b"]])], space: line_break) fails :has_line_break(1)
 }
 
 test "a refusal says which caption to look at" {
   expect "{captions.Unwritable.negative_time(3)}" == "the caption at index 3 is timed before zero"
   expect "{captions.Unwritable.has_line_break(3)}"
     == "the caption at index 3 has a line break within a line"
+}
+
+// Text is built from these, so that it often looks like the format's own marks.
+table Piece   | text: Str {
+  letter      | "a"
+  ampersand   | "&"
+  escape      | "&lt;"
+  escape_tail | "amp;"
+  less        | "<"
+  greater     | ">"
+  dashes      | "--"
+  space       | " "
+  wide_space  | "\u{3000}"
+  comment     | "NOTE"
+  times       | "00:00:01.000 --> 00:00:02.000"
+}
+
+type Time = Duration where it >= 0s
+
+data Sketch { start: Time, end: Time, lines: List<List<List<Piece>>> }
+
+fn spell(pieces: [Piece]) -> Text { pieces.map(piece => piece.text).join("") }
+
+test "a WebVTT file reads back as the same captions" (sketches: List<Sketch>, space: List<Piece>) {
+  expect_to_read_back(
+    sketches.map(sketch => {
+      caption(sketch.lines.map(line => line.map(spell)), sketch.start, sketch.end)
+    }),
+    spell(space),
+  )
+}
+
+// WebVTT can't carry U+0000. NOTES.md has that as an open question.
+test "every character up to U+FFFF reads back, if it isn't a line break" {
+  for code in 1..=0xffff {
+    c = Char.of(u32(code)) else continue
+    if not "\n\u{b}\u{c}\r\u{85}\u{2028}\u{2029}".contains("{c}") {
+      expect_to_read_back([caption([["{c}"], ["{c}a{c}"]])], " ")
+    }
+  }
+}
+
+fn expect_to_read_back(written: [Caption], space: Str) {
+  expect read_webvtt(to_webvtt(written, space)) == written.map(each => Cue {
+    start: each.start.round_down(1ms),
+    end: each.end.round_down(1ms),
+    lines: each.lines.map(line => {
+      if line.text(space).chars.all(c => c.is_space()) { "\u{a0}" } else { line.text(space) }
+    }),
+  })
+}
+
+data Cue { start: Duration, end: Duration, lines: List<Text> }
+
+// Reads as the WebVTT standard does: any line with an arrow begins a cue, and an empty one ends it.
+fn read_webvtt(file: Str) -> List<Cue> {
+  lines = file.replace("\r\n", "\n").replace("\r", "\n").lines().map(line => Text(line))
+  expect lines[0] == "WEBVTT" and lines[1] == ""
+
+  var cues = List<Cue>(), is_in_cue = false
+  for line in lines[2..] {
+    if line.cut_text("-->") is (start, some(end)) {
+      cues.push(Cue { start: read_time(start.trim()), end: read_time(end.trim()), lines: [] })
+      is_in_cue = true
+    } else if line.is_empty() {
+      is_in_cue = false
+    } else if is_in_cue {
+      cues[cues.size - 1].lines.push(read_text(line))
+    }
+  }
+
+  cues
+}
+
+fn read_time(text: Str) -> Duration {
+  (clock, fraction) = text.cut('.')
+  [hours, minutes, seconds] = clock.split(':').list() else panic("not a time: {text}")
+  milliseconds = fraction else panic("not a time: {text}")
+  expect hours.size >= 2 and minutes.size == 2 and seconds.size == 2 and milliseconds.size == 3
+  expect number(minutes) < 60 and number(seconds) < 60
+  1h * number(hours) + 1m * number(minutes) + 1s * number(seconds) + 1ms * number(milliseconds)
+}
+
+fn number(digits: Str) -> Int { Int(digits.to_u64() else panic("not a number: {digits}")) }
+
+// A reader would take any other "<" or "&" for the start of a tag or a character reference.
+fn read_text(line: Str) -> Text {
+  expect not line.has('<')
+
+  parts = line.split('&').list()
+  var text = Text(parts[0])
+  for part in parts[1..] {
+    text.add(match part.cut(';') {
+      ("amp", some(rest)) => "&{rest}"
+      ("lt", some(rest)) => "<{rest}"
+      ("gt", some(rest)) => ">{rest}"
+      else => panic("not an escape: &{part}")
+    })
+  }
+
+  text
 }
