@@ -11,11 +11,14 @@ import ./src/sharing { differ_only_in_starts, share_time }
 import ./src/snapping { is_cut_for, turn_of }
 import ./src/timeline { Timeline, have_same_times, is_best_end, is_over_speed }
 import ./src/transcript
+import ./src/video as videos
 
 pub type Word = transcript.Word
 pub type Limits = transcript.Limits
 pub type Positive = transcript.Positive
 pub type Interval = transcript.Interval
+pub type Rate = videos.Rate
+pub type Video = videos.Video
 pub type Problem = transcript.Problem
 
 pub data Line { speaker: Text, words: List<Word> }
@@ -43,11 +46,13 @@ pub fn Caption.text(self, space: Str = " ") -> Text {
 
 // Breaks a transcript into timed captions. The words have to be in order of their start times.
 // Those that start together share out their time, and the limits go by where each share begins.
-// `cuts` are the moments when the picture cuts, in any order.
+// `cuts` are the moments when the picture cuts, in any order. With a `video`, the captions start
+// and end on its frames.
 pub fn break_words(
   words: [Word],
   cuts: [Duration] = [],
   limits: Limits = Limits {},
+  video: Video? = none,
 ) -> List<Caption> fails Problem {
   claim never panics
   claim terminates
@@ -103,7 +108,9 @@ pub fn break_words(
   transcript.check_words(words)
 
   timed = share_time(words)
-  var timeline = Timeline(timed, cuts, limits)
+  if video is some(shown) { snapping.check_turns(timed, shown) }
+
+  var timeline = Timeline(timed, cuts, limits, video)
   layouts = search.cheapest_captions(timeline)
   make_room(edit timeline, layouts)
 
@@ -193,7 +200,7 @@ fn caption_of(layout: Layout, timeline: Timeline, words: [Word]) -> Caption {
   // Cues stay between their neighbors' turns, so the caption spans each word's turn or its end.
   prove every at in layout.first()..layout.stop() {
     word = timeline.words[at]
-    turn = turn_of(timeline.words, at)
+    turn = turn_of(timeline.words, at, timeline.video)
     word.start <= turn
       and (timing.start <= turn or timing.start < word.end)
       and (turn < timing.end or word.end <= timing.end)
@@ -268,7 +275,7 @@ pub spec fn comes_up_on_time(
   limits: Limits,
 ) -> Bool {
   0 <= first < words.size
-    and (caption.start == turn_of(words, first)
+    and (caption.start == turn_of(words, first, none)
       or (cuts.has(caption.start) and is_cut_for(words[first], caption.start, limits.snap)))
 }
 
@@ -277,10 +284,10 @@ pub spec fn comes_up_on_time(
 pub spec fn shows_each_word(caption: Caption, words: [Word], first: Int) -> Bool {
   stop = first + words_in(caption).size
   0 <= first and stop <= words.size and every at in first..stop {
-    if turn_of(words, at) < words[at].end {
+    if turn_of(words, at, none) < words[at].end {
       caption.start < words[at].end and words[at].start < caption.end
     } else {
-      caption.start <= turn_of(words, at) and words[at].start <= caption.end
+      caption.start <= turn_of(words, at, none) and words[at].start <= caption.end
     }
   }
 }
@@ -290,8 +297,8 @@ pub spec fn has_its_time(caption: Caption, words: [Word], first: Int, limits: Li
   stop = first + words_in(caption).size
   if caption.is_too_fast or caption.end - caption.start < limits.min_duration {
     0 <= first < stop < words.size
-      and caption.start <= turn_of(words, first)
-      and caption.end >= turn_of(words, stop)
+      and caption.start <= turn_of(words, first, none)
+      and caption.end >= turn_of(words, stop, none)
   }
 }
 

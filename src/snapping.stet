@@ -2,20 +2,38 @@
 // changes just before or after a cut seems to flash, so it changes on the cut.
 
 import ./phrases { boundary_before }
-import ./transcript { Interval, Word, is_transcript, longest_time }
+import ./transcript { Interval, Problem, Word, is_transcript, longest_time }
+import ./video { Video }
 
 // The step of the usual caption formats. A caption that's shown for less would vanish from them.
 pub const tick = 1ms
 
-// Returns each word's turn, with one word near each cut moved onto that cut.
-pub fn snapped_starts(words: [Word], cuts: [Duration], snap: Interval) -> List<Duration> {
+// Fails at the first word that can't come up during the video.
+pub fn check_turns(words: [Word], video: Video) fails Problem {
   proved require is_transcript(words)
-  claim are_cues(result, words, cuts, snap)
 
-  turns = turns_of(words)
+  end = video.end()
+  for at, turn in turns_of(words, video) {
+    if words[at].start < 0s { fail :before_video(at) }
+    if turn >= end { fail :after_video(at) }
+  }
+}
+
+// Returns each word's turn, with one word near each cut moved onto that cut. With a video, the cuts
+// have to be on its frames, and then times that are a tick apart are a whole frame apart.
+pub fn snapped_starts(
+  words: [Word],
+  cuts: [Duration],
+  snap: Interval,
+  video: Video? = none,
+) -> List<Duration> {
+  proved require is_transcript(words)
+  claim are_cues(result, words, cuts, snap, video)
+
+  turns = turns_of(words, video)
   var starts = copy turns
   for cut in cuts {
-    invariant are_cues(starts, words, cuts, snap)
+    invariant are_cues(starts, words, cuts, snap, video)
 
     if word_to_snap(words, turns, starts, cut, snap) is some(at) { starts[at] = cut }
   }
@@ -24,9 +42,10 @@ pub fn snapped_starts(words: [Word], cuts: [Duration], snap: Interval) -> List<D
 }
 
 // A word's turn comes when it starts, but at least a tick after the turn of the word before it.
-pub fn turns_of(words: [Word]) -> List<Duration> {
+// With a video, it's the frame in which the word starts, but at least a frame after that turn.
+pub fn turns_of(words: [Word], video: Video?) -> List<Duration> {
   proved require is_transcript(words)
-  claim result.size == words.size and every at, turn in result { turn == turn_of(words, at) }
+  claim result.size == words.size and every at, turn in result { turn == turn_of(words, at, video) }
   claim every turn in result {
     turn.micros() <= longest_time.micros() + words.size * tick.micros()
   }
@@ -35,10 +54,21 @@ pub fn turns_of(words: [Word]) -> List<Duration> {
 
   var turns = List<Duration>()
   for word in words {
-    turns.push(if turns.last() is some(last) { max(word.start, last + tick) } else { word.start })
+    due = step_at(word.start, video)
+    turns.push(if turns.last() is some(last) { max(due, step_after(last, video)) } else { due })
   }
 
   turns
+}
+
+fn step_at(time: Duration, video: Video?) -> Duration {
+  rate = video?.rate else return time
+  rate.start_of(rate.frame_at(time))
+}
+
+fn step_after(time: Duration, video: Video?) -> Duration {
+  rate = video?.rate else return time + tick
+  rate.start_of(rate.frame_at(time) + 1)
 }
 
 // Picks the word in reach that would best begin a caption, and of equals, the nearest.
@@ -84,20 +114,21 @@ fn has_room(times: [Duration], at: Size, cut: Duration) -> Bool {
   (at == 0 or times[at - 1] + tick <= cut) and (at + 1 == times.size or cut + tick <= times[at + 1])
 }
 
-pub spec fn turn_of(words: [Word], at: Int) -> Duration {
+pub spec fn turn_of(words: [Word], at: Int, video: Video?) -> Duration {
   require 0 <= at < words.size
-  claim result >= words[at].start
+  claim if video is none { result >= words[at].start }
 
   // A tie delays only the words that it crowds, since each turn is counted from some word's start.
-  claim any earlier in 0..=at {
+  claim video is not none or any earlier in 0..=at {
     result.micros() <= words[earlier].start.micros() + (at - earlier) * 1_000
   }
 
-  claim if every n in 1..=at { words[n - 1].start + 1ms <= words[n].start } {
+  claim if video is none and every n in 1..=at { words[n - 1].start + 1ms <= words[n].start } {
     result == words[at].start
   }
 
-  if at == 0 { words[0].start } else { max(words[at].start, turn_of(words, at - 1) + 1ms) }
+  due = step_at(words[at].start, video)
+  if at == 0 { due } else { max(due, step_after(turn_of(words, at - 1, video), video)) }
 }
 
 pub spec fn is_cut_for(word: Word, cut: Duration, snap: Duration) -> Bool {
@@ -105,8 +136,14 @@ pub spec fn is_cut_for(word: Word, cut: Duration, snap: Duration) -> Bool {
 }
 
 // Each cue is its word's turn or a cut close by, and stays between its neighbors' turns and cues.
-pub spec fn are_cues(cues: [Duration], words: [Word], cuts: [Duration], snap: Duration) -> Bool {
-  turns = range_list(0, words.size).map(at => turn_of(words, at))
+pub spec fn are_cues(
+  cues: [Duration],
+  words: [Word],
+  cuts: [Duration],
+  snap: Duration,
+  video: Video?,
+) -> Bool {
+  turns = range_list(0, words.size).map(at => turn_of(words, at, video))
   cues.size == words.size
     and are_in_step(cues, cues)
     and are_in_step(cues, turns)

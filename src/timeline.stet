@@ -3,20 +3,23 @@
 import unicode
 import ./snapping { are_cues, snapped_starts, tick, turn_of, turns_of }
 import ./transcript { Interval, Limits, Word, is_transcript, longest_text, text_size }
+import ./video { Video }
 
 pub type Timeline {
   pub readonly words: [Word],
   pub readonly limits: Limits,
+  pub readonly video: Video?,
   // For each word, when a caption that begins with it comes up. Each is later than the one before,
   // even if words start together, so captions can't overlap wherever the breaks fall.
   pub readonly cues: List<Duration>,
   pub readonly turns: List<Duration>,  // These are the cues as they'd be with no cuts.
-  pub readonly cuts: List<Duration>,   // These are in order, with no repeats.
+  pub readonly cuts: List<Duration>,   // These are in order, with no repeats, and on any frames.
   word_characters: List<Size>,
 }
   claim is_transcript(@words)
-  claim @cues.size == @words.size and are_cues(@cues, @words, @cuts, @limits.snap)
-  claim @turns.size == @words.size and every at, turn in @turns { turn == turn_of(@words, at) }
+  claim @cues.size == @words.size and are_cues(@cues, @words, @cuts, @limits.snap, @video)
+  claim @turns.size == @words.size
+    and every at, turn in @turns { turn == turn_of(@words, at, @video) }
   claim @cuts.is_sorted()
   claim @word_characters.size == @words.size
     and every at, word in @words { @word_characters[at] == unicode.grapheme_count(word.text) }
@@ -43,19 +46,30 @@ pub spec fn Timing.is_valid(self) -> Bool {
     and 0 <= @cuts_in_the_way <= 2
 }
 
-pub fn Timeline.new(words: [Word], cuts: [Duration], limits: Limits) -> Timeline {
+pub fn Timeline.new(
+  words: [Word],
+  cuts: [Duration],
+  limits: Limits,
+  video: Video? = none,
+) -> Timeline {
   proved require is_transcript(words)
-  claim result.words == words and result.limits == limits
-  claim have_same_times(result.cuts, cuts)
+  claim result.words == words and result.limits == limits and result.video == video
+  claim if video is none { have_same_times(result.cuts, cuts) }
 
-  var sorted_cuts = cuts.sorted()
+  var sorted_cuts = if video is some(shown) {
+    shown.frame_cuts(cuts).sorted()
+  } else {
+    cuts.sorted()
+  }
+
   sorted_cuts.dedup()
 
   Timeline {
     words,
     limits,
-    cues: snapped_starts(words, sorted_cuts, limits.snap),
-    turns: turns_of(words),
+    video,
+    cues: snapped_starts(words, sorted_cuts, limits.snap, video),
+    turns: turns_of(words, video),
     cuts: sorted_cuts,
     word_characters: words.map(word => Size(unicode.grapheme_count(word.text))),
   }
@@ -86,18 +100,22 @@ pub fn Timeline.timing(self, first: Size, stop: Size) -> Timing {
 
   // A cut ends the lingering, but not the speech or the time that it takes to read.
   var end = max(read_by, speech_end + @limits.linger)
+  if @video is some(video) { end = video.rate.round_up(end) }
   if @cuts.get(@cuts_before(max(read_by, speech_end))) is some(cut) { end = min(end, cut) }
-  if @cues.get(stop) is some(next) { end = min(end, next) }
+  if @gives_way_at(@cues.get(stop)) is some(limit) { end = min(end, limit) }
 
   cuts_crossed = @cuts_before(end) - @cuts.partition_point(cut => cut <= start)
 
   var cuts_in_the_way = 0
-  if @is_cramped(first, stop, reading_time) {
-    if start > @turns[first] { cuts_in_the_way += 1 }
-    if @cues[stop] < @turns[stop] { cuts_in_the_way += 1 }
-  }
+  if @starts_too_late(first, stop, reading_time) { cuts_in_the_way += 1 }
+  if @next_is_too_soon(first, stop, reading_time) { cuts_in_the_way += 1 }
 
   Timing { start, end, characters, reading_time, cuts_crossed, cuts_in_the_way }
+}
+
+// When a caption has to be gone, done or not, if the next one comes up at `next`.
+fn Timeline.gives_way_at(self, next: Duration?) -> Duration? {
+  next else @video.map(video => video.end())
 }
 
 // Takes a caption's start, and then the next one's, back off its cut if being there leaves this
@@ -112,8 +130,22 @@ pub fn Timeline.make_room(edit self, first: Size, stop: Size) {
   claim @cues[first] == (old @cues)[first] or @turns[first] == @cues[first] < (old @cues)[first]
 
   reading_time = time_to_read(@characters(first, stop), @limits)
-  if @is_cramped(first, stop, reading_time) { @cues[first] = min(@cues[first], @turns[first]) }
-  if @is_cramped(first, stop, reading_time) { @cues[stop] = max(@cues[stop], @turns[stop]) }
+  if @starts_too_late(first, stop, reading_time) { @cues[first] = @turns[first] }
+  if @next_is_too_soon(first, stop, reading_time) { @cues[stop] = @turns[stop] }
+}
+
+// Whether the caption waits for a cut, and needs that time.
+fn Timeline.starts_too_late(self, first: Size, stop: Size, reading_time: Duration) -> Bool {
+  require first < stop <= @cues.size
+
+  @cues[first] > @turns[first] and @is_cramped(first, stop, reading_time)
+}
+
+// Whether the next caption comes up early for a cut, and this one needs that time.
+fn Timeline.next_is_too_soon(self, first: Size, stop: Size, reading_time: Duration) -> Bool {
+  require first < stop <= @cues.size
+
+  stop < @cues.size and @cues[stop] < @turns[stop] and @is_cramped(first, stop, reading_time)
 }
 
 // It doesn't count on the next caption waiting for a cut, since that one may need the time itself.
@@ -121,7 +153,8 @@ fn Timeline.is_cramped(self, first: Size, stop: Size, reading_time: Duration) ->
   require first < stop <= @cues.size
 
   needed = max(reading_time, @limits.min_duration)
-  stop < @cues.size and min(@cues[stop], @turns[stop]) < @cues[first] + needed
+  next = @cues.get(stop).map(cue => min(cue, @turns[stop]))
+  @gives_way_at(next) is some(limit) and limit < @cues[first] + needed
 }
 
 // Whether a caption of these words has the time that it needs, or at least loses none to a cut.

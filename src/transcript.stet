@@ -46,6 +46,8 @@ pub type Problem =
   | out_of_range(Size)
   | has_line_break(Size)
   | too_long(Size)
+  | before_video(Size)
+  | after_video(Size)
 
 Problem is Shown {
   fn text(self) -> Text {
@@ -55,6 +57,8 @@ Problem is Shown {
       :out_of_range(at) => "the word at index {at} is timed more than 1,000 years from zero"
       :has_line_break(at) => "the word at index {at} has a line break in it"
       :too_long(at) => "the word at index {at} takes the transcript past 30 GB of text"
+      :before_video(at) => "the word at index {at} starts before the video does"
+      :after_video(at) => "the word at index {at} can't come up before the video ends"
     }
   }
 }

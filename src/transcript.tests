@@ -33,6 +33,8 @@ test "a problem says which word to look at" {
     == "the word at index 3 is timed more than 1,000 years from zero"
   expect "{Problem.has_line_break(3)}" == "the word at index 3 has a line break in it"
   expect "{Problem.too_long(3)}" == "the word at index 3 takes the transcript past 30 GB of text"
+  expect "{Problem.before_video(3)}" == "the word at index 3 starts before the video does"
+  expect "{Problem.after_video(3)}" == "the word at index 3 can't come up before the video ends"
 }
 
 test "a word that holds a line separator or a vertical tab is refused" {

@@ -29,6 +29,9 @@ internal fn Rate.frame_at(self, time: Duration) -> Int {
   Int((i128(time.ms() + 1) * @frames - 1).floor_div(i128(@seconds) * 1_000))
 }
 
+// The first beginning of a frame at `time` or after it.
+internal fn Rate.round_up(self, time: Duration) -> Duration { @start_of(@frame_at(time - 1us) + 1) }
+
 // The nearest beginning of a frame, and the earlier on a tie.
 internal fn Rate.round(self, time: Duration) -> Duration {
   frame = @frame_at(time)

@@ -1,0 +1,72 @@
+// Examples of captions that are timed for a video.
+
+import captions { Limits, Rate, Video, Word, break_words }
+
+const pal = Video { rate: Rate { frames: 25 }, length: 60s }
+
+type Flag = too_fast | too_brief | too_wide
+
+// Each caption's start, end and flags, with one line to a caption.
+fn showings(
+  words: [Word],
+  cuts: [Duration] = [],
+  video: Video? = pal,
+) -> List<(Duration, Duration, List<Flag>)> {
+  break_words(words, cuts, Limits { max_lines: 1 }, video).map(caption => {
+    flags = Flag.all.filter(flag => match flag {
+      :too_fast => caption.is_too_fast
+      :too_brief => caption.is_too_brief
+      :too_wide => caption.is_too_wide
+    })
+
+    (caption.start, caption.end, flags)
+  })
+}
+
+test "a caption comes up in its word's frame, and stays to the end of a frame" {
+  expect showings([Word("Hello.", 1039ms, 1501ms)]) == [(1s, 2040ms, [])]
+  expect showings([Word("Hello.", 1040ms, 1500ms)]) == [(1040ms, 2s, [])]
+}
+
+test "words in one frame come up a frame apart" {
+  words = [Word("a", 1s, 2s, "Ann"), Word("b", 1001ms, 2s, "Bo"), Word("c", 1050ms, 2s, "Cy")]
+  expect showings(words).map(showing => showing.0) == [1s, 1040ms, 1080ms]
+}
+
+test "a word's turn is the frame in which its share starts" {
+  words = [Word("Yes.", 0s, 2s, "Ann"), Word("No.", 0s, 2s, "Bo")]
+  expect showings(words).map(showing => showing.0) == [0s, 1080ms]
+}
+
+test "a word reaches a cut if the cut's frame is within the snap" {
+  expect showings([Word("Hello.", 1010ms, 2s)], [741ms])[0].0 == 760ms
+  expect showings([Word("Hello.", 1011ms, 2s)], [779ms])[0].0 == 1s
+  expect showings([Word("Hello.", 100ms, 2s)], [-19ms])[0].0 == 0s
+  expect showings([Word("Hello.", 100ms, 2s)], [-20ms])[0].0 == 80ms
+}
+
+test "the last caption ends with the video" {
+  short = Video { ..pal, length: 2s }
+  flagged: List<(Duration, Duration, List<Flag>)> = [(1600ms, 2s, [:too_fast, :too_brief])]
+  expect showings([Word("Goodbye.", 1600ms, 2100ms)], [], short) == flagged
+
+  // It has no time to wait for a cut.
+  expect showings([Word("Goodbye.", 1600ms, 2100ms)], [1680ms], short) == flagged
+}
+
+test "a word that's outside the video is refused" {
+  short = Video { ..pal, length: 2s }
+  expect showings([Word("Goodbye.", 2s, 2100ms)], [], short) fails :after_video(0)
+  expect showings([Word("Goodbye.", -10ms, 2100ms)], [], short) fails :before_video(0)
+  expect showings([Word("a", 0s, 1s)], [], Video { ..pal, length: 20ms }) fails :after_video(0)
+  expect showings([], [], Video { ..pal, length: 0s }) == []
+}
+
+test "a word is refused if others push its turn to the video's end" {
+  words = [Word("a", 1950ms, 2s), Word("b", 1951ms, 2s), Word("c", 1952ms, 2s), Word("d", 3s, 4s)]
+  expect showings(words, [], Video { ..pal, length: 2s }) fails :after_video(2)
+}
+
+test "a problem with the transcript comes before one with the video" {
+  expect showings([Word("a", -1s, 0s), Word("b", 70s, 69s)]) fails :ends_before_start(1)
+}
