@@ -37,6 +37,8 @@ pub data Caption {
   is_too_brief: Bool,
   // One of its words is wider than a line. That word is whole, on a line of its own.
   is_too_wide: Bool,
+  // The next caption comes up less than the video's `gap` after this one leaves.
+  is_too_close: Bool = false,
 }
 
 // Joins the caption's lines with line feeds.
@@ -221,6 +223,7 @@ fn caption_of(layout: Layout, timeline: Timeline, words: [Word]) -> Caption {
     is_too_fast: timing.is_too_fast(),
     is_too_brief: timing.duration() < limits.min_duration,
     is_too_wide: words[layout.first()..layout.stop()].any(word => word.width > limits.line_width),
+    is_too_close: timeline.is_too_close(timing.end, layout.stop()),
   }
 }
 

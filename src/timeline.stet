@@ -102,7 +102,7 @@ pub fn Timeline.timing(self, first: Size, stop: Size) -> Timing {
   var end = max(read_by, speech_end + @limits.linger)
   if @video is some(video) { end = video.rate.round_up(end) }
   if @cuts.get(@cuts_before(max(read_by, speech_end))) is some(cut) { end = min(end, cut) }
-  if @gives_way_at(@cues.get(stop)) is some(limit) { end = min(end, limit) }
+  if @gives_way_at(first, stop, @cues.get(stop)) is some(limit) { end = min(end, limit) }
 
   cuts_crossed = @cuts_before(end) - @cuts.partition_point(cut => cut <= start)
 
@@ -114,12 +114,22 @@ pub fn Timeline.timing(self, first: Size, stop: Size) -> Timing {
 }
 
 // When a caption has to be gone, done or not, if the next one comes up at `next`.
-fn Timeline.gives_way_at(self, next: Duration?) -> Duration? {
-  next else @video.map(video => video.end())
+fn Timeline.gives_way_at(self, first: Size, stop: Size, next: Duration?) -> Duration? {
+  require first < stop <= @cues.size
+
+  video = @video else return next
+  next_start = next else return video.end()
+  video.gap_start(max(@cues[first], @turns[stop - 1]), next_start)
+}
+
+// Whether a caption that leaves at `end` is within the gap before the one that begins at `stop`.
+pub fn Timeline.is_too_close(self, end: Duration, stop: Size) -> Bool {
+  @video is some(video) and @cues.get(stop) is some(next) and video.is_too_close(end, next)
 }
 
 // Takes a caption's start, and then the next one's, back off its cut if being there leaves this
-// caption short of time. Call it for each caption in order, once the breaks are chosen.
+// caption short of time or too close. Call it for each caption in order, once the breaks are
+// chosen.
 pub fn Timeline.make_room(edit self, first: Size, stop: Size) {
   require first < stop <= @cues.size
   claim @words == old @words and @limits == old @limits and @cuts == old @cuts
@@ -134,18 +144,22 @@ pub fn Timeline.make_room(edit self, first: Size, stop: Size) {
   if @next_is_too_soon(first, stop, reading_time) { @cues[stop] = @turns[stop] }
 }
 
-// Whether the caption waits for a cut, and needs that time.
+// Whether the caption waits for a cut, and needs that time. It keeps the cut if it's too close only
+// because the next caption comes up early, since it's then the next one that has to move.
 fn Timeline.starts_too_late(self, first: Size, stop: Size, reading_time: Duration) -> Bool {
   require first < stop <= @cues.size
 
-  @cues[first] > @turns[first] and @is_cramped(first, stop, reading_time)
+  @cues[first] > @turns[first]
+    and (@is_cramped(first, stop, reading_time) or @has_no_gap(first, stop, @turns))
 }
 
 // Whether the next caption comes up early for a cut, and this one needs that time.
 fn Timeline.next_is_too_soon(self, first: Size, stop: Size, reading_time: Duration) -> Bool {
   require first < stop <= @cues.size
 
-  stop < @cues.size and @cues[stop] < @turns[stop] and @is_cramped(first, stop, reading_time)
+  stop < @cues.size
+    and @cues[stop] < @turns[stop]
+    and (@is_cramped(first, stop, reading_time) or @has_no_gap(first, stop, @cues))
 }
 
 // It doesn't count on the next caption waiting for a cut, since that one may need the time itself.
@@ -154,7 +168,16 @@ fn Timeline.is_cramped(self, first: Size, stop: Size, reading_time: Duration) ->
 
   needed = max(reading_time, @limits.min_duration)
   next = @cues.get(stop).map(cue => min(cue, @turns[stop]))
-  @gives_way_at(next) is some(limit) and limit < @cues[first] + needed
+  @gives_way_at(first, stop, next) is some(limit) and limit < @cues[first] + needed
+}
+
+// Whether the gap would have to give way, if the next caption came up at starts[stop].
+fn Timeline.has_no_gap(self, first: Size, stop: Size, starts: [Duration]) -> Bool {
+  require first < stop <= @cues.size
+
+  video = @video else return false
+  next = starts.get(stop) else return false
+  video.is_too_close(video.gap_start(max(@cues[first], @turns[stop - 1]), next), next)
 }
 
 // Whether a caption of these words has the time that it needs, or at least loses none to a cut.

@@ -17,7 +17,12 @@ pub fn Rate.of(frames: Int, seconds: Int = 1) -> Rate? {
   }
 }
 
-pub data Video { rate: Rate, length: Interval }
+pub data Video {
+  rate: Rate,
+  length: Interval,
+  // The frames that are left empty between two captions.
+  gap: Size = 2,
+}
 
 // When a frame begins. Frames are counted from 0, and go on before it for the cuts that are there.
 internal fn Rate.start_of(self, frame: Int) -> Duration {
@@ -40,6 +45,16 @@ internal fn Rate.round(self, time: Duration) -> Duration {
 }
 
 internal fn Video.end(self) -> Duration { @rate.round(@length) }
+
+// When the gap begins before a caption that comes up at `next`. It leaves alone the frame at
+// `kept`.
+internal fn Video.gap_start(self, kept: Duration, next: Duration) -> Duration {
+  @rate.start_of(max(@rate.frame_at(next) - @gap, @rate.frame_at(kept) + 1))
+}
+
+internal fn Video.is_too_close(self, end: Duration, next: Duration) -> Bool {
+  @rate.frame_at(next) - @rate.frame_at(end) < @gap
+}
 
 // Moves each cut to a frame, and leaves out those that are then outside the video.
 internal fn Video.frame_cuts(self, cuts: [Duration]) -> List<Duration> {

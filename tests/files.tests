@@ -14,6 +14,7 @@ fn caption(lines: [List<Text>], start: Duration = 0s, end: Duration = 1s) -> Cap
     is_too_fast: true,
     is_too_brief: true,
     is_too_wide: true,
+    is_too_close: true,
   }
 }
 

@@ -4,7 +4,7 @@ import captions { Limits, Rate, Video, Word, break_words }
 
 const pal = Video { rate: Rate { frames: 25 }, length: 60s }
 
-type Flag = too_fast | too_brief | too_wide
+type Flag = too_fast | too_brief | too_wide | too_close
 
 // Each caption's start, end and flags, with one line to a caption.
 fn showings(
@@ -17,6 +17,7 @@ fn showings(
       :too_fast => caption.is_too_fast
       :too_brief => caption.is_too_brief
       :too_wide => caption.is_too_wide
+      :too_close => caption.is_too_close
     })
 
     (caption.start, caption.end, flags)
@@ -69,4 +70,61 @@ test "a word is refused if others push its turn to the video's end" {
 
 test "a problem with the transcript comes before one with the video" {
   expect showings([Word("a", -1s, 0s), Word("b", 70s, 69s)]) fails :ends_before_start(1)
+}
+
+test "the gap is counted in frames, and wins over the least duration" {
+  ntsc = Video { ..pal, rate: Rate { frames: 30_000, seconds: 1_001 } }
+  words = [Word("Hello.", 1s, 1500ms, "Ann"), Word("Hi.", 1850ms, 2200ms, "Bo")]
+  expect showings(words, [], ntsc) == [(967ms, 1768ms, []), (1835ms, 2702ms, [])]
+  expect showings(words, [], Video { ..ntsc, gap: 3 })
+    == [(967ms, 1735ms, [:too_brief]), (1835ms, 2702ms, [])]
+}
+
+test "a caption doesn't come up early for a cut if the gap would leave the last one too brief" {
+  words = [Word("Hello.", 1s, 1500ms, "Ann"), Word("Hi.", 1920ms, 2200ms, "Bo")]
+  expect showings(words, [1840ms]) == [(1s, 1840ms, []), (1920ms, 2720ms, [])]
+  expect showings(words, [1840ms], Video { ..pal, gap: 0 })
+    == [(1s, 1840ms, []), (1840ms, 2720ms, [])]
+}
+
+test "the gap gives way for a caption's first frame" {
+  ann = Word("I", 0s, 70ms, "Ann")
+  expect showings([ann, Word("No.", 70ms, 600ms, "Bo")])
+    == [(0s, 40ms, [:too_fast, :too_brief, :too_close]), (40ms, 1120ms, [])]
+  expect showings([ann, Word("No.", 120ms, 600ms, "Bo")])
+    == [(0s, 40ms, [:too_fast, :too_brief]), (120ms, 1120ms, [])]
+}
+
+// Ann's last word has its turn at 2 s.
+fn interrupted(at: Duration) -> List<Word> {
+  [Word("So", 1s, 2s, "Ann"), Word("do.", 2s, 2500ms, "Ann"), Word("No.", at, 3s, "Bo")]
+}
+
+test "the gap wins over the end of a word, but gives way for the frame of its turn" {
+  expect showings(interrupted(at: 2120ms))[0] == (1s, 2040ms, [])
+  expect showings(interrupted(at: 2080ms))[0] == (1s, 2040ms, [:too_close])
+  expect showings(interrupted(at: 2120ms), [], Video { ..pal, gap: 1 << 56 })[0].1 == 2040ms
+}
+
+test "a cut doesn't make a caption too close" {
+  expect showings(interrupted(at: 2200ms), [2120ms]) == [(1s, 2040ms, []), (2120ms, 3520ms, [])]
+  expect showings(interrupted(at: 2200ms), [2080ms]) == [(1s, 2120ms, []), (2200ms, 3520ms, [])]
+}
+
+test "a caption gives up its own cut only if it's too close anyway" {
+  expect showings(interrupted(at: 2200ms), [1080ms, 2080ms])[0] == (1080ms, 2120ms, [])
+  expect showings(interrupted(at: 2080ms), [1080ms])[0] == (1s, 2040ms, [:too_close])
+}
+
+test "the breaks go by the time that the gap leaves" {
+  words = [Word("Yes.", 0s, 800ms, "Ann"), Word("No.", 800ms, 1600ms, "Bo")]
+  expect break_words(words).size == 2
+  expect break_words(words, video: Video { ..pal, gap: 0 }).size == 2
+  expect break_words(words, video: Video { ..pal, gap: 12 }).size == 1
+}
+
+test "the breaks go by the time that the video's end leaves" {
+  words = [Word("Yes.", 0s, 1600ms, "Ann"), Word("No.", 1600ms, 2s, "Bo")]
+  expect break_words(words, video: pal).size == 2
+  expect break_words(words, video: Video { ..pal, length: 1800ms }).size == 1
 }
