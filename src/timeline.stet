@@ -99,11 +99,12 @@ pub fn Timeline.timing(self, first: Size, stop: Size) -> Timing {
   }
 
   // A cut ends the lingering, but not the speech or the time that it takes to read.
-  var end = max(read_by, speech_end + @limits.linger)
-  if @video is some(video) { end = video.rate.round_up(end) }
-  if @cuts.get(@cuts_before(max(read_by, speech_end))) is some(cut) { end = min(end, cut) }
-  if @gives_way_at(first, stop, @cues.get(stop)) is some(limit) { end = min(end, limit) }
+  var deadline = @gives_way_at(first, stop, @cues.get(stop))
+  if @cuts.get(@cuts_before(max(read_by, speech_end))) is some(cut) {
+    deadline = min(deadline else cut, cut)
+  }
 
+  end = leaves_at(max(read_by, speech_end + @limits.linger), deadline, @video)
   cuts_crossed = @cuts_before(end) - @cuts.partition_point(cut => cut <= start)
 
   var cuts_in_the_way = 0
@@ -111,6 +112,16 @@ pub fn Timeline.timing(self, first: Size, stop: Size) -> Timing {
   if @next_is_too_soon(first, stop, reading_time) { cuts_in_the_way += 1 }
 
   Timing { start, end, characters, reading_time, cuts_crossed, cuts_in_the_way }
+}
+
+// When a caption leaves, if it has been said and read and has lingered by `lingered`.
+fn leaves_at(lingered: Duration, deadline: Duration?, video: Video?) -> Duration {
+  latest = deadline else return lingered
+  if latest <= lingered { return latest }
+
+  shown = video else return lingered
+  end = shown.rate.round_up(lingered)
+  if latest - end < shown.hold { latest } else { end }
 }
 
 // When a caption has to be gone, done or not, if the next one comes up at `next`.

@@ -22,6 +22,8 @@ pub data Video {
   length: Interval,
   // The frames that are left empty between two captions.
   gap: Size = 2,
+  // A caption that would leave less than this before its deadline stays until the deadline.
+  hold: Interval = 500ms,
 }
 
 // When a frame begins. Frames are counted from 0, and go on before it for the cuts that are there.

@@ -1,6 +1,6 @@
 // Examples of captions that are timed for a video.
 
-import captions { Limits, Rate, Video, Word, break_words }
+import captions { Limits, Rate, Video, Word, break_words, to_srt, to_webvtt }
 
 const pal = Video { rate: Rate { frames: 25 }, length: 60s }
 
@@ -127,4 +127,66 @@ test "the breaks go by the time that the video's end leaves" {
   words = [Word("Yes.", 0s, 1600ms, "Ann"), Word("No.", 1600ms, 2s, "Bo")]
   expect break_words(words, video: pal).size == 2
   expect break_words(words, video: Video { ..pal, length: 1800ms }).size == 1
+}
+
+fn greetings() -> List<Word> {
+  [
+    Word("Hello.", 1010ms, 1500ms, "Ann"),
+    Word("Hi.", 2300ms, 2600ms, "Bo"),
+    Word("Welcome.", 5s, 5500ms, "Cy"),
+  ]
+}
+
+test "a caption is held until the gap, if the screen would only be empty for a moment" {
+  expect showings(greetings()) == [(1s, 2200ms, []), (2280ms, 3120ms, []), (5s, 6s, [])]
+  expect showings(greetings(), [], Video { ..pal, hold: each(0s, 200ms) })
+    == [(1s, 2s, []), (2280ms, 3120ms, []), (5s, 6s, [])]
+  expect showings(greetings(), [], Video { ..pal, hold: 200ms + 1us })[0] == (1s, 2200ms, [])
+}
+
+test "a caption is held until a cut or the video's end too" {
+  expect showings(greetings(), [2350ms, 3500ms])
+    == [(1s, 2280ms, []), (2360ms, 3480ms, []), (5s, 6s, [])]
+  expect showings(greetings(), [], Video { ..pal, length: 6480ms })[2] == (5s, 6480ms, [])
+}
+
+test "the hold is counted from the frame on which the caption would leave" {
+  // Bo has lingered by 3.1 s, which is 500 ms before the cut.
+  expect showings(greetings(), [3600ms])[1] == (2280ms, 3600ms, [])
+  expect showings(greetings(), [3640ms])[1] == (2280ms, 3120ms, [])
+}
+
+test "without a video there are no frames, no gap and no hold" {
+  expect showings(greetings(), [], none) == [(1010ms, 2s, []), (2300ms, 3100ms, []), (5s, 6s, [])]
+}
+
+test "a caption that's done leaves on a cut, even before its last word's turn" {
+  // At a frame a second, these words have their turns at 0, 1, 2 and 3 s.
+  words = List.filled(3, Word("a", 0s, 0s, "Ann")) + [Word("No.", 0s, 4s, "Bo")]
+  slow = Video { ..pal, rate: Rate { frames: 1 }, hold: 5s }
+  expect showings(words, [], slow)[0] == (0s, 3s, [:too_close])
+  expect showings(words, [2s], slow)[0] == (0s, 2s, [:too_close])
+}
+
+test "a video's captions are written to files" {
+  words = [
+    Word("Yes.", 0s, 400ms, "Ann"),
+    Word("No.", 400ms, 800ms, "Bo"),
+    Word("Welcome.", 5s, 5500ms, "Cy"),
+  ]
+
+  timed = break_words(words, video: pal)
+  expect to_srt(timed)
+    == "1\n00:00:00,000 --> 00:00:01,320\nYes.\nNo.\n\n2\n00:00:05,000 --> 00:00:06,000\nWelcome.\n\n"
+  expect to_webvtt(timed)
+    == "WEBVTT\n\n00:00:00.000 --> 00:00:01.320\nYes.\nNo.\n\n00:00:05.000 --> 00:00:06.000\nWelcome.\n\n"
+}
+
+test "words that look like markup are captioned like any others" {
+  words = [Word("R&D", 0s, 400ms), Word("-->", 400ms, 800ms), Word("<b>", 800ms, 1200ms)]
+  expect showings(words) == [(0s, 1720ms, [])]
+
+  timed = break_words(words, [], Limits { max_lines: 1 }, pal)
+  expect to_webvtt(timed) == "WEBVTT\n\n00:00:00.000 --> 00:00:01.720\nR&amp;D --&gt; &lt;b&gt;\n\n"
+  expect to_srt(timed) == "1\n00:00:00,000 --> 00:00:01,720\nR&D --> <b>\n\n"
 }
