@@ -1,11 +1,13 @@
 // Compares the search with trying every way to break a short transcript, and with a slow model on
 // longer ones. They share the costs, which define what's best, and nothing about how to find it.
 
-import captions { Limits, Word, break_words }
+import captions { Limits, Video, Word, break_words }
 import ../src/costs
 import ../src/sharing { share_time }
 import ../src/timeline { Timeline }
-import ./scenes { Said, Settings, cuts_of, limits_of, long_scene, timed_by_sentence, words_of }
+import ./scenes {
+  Footage, Said, Settings, cuts_of, limits_of, long_scene, timed_by_sentence, video_of, words_of,
+}
 
 type After = nothing | line_break | caption_break
 type Script = List<Said> where it.size <= 7
@@ -43,6 +45,12 @@ test "no other breaks cost less in a long scene" (seed: u64) {
   expect_cheapest(timed_by_sentence(scene.words), scene.cuts, scene.limits)
 }
 
+test "no other breaks cost less in a video" (seed: u64, footage: Footage) {
+  set_time_limit(120s)
+  scene = long_scene(seed)
+  expect_cheapest(scene.words, scene.cuts, scene.limits, video_of(footage, scene.words))
+}
+
 test "the long scenes have full captions, and captions of four lines" {
   var most_words = 0, most_lines = 0
   for seed in 0..50 {
@@ -56,18 +64,23 @@ test "the long scenes have full captions, and captions of four lines" {
   expect most_words >= 16 and most_lines == 4
 }
 
-fn expect_cheapest(said: [Word], cuts: [Duration], limits: Limits) {
+fn expect_cheapest(said: [Word], cuts: [Duration], limits: Limits, video: Video? = none) {
   words = share_time(said)
   gaps = costs.gaps_after(words)
-  timeline = Timeline(words, cuts, limits)
-  expect cost_of(chosen_way(said, cuts, limits), words, gaps, timeline, limits)
+  timeline = Timeline(words, cuts, limits, video)
+  expect cost_of(chosen_way(said, cuts, limits, video), words, gaps, timeline, limits)
     == least_cost(gaps, timeline)
 }
 
 // What the package puts after each word.
-fn chosen_way(words: [Word], cuts: [Duration], limits: Limits) -> List<After> {
+fn chosen_way(
+  words: [Word],
+  cuts: [Duration],
+  limits: Limits,
+  video: Video? = none,
+) -> List<After> {
   var chosen = List<After>()
-  for caption in break_words(words, cuts, limits) {
+  for caption in break_words(words, cuts, limits, video) {
     for line in caption.lines {
       chosen.grow_by(line.words.size - 1, :nothing)
       chosen.push(:line_break)

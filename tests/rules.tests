@@ -35,13 +35,17 @@ test "words that start together can all be read, if they last long enough" (
 }
 
 // Generated values lean toward the ends of their ranges, where a sum might overflow.
-data Wild { text: Text, start: Duration, end: Duration, width: Size }
+pub data Wild { text: Text, start: Duration, end: Duration, width: Size }
 
 test "the rules hold for any widths, times and limits" (
   wild: List<Wild>,
   cuts: List<Duration>,
   limits: Limits,
 ) {
+  expect_rules(wild_words(wild), cuts, limits)
+}
+
+pub fn wild_words(wild: [Wild]) -> List<Word> {
   thousand_years = 24h * 365_000
   words = wild.map(word => Word {
     text: without_line_breaks(word.text),
@@ -50,7 +54,7 @@ test "the rules hold for any widths, times and limits" (
     width: word.width,
   })
 
-  expect_rules(words.sorted_by(word => word.start), cuts, limits)
+  words.sorted_by(word => word.start)
 }
 
 fn without_line_breaks(text: Str) -> Text {
@@ -76,6 +80,7 @@ fn expect_rules(words: [Word], cuts: [Duration], limits: Limits) {
     expect_lines_fit(caption, limits)
     expect_in_sync(caption, starts[words_before..stop], turns[words_before..stop], cuts, limits)
     expect_best_end(caption, next_start, cuts, limits)
+    expect not caption.is_too_close
     expect caption.is_too_fast == is_over_speed(caption, caption.end, limits)
     expect caption.is_too_brief == (caption.end - caption.start < limits.min_duration)
     if caption.is_too_fast or caption.is_too_brief { expect caption.end == next_start }
@@ -89,9 +94,9 @@ fn expect_rules(words: [Word], cuts: [Duration], limits: Limits) {
   }
 }
 
-fn words_in(caption: Caption) -> List<Word> { caption.lines.flat_map(line => line.words) }
+pub fn words_in(caption: Caption) -> List<Word> { caption.lines.flat_map(line => line.words) }
 
-fn expect_lines_fit(caption: Caption, limits: Limits) {
+pub fn expect_lines_fit(caption: Caption, limits: Limits) {
   expect 1 <= caption.lines.size <= limits.max_lines
   for line in caption.lines {
     width = line.words.sum(word => word.width) + (line.words.size - 1) * limits.space_width
@@ -107,7 +112,7 @@ fn expect_lines_fit(caption: Caption, limits: Limits) {
 }
 
 // When each word counts as starting, once those with the same start have shared out their time.
-fn shared_starts(words: [Word]) -> List<Duration> {
+pub fn shared_starts(words: [Word]) -> List<Duration> {
   List.filled_by(words.size, at => {
     start = words[at].start
     var until = words[at].end, all_parts = 0, parts_ahead = 0
@@ -135,7 +140,7 @@ fn turns_of(starts: [Duration]) -> List<Duration> {
 }
 
 // `starts` and `turns` are those of the caption's words.
-fn expect_in_sync(
+pub fn expect_in_sync(
   caption: Caption,
   starts: [Duration],
   turns: [Duration],
@@ -170,13 +175,13 @@ fn expect_best_end(caption: Caption, next_start: Duration?, cuts: [Duration], li
 }
 
 // Whether the caption has been said and read by `time`.
-fn is_done(caption: Caption, time: Duration, limits: Limits) -> Bool {
+pub fn is_done(caption: Caption, time: Duration, limits: Limits) -> Bool {
   time - caption.start >= max(limits.min_duration, 1ms)
     and words_in(caption).all(word => word.end <= time)
     and not is_over_speed(caption, time, limits)
 }
 
-fn is_over_speed(caption: Caption, end: Duration, limits: Limits) -> Bool {
+pub fn is_over_speed(caption: Caption, end: Duration, limits: Limits) -> Bool {
   said = words_in(caption)
   spaces = if limits.space_width == 0 { 0 } else { said.size - 1 }
   characters = said.sum(word => unicode.grapheme_count(word.text)) + spaces

@@ -1,7 +1,7 @@
 // Generated scenes. They're built from a few coarse choices, so that words tie, overlap and land on
 // cuts far more often than random times would.
 
-import captions { Limits, Word }
+import captions { Limits, Rate, Video, Word }
 import random
 
 pub table Spelling | text: Str {
@@ -59,6 +59,33 @@ pub fn limits_of(settings: Settings) -> Limits {
     snap: 50ms * settings.snap,
     max_span: 500ms * settings.max_span,
   }
+}
+
+// At the slowest of these, most words have to wait for their turns.
+pub table Speed | rate: Rate {
+  slowest       | Rate { frames: 1 }
+  slow          | Rate { frames: 22, seconds: 3 }
+  even          | Rate { frames: 10 }
+  pal           | Rate { frames: 25 }
+  ntsc          | Rate { frames: 30_000, seconds: 1_001 }
+  fastest       | Rate { frames: 240 }
+}
+
+pub data Footage { speed: Speed, gap: Steps, hold: Steps, tail: Steps }
+
+// The video ends soon after the last word starts, but late enough for every word's turn.
+pub fn video_of(footage: Footage, words: [Word]) -> Video {
+  rate = footage.speed.rate
+  frame = 1ms * (1_000 * rate.seconds).ceil_div(rate.frames)
+
+  var last_turn = 0s
+  for at, word in words {
+    is_tied = at > 0 and word.start == words[at - 1].start
+    last_turn = max(last_turn + frame, if is_tied { word.end } else { word.start })
+  }
+
+  length = last_turn + frame + 200ms * footage.tail
+  Video { rate, length, gap: footage.gap, hold: 100ms * footage.hold }
 }
 
 pub data Scene { words: List<Word>, cuts: List<Duration>, limits: Limits }
