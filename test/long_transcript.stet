@@ -1,6 +1,7 @@
 // Captions a day of made-up talk, and then transcripts whose times or limits are far from usual.
+// Those that have a video are also written as files.
 
-import captions { Limits, Word }
+import captions { Limits, Rate, Video, Word }
 import random
 
 const spellings: List<Text> = [
@@ -36,9 +37,15 @@ fn timed_by_sentence(words: [Word]) -> List<Word> {
   timed
 }
 
-fn run(name: Str, words: [Word], cuts: [Duration], limits: Limits) {
+fn run(name: Str, words: [Word], cuts: [Duration], limits: Limits, video: Video? = none) {
   began = Clock.monotonic()
-  result = captions.break_words(words, cuts, limits)
+  result = captions.break_words(words, cuts, limits, video)
+  files: List<Text> = if video is none {
+    []
+  } else {
+    [captions.to_srt(result), captions.to_webvtt(result)]
+  }
+
   took = Clock.monotonic() - began
 
   if result.flat_map(caption => caption.lines.flat_map(line => line.words)) != words {
@@ -48,6 +55,8 @@ fn run(name: Str, words: [Word], cuts: [Duration], limits: Limits) {
   for at in 1..result.size {
     if result[at - 1].end > result[at].start { panic("{name}: caption {at} overlaps") }
   }
+
+  if files.any(file => file.count(" --> ") != result.size) { panic("{name}: a caption is missing") }
 
   flagged = result.count(caption => caption.is_too_fast)
   Console.print("{name}: {words.size} words, {result.size} captions, {flagged} too fast, {took}")
@@ -61,4 +70,17 @@ fn main() {
   run("a day as one sentence", day.map(word => Word(word.text, 0s, 24h)), cuts, Limits {})
   run("no limits on lines", day[..50_000], cuts, Limits { max_lines: 1 << 56, line_width: 1 << 56 })
   run("all at once", day[..50_000].map(word => Word(word.text, 0s, 0s)), cuts, Limits {})
+
+  ntsc = Video { rate: Rate { frames: 30_000, seconds: 1_001 }, length: 25h }
+  run("a day of video", day, cuts, Limits {}, ntsc)
+
+  // Every number here is as large as it may be, and the rate is just under 240.
+  extreme = Video {
+    rate: Rate { frames: 1 << 56, seconds: (1 << 56) / 240 + 1 },
+    length: 24h * 365_000,
+    gap: 1 << 56,
+    hold: 24h * 365_000,
+  }
+
+  run("the largest video", day, cuts, Limits {}, extreme)
 }
