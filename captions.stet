@@ -8,8 +8,11 @@ import unicode
 import ./src/layout { Layout }
 import ./src/search
 import ./src/sharing { differ_only_in_starts, share_time }
-import ./src/snapping { is_cut_for, turn_of }
-import ./src/timeline { Timeline, have_same_times, is_best_end, is_over_speed }
+import ./src/snapping { fits_video, is_cut_for, turn_in }
+import ./src/timeline {
+  Timeline, cuts_in, have_same_times, is_done, is_free_to_go, is_over_speed, is_right_end,
+  is_within_gap, limit_of, loses_nothing, spans_its_words,
+}
 import ./src/transcript
 import ./src/video as videos
 
@@ -58,7 +61,7 @@ pub fn break_words(
 ) -> List<Caption> fails Problem {
   claim never panics
   claim terminates
-  claim succeeds == transcript.is_transcript(words)
+  claim succeeds == (transcript.is_transcript(words) and fits_video(share_time(words), video))
 
   // Every word appears exactly once, in order and unchanged.
   claim if succeeds { result.flat_map(caption => words_in(caption)) == words }
@@ -79,31 +82,58 @@ pub fn break_words(
   // Captions never overlap.
   claim if succeeds { are_apart(result) }
 
+  // With a video, each starts and ends on a frame within it, and lasts at least one.
+  claim if succeeds and video is some(shown) {
+    every caption in result { is_on_frames(caption, shown) }
+  }
+
+  // They're at least `gap` frames apart, except exactly those that are flagged as too close.
+  claim if succeeds {
+    every at, caption in result {
+      caption.is_too_close == is_within_gap(caption.end, result.get(at + 1)?.start, video)
+    }
+  }
+
   // Each comes up with its first word or on a cut close to it, and is up while its words are said.
   claim if succeeds {
     every at, caption in result {
       first = word_count(result[..at])
-      comes_up_on_time(caption, share_time(words), first, cuts, limits)
-        and shows_each_word(caption, share_time(words), first)
+      comes_up_on_time(caption, share_time(words), first, cuts_in(cuts, video), limits, video)
+        and shows_each_word(caption, share_time(words), first, video)
     }
   }
 
-  // Each stays until its words have ended, and is flagged exactly when it's too fast or too brief.
-  claim if succeeds {
-    every at, caption in result { is_well_timed(caption, result.get(at + 1)?.start, limits) }
-  }
-
-  // Each leaves as soon as it has been said and read, and has lingered or reached a cut.
+  // Each stays until its words have ended or it has to give way, and is flagged exactly when it's
+  // too fast or too brief.
   claim if succeeds {
     every at, caption in result {
-      leaves_on_time(caption, result.get(at + 1)?.start, cuts, limits)
+      next_start = result.get(at + 1)?.start
+      is_well_timed(caption, share_time(words), word_count(result[..at]), next_start, limits, video)
     }
   }
 
-  // A cut never takes time from a caption that's short of it.
+  // Each leaves as soon as it has been said and read, and has lingered or reached a cut. With a
+  // video it stays to the end of a frame, or to a deadline that's less than `hold` after that.
   claim if succeeds {
     every at, caption in result {
-      has_its_time(caption, share_time(words), word_count(result[..at]), limits)
+      (first, next_start) = (word_count(result[..at]), result.get(at + 1)?.start)
+      leaves_on_time(
+        caption,
+        share_time(words),
+        first,
+        next_start,
+        cuts_in(cuts, video),
+        limits,
+        video,
+      )
+    }
+  }
+
+  // A cut never takes time from a caption that's short of it, or too close.
+  claim if succeeds {
+    every at, caption in result {
+      next_start = result.get(at + 1)?.start
+      has_its_time(caption, share_time(words), word_count(result[..at]), next_start, limits, video)
     }
   }
 
@@ -122,19 +152,25 @@ pub fn break_words(
     invariant captions.flat_map(caption => words_in(caption))
       == words[..if n == 0 { 0 } else { layouts[n - 1].stop() }]
 
+    invariant if video is some(shown) {
+      every caption in captions { is_on_frames(caption, shown) }
+    }
+
     invariant every at, caption in captions {
-      is_well_timed(caption, timeline.cues.get(layouts[at].stop()), limits)
-        and leaves_on_time(caption, timeline.cues.get(layouts[at].stop()), cuts, limits)
-        and caption.start == timeline.cues[layouts[at].first()]
+      (first, next_start) = (layouts[at].first(), timeline.cues.get(layouts[at].stop()))
+      caption.start == timeline.cues[first]
+        and caption.is_too_close == is_within_gap(caption.end, next_start, video)
+        and is_well_timed(caption, timed, first, next_start, limits, video)
+        and leaves_on_time(caption, timed, first, next_start, cuts_in(cuts, video), limits, video)
+        and has_its_time(caption, timed, first, next_start, limits, video)
     }
 
     invariant every at, caption in captions {
       first = layouts[at].first()
       word_count(captions[..at]) == first
         and fits_span(caption, timed, first, limits)
-        and comes_up_on_time(caption, timed, first, cuts, limits)
-        and shows_each_word(caption, timed, first)
-        and has_its_time(caption, timed, first, limits)
+        and comes_up_on_time(caption, timed, first, cuts_in(cuts, video), limits, video)
+        and shows_each_word(caption, timed, first, video)
     }
 
     // The captions so far are apart.
@@ -156,7 +192,7 @@ fn make_room(edit timeline: Timeline, layouts: [Layout]) {
   proved require search.covers(layouts, timeline.words.size)
   proved require every layout in layouts { search.is_caption(layout, timeline) }
   claim timeline.words == old timeline.words and timeline.limits == old timeline.limits
-  claim timeline.cuts == old timeline.cuts
+  claim timeline.cuts == old timeline.cuts and timeline.video == old timeline.video
   claim every layout in layouts { timeline.leaves_room(layout.first(), layout.stop()) }
 
   for n, layout in layouts {
@@ -177,11 +213,24 @@ fn caption_of(layout: Layout, timeline: Timeline, words: [Word]) -> Caption {
   claim has_good_lines(result, timeline.limits)
   claim fits_span(result, timeline.words, layout.first(), timeline.limits)
   claim result.start == timeline.cues[layout.first()]
-  claim is_well_timed(result, timeline.cues.get(layout.stop()), timeline.limits)
-  claim leaves_on_time(result, timeline.cues.get(layout.stop()), timeline.cuts, timeline.limits)
-  claim comes_up_on_time(result, timeline.words, layout.first(), timeline.cuts, timeline.limits)
-  claim shows_each_word(result, timeline.words, layout.first())
-  claim has_its_time(result, timeline.words, layout.first(), timeline.limits)
+  spec timed = timeline.words
+  spec next_start = timeline.cues.get(layout.stop())
+  spec video = timeline.video
+  claim if video is some(shown) { is_on_frames(result, shown) }
+  claim result.is_too_close == is_within_gap(result.end, next_start, video)
+  claim is_well_timed(result, timed, layout.first(), next_start, timeline.limits, video)
+  claim leaves_on_time(
+    result,
+    timed,
+    layout.first(),
+    next_start,
+    timeline.cuts,
+    timeline.limits,
+    video,
+  )
+  claim comes_up_on_time(result, timed, layout.first(), timeline.cuts, timeline.limits, video)
+  claim shows_each_word(result, timed, layout.first(), video)
+  claim has_its_time(result, timed, layout.first(), next_start, timeline.limits, video)
 
   limits = timeline.limits
   bounds = layout.bounds
@@ -199,22 +248,25 @@ fn caption_of(layout: Layout, timeline: Timeline, words: [Word]) -> Caption {
   proof reads_alike(timeline.words, words, layout.first(), layout.stop())
   timing = timeline.timing(layout.first(), layout.stop())
 
-  // Cues stay between their neighbors' turns, so the caption spans each word's turn or its end.
-  prove every at in layout.first()..layout.stop() {
-    word = timeline.words[at]
-    turn = turn_of(timeline.words, at, timeline.video)
-    word.start <= turn
-      and (timing.start <= turn or timing.start < word.end)
-      and (turn < timing.end or word.end <= timing.end)
-  }
+  proof spans_its_words(timeline, layout.first(), layout.stop(), timing.end)
 
-  // A caption that's short of time runs to the next cue, so `leaves_room` applies to all of it.
-  prove if timing.is_too_fast() or timing.duration() < limits.min_duration {
-    layout.stop() < words.size
-      and timing.end == timeline.cues[layout.stop()]
-      and timing.start <= timeline.turns[layout.first()]
-      and timing.end >= timeline.turns[layout.stop()]
-  }
+  // A caption that's short of time runs to its limit, so `leaves_room` applies to all of it.
+  proof loses_nothing(timeline, layout.first(), layout.stop(), timing.end)
+
+  spec said = words[layout.first()..layout.stop()]
+  spec limit = timeline.limit(layout.first(), layout.stop(), next_start)
+  proof leaves_alike(
+    timed[layout.first()..layout.stop()],
+    said,
+    timing.start,
+    timing.end,
+    limit,
+    timeline.cuts,
+    limits,
+    video,
+  )
+  prove lines.flat_map(line => line.words) == said
+  prove timeline.turns[layout.stop() - 1] == turn_in(timed, layout.stop() - 1, video)
 
   Caption {
     start: timing.start,
@@ -233,6 +285,31 @@ proof fn reads_alike(timed: [Word], words: [Word], first: Int, stop: Int) {
   claim timed[first..stop].sum(word => word.width) == words[first..stop].sum(word => word.width)
   claim timed[first..stop].sum(word => unicode.grapheme_count(word.text))
     == words[first..stop].sum(word => unicode.grapheme_count(word.text))
+}
+
+// Nor does it change when they may leave.
+proof fn leaves_alike(
+  timed: [Word],
+  words: [Word],
+  start: Duration,
+  end: Duration,
+  limit: Duration?,
+  cuts: [Duration],
+  limits: Limits,
+  video: Video?,
+) {
+  require differ_only_in_starts(timed, words),
+    is_right_end(timed, start, end, limit, cuts, limits, video)
+  claim is_right_end(words, start, end, limit, cuts, limits, video)
+
+  reads_alike(timed, words, 0, words.size)
+  prove every time: Duration {
+    is_done(timed, start, time, limits) == is_done(words, start, time, limits)
+  }
+
+  prove every time: Duration {
+    is_free_to_go(timed, start, time, limits) == is_free_to_go(words, start, time, limits)
+  }
 }
 
 // The claims above are written in these terms.
@@ -270,57 +347,111 @@ pub spec fn are_apart(captions: [Caption]) -> Bool {
   }
 }
 
+pub spec fn is_on_frames(caption: Caption, video: Video) -> Bool {
+  video.rate.is_frame_start(caption.start)
+    and video.rate.is_frame_start(caption.end)
+    and 0s <= caption.start < caption.end <= video.end_time()
+}
+
 pub spec fn comes_up_on_time(
   caption: Caption,
   words: [Word],
   first: Int,
   cuts: [Duration],
   limits: Limits,
+  video: Video?,
 ) -> Bool {
   0 <= first < words.size
-    and (caption.start == turn_of(words, first, none)
+    and (caption.start == turn_in(words, first, video)
       or (cuts.has(caption.start) and is_cut_for(words[first], caption.start, limits.snap)))
 }
 
 // Each word is on screen for some of the time that it's said. One that's over by its turn, as a
 // word that takes no time is, may have no such moment, but its caption is up by then.
-pub spec fn shows_each_word(caption: Caption, words: [Word], first: Int) -> Bool {
+pub spec fn shows_each_word(caption: Caption, words: [Word], first: Int, video: Video?) -> Bool {
   stop = first + words_in(caption).size
   0 <= first and stop <= words.size and every at in first..stop {
-    if turn_of(words, at, none) < words[at].end {
+    if turn_in(words, at, video) < words[at].end {
       caption.start < words[at].end and words[at].start < caption.end
     } else {
-      caption.start <= turn_of(words, at, none) and words[at].start <= caption.end
+      caption.start <= turn_in(words, at, video) and words[at].start <= caption.end
     }
   }
 }
 
-// A caption that's too fast or too brief has all the time from its first word to the next one's.
-pub spec fn has_its_time(caption: Caption, words: [Word], first: Int, limits: Limits) -> Bool {
+// A caption that's too fast, too brief or too close doesn't wait for a cut, and the next one
+// doesn't come up early for one. With no video, it has all the time from its first word to the next
+// one's.
+pub spec fn has_its_time(
+  caption: Caption,
+  words: [Word],
+  first: Int,
+  next_start: Duration?,
+  limits: Limits,
+  video: Video?,
+) -> Bool {
   stop = first + words_in(caption).size
-  if caption.is_too_fast or caption.end - caption.start < limits.min_duration {
-    0 <= first < stop < words.size
-      and caption.start <= turn_of(words, first, none)
-      and caption.end >= turn_of(words, stop, none)
+  if caption.is_too_fast
+      or caption.end - caption.start < limits.min_duration
+      or caption.is_too_close {
+    0 <= first < stop <= words.size
+      and caption.start <= turn_in(words, first, video)
+      and (stop == words.size or (next_start is some(next) and next >= turn_in(words, stop, video)))
+      and if video is none {
+        stop < words.size and caption.end >= turn_in(words, stop, video)
+      }
   }
 }
 
-pub spec fn is_well_timed(caption: Caption, next_start: Duration?, limits: Limits) -> Bool {
+// When a caption has to give way: to the next one, or with a video, to the gap or the video's end.
+// The gap leaves it its first frame, and the frame of its last word's turn.
+pub spec fn gives_way_at(
+  caption: Caption,
+  words: [Word],
+  first: Int,
+  next_start: Duration?,
+  video: Video?,
+) -> Duration? {
+  require 0 <= first < first + words_in(caption).size <= words.size
+
+  last_turn = turn_in(words, first + words_in(caption).size - 1, video)
+  limit_of(max(caption.start, last_turn), next_start, video)
+}
+
+pub spec fn is_well_timed(
+  caption: Caption,
+  words: [Word],
+  first: Int,
+  next_start: Duration?,
+  limits: Limits,
+  video: Video?,
+) -> Bool {
   said = words_in(caption)
-  gives_way = caption.end == next_start
-  caption.start + 1ms <= caption.end
-    and (if next_start is some(next) { caption.end <= next })
-    and (gives_way or every word in said { word.end <= caption.end })
-    and caption.is_too_fast == is_over_speed(said, caption.end - caption.start, limits)
-    and caption.is_too_brief == (caption.end - caption.start < limits.min_duration)
-    and if caption.is_too_fast or caption.is_too_brief { gives_way }
+  0 <= first < first + said.size <= words.size and {
+    limit = gives_way_at(caption, words, first, next_start, video)
+    gives_way = caption.end == limit
+    caption.start + 1ms <= caption.end
+      and (if next_start is some(next) { caption.end <= next })
+      and (if limit is some(time) { caption.end <= time })
+      and (gives_way or every word in said { word.end <= caption.end })
+      and caption.is_too_fast == is_over_speed(said, caption.end - caption.start, limits)
+      and caption.is_too_brief == (caption.end - caption.start < limits.min_duration)
+      and if caption.is_too_fast or caption.is_too_brief { gives_way }
+  }
 }
 
 pub spec fn leaves_on_time(
   caption: Caption,
+  words: [Word],
+  first: Int,
   next_start: Duration?,
   cuts: [Duration],
   limits: Limits,
+  video: Video?,
 ) -> Bool {
-  is_best_end(words_in(caption), caption.start, caption.end, next_start, cuts, limits)
+  said = words_in(caption)
+  0 <= first < first + said.size <= words.size and {
+    limit = gives_way_at(caption, words, first, next_start, video)
+    is_right_end(said, caption.start, caption.end, limit, cuts, limits, video)
+  }
 }

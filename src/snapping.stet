@@ -3,7 +3,7 @@
 
 import ./phrases { boundary_before }
 import ./transcript { Interval, Problem, Word, is_transcript, longest_time }
-import ./video { Video }
+import ./video { Frame, Rate, Video }
 
 // The step of the usual caption formats. A caption that's shown for less would vanish from them.
 pub const tick = 1ms
@@ -11,11 +11,12 @@ pub const tick = 1ms
 // Fails at the first word that can't come up during the video.
 pub fn check_turns(words: [Word], video: Video) fails Problem {
   proved require is_transcript(words)
+  claim succeeds == fits_video(words, video)
 
-  end = video.end()
-  for at, turn in turns_of(words, video) {
+  frame_count = video.frame_count()
+  for at, turn in turn_frames(words, video.rate) {
     if words[at].start < 0s { fail :before_video(at) }
-    if turn >= end { fail :after_video(at) }
+    if turn >= frame_count { fail :after_video(at) }
   }
 }
 
@@ -27,7 +28,7 @@ pub fn snapped_starts(
   snap: Interval,
   video: Video? = none,
 ) -> List<Duration> {
-  proved require is_transcript(words)
+  proved require is_transcript(words) and fits_video(words, video)
   claim are_cues(result, words, cuts, snap, video)
 
   turns = turns_of(words, video)
@@ -41,11 +42,26 @@ pub fn snapped_starts(
   starts
 }
 
-// A word's turn comes when it starts, but at least a tick after the turn of the word before it.
-// With a video, it's the frame in which the word starts, but at least a frame after that turn.
 pub fn turns_of(words: [Word], video: Video?) -> List<Duration> {
+  proved require is_transcript(words) and fits_video(words, video)
+  claim result.size == words.size and every at, turn in result { turn == turn_in(words, at, video) }
+  claim every turn in result {
+    turn.micros() <= 2 * longest_time.micros() + words.size * tick.micros()
+  }
+
+  claim are_in_step(result, result)
+  claim if video is some(shown) {
+    every turn in result { shown.has_frame_at(turn) }
+  }
+
+  rate = video?.rate else return turn_times(words)
+  turn_frames(words, rate).map(frame => rate.start_of(frame))
+}
+
+// A word's turn comes when it starts, but at least a tick after the turn of the word before it.
+fn turn_times(words: [Word]) -> List<Duration> {
   proved require is_transcript(words)
-  claim result.size == words.size and every at, turn in result { turn == turn_of(words, at, video) }
+  claim result.size == words.size and every at, turn in result { turn == turn_of(words, at) }
   claim every turn in result {
     turn.micros() <= longest_time.micros() + words.size * tick.micros()
   }
@@ -54,21 +70,29 @@ pub fn turns_of(words: [Word], video: Video?) -> List<Duration> {
 
   var turns = List<Duration>()
   for word in words {
-    due = step_at(word.start, video)
-    turns.push(if turns.last() is some(last) { max(due, step_after(last, video)) } else { due })
+    turns.push(if turns.last() is some(last) { max(word.start, last + tick) } else { word.start })
   }
 
   turns
 }
 
-fn step_at(time: Duration, video: Video?) -> Duration {
-  rate = video?.rate else return time
-  rate.start_of(rate.frame_at(time))
-}
+// With a video, it's the frame in which the word starts, but at least a frame after that turn.
+fn turn_frames(words: [Word], rate: Rate) -> List<Frame> {
+  claim result.size == words.size
+  claim every at, turn in result { turn == turn_frame(words, at, rate) }
+  claim every later in 0..result.size {
+    every earlier in 0..later { result[earlier] < result[later] }
+  }
 
-fn step_after(time: Duration, video: Video?) -> Duration {
-  rate = video?.rate else return time + tick
-  rate.start_of(rate.frame_at(time) + 1)
+  var turns = List<Frame>()
+  for word in words {
+    invariant every turn in turns { turn <= (1 << 49) + turns.size }
+
+    frame = rate.frame_at(word.start)
+    turns.push(if turns.last() is some(last) { max(frame, last + 1) } else { frame })
+  }
+
+  turns
 }
 
 // Picks the word in reach that would best begin a caption, and of equals, the nearest.
@@ -114,25 +138,60 @@ fn has_room(times: [Duration], at: Size, cut: Duration) -> Bool {
   (at == 0 or times[at - 1] + tick <= cut) and (at + 1 == times.size or cut + tick <= times[at + 1])
 }
 
-pub spec fn turn_of(words: [Word], at: Int, video: Video?) -> Duration {
+pub spec fn turn_of(words: [Word], at: Int) -> Duration {
   require 0 <= at < words.size
-  claim if video is none { result >= words[at].start }
+  claim result >= words[at].start
 
   // A tie delays only the words that it crowds, since each turn is counted from some word's start.
-  claim video is not none or any earlier in 0..=at {
+  claim any earlier in 0..=at {
     result.micros() <= words[earlier].start.micros() + (at - earlier) * 1_000
   }
 
-  claim if video is none and every n in 1..=at { words[n - 1].start + 1ms <= words[n].start } {
+  claim if every n in 1..=at { words[n - 1].start + 1ms <= words[n].start } {
     result == words[at].start
   }
 
-  due = step_at(words[at].start, video)
-  if at == 0 { due } else { max(due, step_after(turn_of(words, at - 1, video), video)) }
+  if at == 0 { words[0].start } else { max(words[at].start, turn_of(words, at - 1) + 1ms) }
+}
+
+pub spec fn turn_frame(words: [Word], at: Int, rate: Rate) -> Int {
+  require 0 <= at < words.size
+  claim result >= rate.frame_of(words[at].start)
+
+  frame = rate.frame_of(words[at].start)
+  if at == 0 { frame } else { max(frame, turn_frame(words, at - 1, rate) + 1) }
+}
+
+// A word's turn, with a video or without.
+pub spec fn turn_in(words: [Word], at: Int, video: Video?) -> Duration {
+  opaque
+
+  require 0 <= at < words.size
+  claim if video is none { result == turn_of(words, at) }
+
+  rate = video?.rate else return turn_of(words, at)
+  rate.time_of(turn_frame(words, at, rate))
+}
+
+// Whether no word starts before the video, and each has its turn before the video's end.
+pub spec fn fits_video(words: [Word], video: Video?) -> Bool {
+  if video is some(shown) {
+    every at in 0..words.size {
+      words[at].start >= 0s
+        and turn_frame(words, at, shown.rate) < shown.rate.frame_near(shown.length)
+    }
+  }
 }
 
 pub spec fn is_cut_for(word: Word, cut: Duration, snap: Duration) -> Bool {
   word.start - snap <= cut <= word.start + snap and (cut <= word.start or cut < word.end)
+}
+
+// A word starts before the frame of its turn is over, so it's never shown only before it's said.
+pub proof fn starts_by_its_turn(words: [Word], at: Int, video: Video?, time: Duration) {
+  require 0 <= at < words.size, turn_in(words, at, video) < time
+  require if video is some(shown) { shown.rate.is_frame_start(time) }
+  claim words[at].start < time
 }
 
 // Each cue is its word's turn or a cut close by, and stays between its neighbors' turns and cues.
@@ -143,13 +202,14 @@ pub spec fn are_cues(
   snap: Duration,
   video: Video?,
 ) -> Bool {
-  turns = range_list(0, words.size).map(at => turn_of(words, at, video))
+  turns = range_list(0, words.size).map(at => turn_in(words, at, video))
   cues.size == words.size
     and are_in_step(cues, cues)
     and are_in_step(cues, turns)
     and are_in_step(turns, cues)
+    and are_in_step(turns, turns)
     and every at, cue in cues {
-      cue.micros() <= 2 * longest_time.micros() + words.size * tick.micros()
+      max(cue, turns[at]).micros() <= 2 * longest_time.micros() + words.size * tick.micros()
         and (cue == turns[at] or (cuts.has(cue) and is_cut_for(words[at], cue, snap)))
     }
 }
@@ -159,4 +219,17 @@ pub spec fn are_in_step(a: [Duration], b: [Duration]) -> Bool {
   a.size == b.size and every later in 0..b.size {
     every earlier in 0..later { a[earlier].micros() + tick.micros() <= b[later].micros() }
   }
+}
+
+// Any cue can go back to its word's turn.
+pub proof fn turn_is_a_cue(
+  cues: [Duration],
+  at: Int,
+  words: [Word],
+  cuts: [Duration],
+  snap: Duration,
+  video: Video?,
+) {
+  require are_cues(cues, words, cuts, snap, video), 0 <= at < cues.size
+  claim are_cues(cues.with_item_at(at, turn_in(words, at, video)), words, cuts, snap, video)
 }

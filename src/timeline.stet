@@ -1,9 +1,14 @@
 // Decides when a run of words would be on screen as one caption, and whether it can be read there.
 
+part timeline_proofs
+
 import unicode
-import ./snapping { are_cues, snapped_starts, tick, turn_of, turns_of }
-import ./transcript { Interval, Limits, Word, is_transcript, longest_text, text_size }
-import ./video { Video }
+import ./snapping {
+  are_cues, fits_video, snapped_starts, tick, turn_in, turn_is_a_cue, is_cut_for,
+  starts_by_its_turn, turns_of,
+}
+import ./transcript { Interval, Limits, Word, is_transcript, longest_text, longest_time, text_size }
+import ./video { Video, gap_is_kept }
 
 pub type Timeline {
   pub readonly words: [Word],
@@ -19,8 +24,10 @@ pub type Timeline {
   claim is_transcript(@words)
   claim @cues.size == @words.size and are_cues(@cues, @words, @cuts, @limits.snap, @video)
   claim @turns.size == @words.size
-    and every at, turn in @turns { turn == turn_of(@words, at, @video) }
+    and every at, turn in @turns { turn == turn_in(@words, at, @video) }
   claim @cuts.is_sorted()
+  claim fits_video(@words, @video)
+  claim are_frames(@cuts, @video) and are_frames(@turns, @video) and are_frames(@cues, @video)
   claim @word_characters.size == @words.size
     and every at, word in @words { @word_characters[at] == unicode.grapheme_count(word.text) }
 
@@ -52,9 +59,9 @@ pub fn Timeline.new(
   limits: Limits,
   video: Video? = none,
 ) -> Timeline {
-  proved require is_transcript(words)
+  proved require is_transcript(words) and fits_video(words, video)
   claim result.words == words and result.limits == limits and result.video == video
-  claim if video is none { have_same_times(result.cuts, cuts) }
+  claim have_same_times(result.cuts, cuts_in(cuts, video))
 
   var sorted_cuts = if video is some(shown) {
     shown.frame_cuts(cuts).sorted()
@@ -79,13 +86,19 @@ pub fn Timeline.new(
 pub fn Timeline.timing(self, first: Size, stop: Size) -> Timing {
   require first < stop <= @cues.size
   spec next_cue = @cues.get(stop)
+  spec limit = @limit(first, stop, next_cue)
   claim result.is_valid()
   claim result.start == @cues[first] and result.start + tick <= result.end
   claim if next_cue is some(cue) { result.end <= cue }
-  claim result.end == next_cue or every word in @words[first..stop] { word.end <= result.end }
-  claim if result.is_too_fast() { result.end == next_cue }
+  claim if limit is some(time) { result.end <= time and @turns[stop - 1] < time }
+  claim result.end == limit or every word in @words[first..stop] { word.end <= result.end }
+  claim if result.is_too_fast() or result.duration() < @limits.min_duration { result.end == limit }
   claim result.is_too_fast() == is_over_speed(@words[first..stop], result.duration(), @limits)
-  claim is_best_end(@words[first..stop], result.start, result.end, next_cue, @cuts, @limits)
+  claim if @video is some(video) {
+    video.rate.is_frame_start(result.end) and result.end <= video.end_time()
+  }
+
+  claim is_right_end(@words[first..stop], result.start, result.end, limit, @cuts, @limits, @video)
 
   start = @cues[first]
   speech_end = latest_end(@words[first..stop])
@@ -98,13 +111,30 @@ pub fn Timeline.timing(self, first: Size, stop: Size) -> Timing {
     is_done(@words[first..stop], start, time, @limits) == (time >= max(read_by, speech_end))
   }
 
-  // A cut ends the lingering, but not the speech or the time that it takes to read.
-  var deadline = @gives_way_at(first, stop, @cues.get(stop))
-  if @cuts.get(@cuts_before(max(read_by, speech_end))) is some(cut) {
-    deadline = min(deadline else cut, cut)
+  lingered = max(read_by, speech_end + @limits.linger)
+  prove every time: Duration {
+    is_free_to_go(@words[first..stop], start, time, @limits) == (time >= lingered)
   }
 
-  end = leaves_at(max(read_by, speech_end + @limits.linger), deadline, @video)
+  // A cut ends the lingering, but not the speech or the time that it takes to read.
+  gives_way = @gives_way_at(first, stop, @cues.get(stop))
+  proof has_limit(self, first, stop)
+  next_cut = @cuts.get(@cuts_before(max(read_by, speech_end)))
+  prove is_first_cut(next_cut, max(read_by, speech_end), @cuts)
+  end = leaves_at(lingered, gives_way, next_cut, @video)
+  proof leaves_rightly(
+    @words[first..stop],
+    start,
+    max(read_by, speech_end),
+    lingered,
+    end,
+    gives_way,
+    next_cut,
+    @cuts,
+    @limits,
+    @video,
+  )
+
   cuts_crossed = @cuts_before(end) - @cuts.partition_point(cut => cut <= start)
 
   var cuts_in_the_way = 0
@@ -115,18 +145,26 @@ pub fn Timeline.timing(self, first: Size, stop: Size) -> Timing {
 }
 
 // When a caption leaves, if it has been said and read and has lingered by `lingered`.
-fn leaves_at(lingered: Duration, deadline: Duration?, video: Video?) -> Duration {
-  latest = deadline else return lingered
-  if latest <= lingered { return latest }
+fn leaves_at(lingered: Duration, limit: Duration?, cut: Duration?, video: Video?) -> Duration {
+  proved require if video is not none { 0s <= lingered <= 8 * longest_time and limit is not none }
+  claim is_leaving_time(result, lingered, sooner(limit, cut), video)
+
+  deadline = sooner(limit, cut) else return lingered
+  if deadline <= lingered { return deadline }
 
   shown = video else return lingered
   end = shown.rate.round_up(lingered)
-  if latest - end < shown.hold { latest } else { end }
+  if deadline - end < shown.hold { deadline } else { end }
+}
+
+fn sooner(a: Duration?, b: Duration?) -> Duration? {
+  if a is some(one) and b is some(other) { min(one, other) } else { a else b }
 }
 
 // When a caption has to be gone, done or not, if the next one comes up at `next`.
 fn Timeline.gives_way_at(self, first: Size, stop: Size, next: Duration?) -> Duration? {
   require first < stop <= @cues.size
+  claim result == @limit(first, stop, next)
 
   video = @video else return next
   next_start = next else return video.end()
@@ -144,6 +182,7 @@ pub fn Timeline.is_too_close(self, end: Duration, stop: Size) -> Bool {
 pub fn Timeline.make_room(edit self, first: Size, stop: Size) {
   require first < stop <= @cues.size
   claim @words == old @words and @limits == old @limits and @cuts == old @cuts
+  claim @video == old @video
   claim @leaves_room(first, stop)
 
   // The captions before it keep their room.
@@ -151,8 +190,22 @@ pub fn Timeline.make_room(edit self, first: Size, stop: Size) {
   claim @cues[first] == (old @cues)[first] or @turns[first] == @cues[first] < (old @cues)[first]
 
   reading_time = time_to_read(@characters(first, stop), @limits)
-  if @starts_too_late(first, stop, reading_time) { @cues[first] = @turns[first] }
-  if @next_is_too_soon(first, stop, reading_time) { @cues[stop] = @turns[stop] }
+  prove every room: Duration {
+    is_over_speed(@words[first..stop], room, @limits) == (room < reading_time)
+  }
+
+  if @starts_too_late(first, stop, reading_time) { @take_off_cut(first) }
+  if @next_is_too_soon(first, stop, reading_time) { @take_off_cut(stop) }
+}
+
+fn Timeline.take_off_cut(edit self, at: Size) {
+  require at < @cues.size
+  claim @words == old @words and @limits == old @limits and @cuts == old @cuts
+  claim @video == old @video and @turns == old @turns
+  claim @cues == (old @cues).with_item_at(at, @turns[at])
+
+  proof turn_is_a_cue(@cues, at, @words, @cuts, @limits.snap, @video)
+  @cues[at] = @turns[at]
 }
 
 // Whether the caption waits for a cut, and needs that time. It keeps the cut if it's too close only
@@ -191,14 +244,25 @@ fn Timeline.has_no_gap(self, first: Size, stop: Size, starts: [Duration]) -> Boo
   video.is_too_close(video.gap_start(max(@cues[first], @turns[stop - 1]), next), next)
 }
 
+pub spec fn Timeline.limit(self, first: Int, stop: Int, next: Duration?) -> Duration? {
+  require 0 <= first < stop <= @cues.size
+
+  limit_of(max(@cues[first], @turns[stop - 1]), next, @video)
+}
+
 // Whether a caption of these words has the time that it needs, or at least loses none to a cut.
 pub spec fn Timeline.leaves_room(self, first: Int, stop: Int) -> Bool {
-  0 <= first < stop <= @cues.size
-    and if stop < @cues.size {
-      room = min(@cues[stop], @turns[stop]) - @cues[first]
-      (room >= @limits.min_duration and not is_over_speed(@words[first..stop], room, @limits))
-        or (@cues[first] <= @turns[first] and @cues[stop] >= @turns[stop])
+  0 <= first < stop <= @cues.size and {
+    next: Duration? = if stop < @cues.size { min(@cues[stop], @turns[stop]) } else { none }
+    if @limit(first, stop, next) is some(limit) {
+      room = limit - @cues[first]
+      has_room = room >= @limits.min_duration
+        and not is_over_speed(@words[first..stop], room, @limits)
+        and not is_within_gap(limit, next, @video)
+      has_room
+        or (@cues[first] <= @turns[first] and (stop == @cues.size or @cues[stop] >= @turns[stop]))
     }
+  }
 }
 
 fn time_to_read(characters: Int, limits: Limits) -> Duration {
@@ -241,7 +305,78 @@ proof fn text_bounds_characters(said: [Word]) {
   claim said.sum(word => unicode.grapheme_count(word.text)) + said.size <= text_size(said)
 }
 
-// Whether `end` is the right time for a caption of these words to leave.
+// The latest that a caption may stay. The gap leaves it the frame that begins at `kept`.
+pub spec fn limit_of(kept: Duration, next_start: Duration?, video: Video?) -> Duration? {
+  shown = video else return next_start
+  if next_start is some(next) { shown.gap_time(kept, next) } else { shown.end_time() }
+}
+
+pub spec fn is_within_gap(end: Duration, next_start: Duration?, video: Video?) -> Bool {
+  video is some(shown) and next_start is some(next) and shown.is_within_gap(end, next)
+}
+
+// The cuts that count.
+pub spec fn cuts_in(cuts: [Duration], video: Video?) -> [Duration] {
+  if video is some(shown) { shown.cut_times(cuts) } else { cuts }
+}
+
+spec fn are_frames(times: [Duration], video: Video?) -> Bool {
+  if video is some(shown) {
+    every time in times { shown.has_frame_at(time) }
+  }
+}
+
+// Whether `end` is the right time for a caption of these words to leave, if it may stay to `limit`.
+pub spec fn is_right_end(
+  said: [Word],
+  start: Duration,
+  end: Duration,
+  limit: Duration?,
+  cuts: [Duration],
+  limits: Limits,
+  video: Video?,
+) -> Bool {
+  opaque
+
+  if video is some(shown) {
+    limit is some(time) and is_best_frame(said, start, end, time, cuts, limits, shown)
+  } else {
+    is_best_end(said, start, end, limit, cuts, limits)
+  }
+}
+
+// With a video, it leaves on its deadline, or on the first frame by which it has lingered, if
+// that's at least `hold` before any deadline.
+pub spec fn is_best_frame(
+  said: [Word],
+  start: Duration,
+  end: Duration,
+  limit: Duration,
+  cuts: [Duration],
+  limits: Limits,
+  video: Video,
+) -> Bool {
+  is_deadline = end == limit or (cuts.has(end) and is_done(said, start, end, limits))
+  has_deadline_soon = limit - end < video.hold or any cut in cuts { end <= cut < end + video.hold }
+  is_too_early =
+    not is_deadline and (has_deadline_soon or not is_free_to_go(said, start, end, limits))
+
+  stays_past_cut = any cut in cuts { cut < end and is_done(said, start, cut, limits) }
+  stays_too_long = any time: Duration {
+    video.rate.is_frame_start(time)
+      and time < end
+      and is_free_to_go(said, start, time, limits)
+      and not (is_deadline and end - time < video.hold)
+  }
+
+  not is_too_early and not stays_past_cut and not stays_too_long
+}
+
+pub spec fn is_free_to_go(said: [Word], start: Duration, time: Duration, limits: Limits) -> Bool {
+  is_done(said, start, time, limits) and every word in said { word.end + limits.linger <= time }
+}
+
+// Without one, it leaves as soon as it's done and has lingered, or reached a cut.
 pub spec fn is_best_end(
   said: [Word],
   start: Duration,

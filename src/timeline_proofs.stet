@@ -1,0 +1,126 @@
+// The reasoning behind the claims on a timeline.
+
+part of timeline
+
+// A caption's limit leaves it the frame or the tick of its cue and its last turn.
+proof fn has_limit(timeline: Timeline, first: Int, stop: Int) {
+  require 0 <= first < stop <= timeline.cues.size
+
+  spec next_cue = timeline.cues.get(stop)
+  spec limit = timeline.limit(first, stop, next_cue)
+  claim if next_cue is some(cue) { limit is some(time) and time <= cue }
+  claim if limit is some(time) {
+    timeline.cues[first] + tick <= time and timeline.turns[stop - 1] < time
+  }
+
+  claim if timeline.video is some(video) {
+    limit is some(time) and video.rate.is_frame_start(time) and time <= video.end_time()
+  }
+}
+
+spec fn is_first_cut(first: Duration?, from: Duration, cuts: [Duration]) -> Bool {
+  (if first is some(cut) { cuts.has(cut) and from <= cut })
+    and every cut in cuts { cut < from or (first is some(time) and time <= cut) }
+}
+
+spec fn is_leaving_time(
+  end: Duration,
+  lingered: Duration,
+  deadline: Duration?,
+  video: Video?,
+) -> Bool {
+  shown = video else return end == min(lingered, deadline else lingered)
+  latest = deadline else return false
+  (end == latest
+      or (shown.rate.is_frame_start(end)
+        and lingered <= end < latest
+        and latest - end >= shown.hold))
+    and every time: Duration {
+      if shown.rate.is_frame_start(time) and lingered <= time < end {
+        end == latest and end - time < shown.hold
+      }
+    }
+}
+
+proof fn leaves_rightly(
+  said: [Word],
+  start: Duration,
+  done: Duration,
+  lingered: Duration,
+  end: Duration,
+  limit: Duration?,
+  cut: Duration?,
+  cuts: [Duration],
+  limits: Limits,
+  video: Video?,
+) {
+  require every time: Duration { is_done(said, start, time, limits) == (time >= done) }
+  require every time: Duration {
+    is_free_to_go(said, start, time, limits) == (time >= lingered)
+  }
+
+  require every word in said { word.end <= longest_time }
+  require -longest_time <= done <= lingered <= 32 * longest_time, is_first_cut(cut, done, cuts)
+  require is_leaving_time(end, lingered, sooner(limit, cut), video)
+  require if video is not none { limit is not none and 0s <= end }
+  claim is_right_end(said, start, end, limit, cuts, limits, video)
+}
+
+// A caption that leaves room, and is flagged all the same, has lost no time to a cut.
+pub proof fn loses_nothing(timeline: Timeline, first: Int, stop: Int, end: Duration) {
+  require timeline.leaves_room(first, stop)
+
+  spec next_cue = timeline.cues.get(stop)
+  spec limit = timeline.limit(first, stop, next_cue)
+  spec shown = end - timeline.cues[first]
+
+  require if limit is some(time) { end <= time }
+
+  claim if is_within_gap(end, next_cue, timeline.video)
+      or (end == limit
+        and (shown < timeline.limits.min_duration
+          or is_over_speed(timeline.words[first..stop], shown, timeline.limits))) {
+    timeline.cues[first] <= timeline.turns[first]
+      and (stop == timeline.cues.size or timeline.cues[stop] >= timeline.turns[stop])
+  }
+
+  if timeline.video is some(video) and next_cue is some(cue) {
+    kept = max(timeline.cues[first], timeline.turns[stop - 1])
+    gap_is_kept(video, kept, min(cue, timeline.turns[stop]), cue, end)
+  }
+}
+
+// Cues stay between their neighbors' turns, so a caption spans each word's turn or its end.
+pub proof fn spans_its_words(timeline: Timeline, first: Int, stop: Int, end: Duration) {
+  require 0 <= first < stop <= timeline.cues.size
+  require timeline.turns[stop - 1] < end
+    or every word in timeline.words[first..stop] { word.end <= end }
+  require if timeline.video is some(video) { video.rate.is_frame_start(end) }
+
+  spec start = timeline.cues[first]
+  claim start == turn_in(timeline.words, first, timeline.video)
+    or (timeline.cuts.has(start) and is_cut_for(timeline.words[first], start, timeline.limits.snap))
+  claim every at in first..stop {
+    word = timeline.words[at]
+    if turn_in(timeline.words, at, timeline.video) < word.end {
+      start < word.end and word.start < end
+    } else {
+      start <= turn_in(timeline.words, at, timeline.video) and word.start <= end
+    }
+  }
+
+  prove every at in first..stop { timeline.turns[at] < end or timeline.words[at].end <= end }
+  prove every at in first..stop {
+    if timeline.turns[at] < end { timeline.words[at].start < end }
+  } by {
+    starts_by_its_turn(timeline.words, at, timeline.video, end)
+  }
+
+  prove if timeline.turns[first] < start { timeline.words[first].start < start } by {
+    starts_by_its_turn(timeline.words, first, timeline.video, start)
+  }
+
+  prove every at in first..stop {
+    start <= timeline.turns[at] or start < timeline.words[at].end
+  }
+}
