@@ -10,8 +10,8 @@ import ./src/search
 import ./src/sharing { differ_only_in_starts, share_time }
 import ./src/snapping { fits_video, is_cut_for, turn_in }
 import ./src/timeline {
-  Timeline, cuts_in, have_same_times, is_done, is_free_to_go, is_over_speed, is_right_end,
-  is_within_gap, limit_of, loses_nothing, spans_its_words,
+  Timeline, cuts_in, have_same_times, is_free_to_go, is_over_speed, is_right_end, is_within_gap,
+  limit_of, loses_nothing, spans_its_words,
 }
 import ./src/transcript
 import ./src/video as videos
@@ -151,10 +151,6 @@ pub fn break_words(
     invariant captions.size == n
     invariant captions.flat_map(caption => words_in(caption))
       == words[..if n == 0 { 0 } else { layouts[n - 1].stop() }]
-
-    invariant if video is some(shown) {
-      every caption in captions { is_on_frames(caption, shown) }
-    }
 
     invariant every at, caption in captions {
       (first, next_start) = (layouts[at].first(), timeline.cues.get(layouts[at].stop()))
@@ -301,11 +297,6 @@ proof fn leaves_alike(
   require differ_only_in_starts(timed, words),
     is_right_end(timed, start, end, limit, cuts, limits, video)
   claim is_right_end(words, start, end, limit, cuts, limits, video)
-
-  reads_alike(timed, words, 0, words.size)
-  prove every time: Duration {
-    is_done(timed, start, time, limits) == is_done(words, start, time, limits)
-  }
 
   prove every time: Duration {
     is_free_to_go(timed, start, time, limits) == is_free_to_go(words, start, time, limits)

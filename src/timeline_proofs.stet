@@ -110,17 +110,11 @@ pub proof fn spans_its_words(timeline: Timeline, first: Int, stop: Int, end: Dur
   }
 
   prove every at in first..stop { timeline.turns[at] < end or timeline.words[at].end <= end }
+
+  // A turn can come before its word starts, but the frame doesn't end before then.
   prove every at in first..stop {
     if timeline.turns[at] < end { timeline.words[at].start < end }
   } by {
     starts_by_its_turn(timeline.words, at, timeline.video, end)
-  }
-
-  prove if timeline.turns[first] < start { timeline.words[first].start < start } by {
-    starts_by_its_turn(timeline.words, first, timeline.video, start)
-  }
-
-  prove every at in first..stop {
-    start <= timeline.turns[at] or start < timeline.words[at].end
   }
 }
