@@ -39,7 +39,8 @@
   captions. With a video, a turn is the frame in which the word starts, or the frame after the turn
   before it if that's later.
 - A share that's under 1 ms isn't widened. If "Absolutely.", "I" and "I" all run from 0 to 4 ms, their
-  turns are at 0, 3 and 4 ms, and a word that starts at 4 ms waits until 5 ms.
+  turns are at 0, 3 and 4 ms, and a word that starts at 4 ms waits until 5 ms. With a video, the
+  same goes for a share that's under a frame.
 - Only a caption's end is extended into silence. It doesn't come up early to borrow any.
 - The time to read wins over a cut: a caption that needs it stays past the cut, or misses the cut by
   up to `snap`. So does showing a word as it's said, for which any overlap counts, however brief.
@@ -61,10 +62,10 @@
   caption that it would shorten needs the time, or would be too close, and that caption doesn't count
   on the next one waiting for a cut.
 - With a video, `snap` is measured from a word's own start to the frame that the cut has moved to.
-- A cut that's less than half a frame before zero moves to zero, and counts. Earlier ones are ignored.
-- A caption that's too close is the earlier of the two. Being too close isn't weighed in choosing the
-  breaks, beyond the time that the caption has and the cuts that it gives up.
-- A rate that isn't from 1 to 240 can't be built, just as a limit that's out of range can't.
+- Frames are taken to go on before zero. So a cut that's just before zero moves to zero, and counts,
+  and one that's no nearer to zero than to the frame before it is ignored.
+- Being too close isn't weighed in choosing the breaks, beyond the time that the caption has and the
+  cuts that it gives up.
 - In a file, a line break is any of the seven that a word may not hold, even in what joins the words,
   and white space is all that Unicode calls so. Captions are written in the order given, and aren't
   checked for overlaps or for ending before they start.

@@ -2,7 +2,8 @@
 
 A Stet package that cuts a timed transcript into captions. It chooses caption breaks and line breaks
 together, favoring punctuation, pauses, even lines and changes of speaker or scene. It extends each
-caption into the silence after it, and flags those that are still too fast or too brief.
+caption into the silence after it, and flags those that are still too fast or too brief. It can
+time the captions on a video's frames, and write them as SRT or WebVTT.
 
 Add it to a project with `stet add PATH/TO/THIS/FOLDER video/captions`.
 
@@ -67,6 +68,7 @@ share.
 A `Caption` has a `start`, an `end` and `lines`, and each `Line` has its `speaker` and its `words`.
 Both have `text()`. `is_too_fast` flags a caption that's over the reading speed, `is_too_brief` one
 that's up for less than `min_duration`, and `is_too_wide` one with a word that's wider than a line.
+With a video, `is_too_close` flags one that leaves less than `gap` frames before the next comes up.
 Words are never dropped, split or changed.
 
 Punctuation is read in several scripts, and a mark may be a word of its own. Only English gets help
@@ -78,12 +80,69 @@ unless a mark follows it. "I." isn't taken for an initial. So a sentence that re
 as in "plan B.", is missed, and other abbreviations, such as "Mt.", still end one.
 
 A day of talk (240,000 words) takes about a second, whether it's timed by the word or by the
-sentence. The time grows in step with the transcript's length, and with the square of the number of
-words that one caption can hold. So keep either `max_lines` or `max_span` small: with neither limit,
-2,000 words take about seven seconds.
+sentence, and with a video and a file or without. The time grows in step with the transcript's
+length, and with the square of the number of words that one caption can hold. So keep either
+`max_lines` or `max_span` small: with neither limit, 2,000 words take about seven seconds.
+
+## Timing for a video
+```stet
+import video/captions { Rate, Video, Word }
+
+fn main() {
+  words = [Word("Hello.", 1s, 1500ms, "Ann"), Word("Hi.", 2300ms, 2600ms, "Bo")]
+  video = Video { rate: Rate { frames: 30_000, seconds: 1_001 }, length: 60s }
+  Console.print(captions.to_webvtt(captions.break_words(words, video: video)))
+}
+```
+```text
+WEBVTT
+
+00:00:00.967 --> 00:00:02.202
+Hello.
+
+00:00:02.268 --> 00:00:03.103
+Hi.
+```
+
+| Field | Default | Meaning |
+|-|-|-|
+| `rate` | | From 1 to 240 frames a second, such as `Rate { frames: 25 }` |
+| `length` | | How long the video is |
+| `gap` | 2 | The frames that are left empty between captions. It may be 0 |
+| `hold` | 500ms | A caption that would leave less than this before its deadline stays until then |
+
+Building a `Rate` that's out of range panics. For a rate that's read from a file, use
+`Rate.of(frames, seconds)`, which returns none instead.
+
+- **Frames.** Frame n begins at n ÷ rate, rounded down to a millisecond. The video's end and each cut
+  move to the nearest beginning of a frame, the earlier on a tie. Cuts that are then before zero, or
+  from the end on, are ignored.
+- **Coming up.** A word's turn is the frame in which it or its share starts, or the frame after the
+  turn before it if that's later. A caption comes up on its first word's turn, or on a nearby cut.
+- **Leaving.** A caption's *deadline* is the soonest of the video's end, `gap` frames before the next
+  caption, and the first cut once it has been said and read and up for `min_duration`. It leaves
+  once it has had that time and has lingered, rounded up to a frame, or at its deadline if that's
+  sooner or less than `hold` later.
+- **The gap** wins over the time to read, `min_duration` and the end of a word. It gives way only for
+  a caption's first frame and the frame of its last word's turn, and that caption is too close.
+- **Flags and breaks** go by the time that a caption then has.
+- **Refusals.** If the transcript has none of the problems above, a word is still refused if it
+  starts before zero (`before_video`), or its turn isn't before the video's end (`after_video`). So a
+  sentence whose words all carry its times can be refused for running past the end.
+
+## Writing files
+`to_srt(captions)` and `to_webvtt(captions)` return a file's text, for any list of captions. Words
+are joined with a space, or with what you pass as `space`. Times are rounded down to a millisecond,
+and speakers and flags aren't written. A line that's empty or only white space would end its caption
+early, so it's written as one no-break space. Both fail with an `Unwritable` that gives a caption's
+index, if that caption has a negative time, or a line break within a line.
+
+WebVTT writes `&`, `<` and `>` as `&amp;`, `&lt;` and `&gt;`. **SRT has no escapes, so a player may
+misread such text,** and take `<b>` for a tag or `-->` for a caption's times. U+0000 is written as it
+is, though a WebVTT reader shows U+FFFD for it.
 
 ## What's proved
-These hold of `break_words` for all words, cuts and limits:
+These hold of `break_words` for all words, cuts and limits, with any video or none:
 - It never panics, it comes to an end, and it refuses a transcript only for the reasons above.
 - Every word appears exactly once, in order and unchanged.
 - Captions never overlap, and each is up for at least a millisecond. That can be too brief to see.
@@ -96,31 +155,44 @@ These hold of `break_words` for all words, cuts and limits:
 - A caption's words all start within `max_span` of its first.
 - A caption is flagged as too fast exactly when it's over the reading speed, and as too brief
   exactly when it's up for less than `min_duration`. With either flag, it has used all the time up
-  to the next one.
-- A caption that's too fast or too brief has lost no time to a cut. It's up from its first word's
-  turn until the turn of the word after its last.
+  to the next one, or with a video, up to the gap or the video's end.
+- A caption that's too fast, too brief or too close doesn't wait for a cut, and the next one doesn't
+  come up early for one. So with no video, it's up from its first word's turn until the turn of the
+  word after its last.
 - A caption comes up on its first word's turn, or on a cut within `snap` of that word's start. It
   waits for a cut only while that word is still being said.
 - Every word is on screen for some of the time that it's said, however briefly. The exception is a
   word that's over by its turn, such as one that takes no time. Its caption is up by that turn, and
   doesn't leave before the word starts.
+
+With no video:
 - Unless the next caption comes up first, a caption stays until it's done: its words have ended,
   there has been time to read it, and `min_duration` has passed. It then stays until `linger` after
   its words' end, or until a cut if that's sooner, and no longer.
+- No caption is flagged as too close.
 
-A word's *turn* is when it starts, or a millisecond after the turn of the word before it if that's
-later. So where there's no time to share, or a share is under a millisecond, the words that are
-crowded wait up to a millisecond for each word in the crowd, and some can be over by their turns.
+With a video:
+- Every caption starts and ends on a frame within it, and lasts at least one.
+- Captions are at least `gap` frames apart, except exactly those that are flagged as too close.
+- Each leaves exactly when "Leaving" and "The gap" say above.
+
+With no video, a word's *turn* is when it starts, or a millisecond after the turn of the word before
+it if that's later. So where there's no time to share, or a share is under a millisecond, the words
+that are crowded wait up to a millisecond for each word in the crowd, and some can be over by their
+turns. With a video, the same goes for frames.
+
+`to_srt` and `to_webvtt` never panic, and refuse just the lists that are described above. An escaped
+WebVTT line holds no `<` or `>`. What else the files say is only tested.
 
 The proofs assume that memory doesn't run out, and rely on the claims of Stet's own libraries.
 Characters are counted by its `unicode` library, and widths are taken as they're given. The proofs
-stop at the `Caption` values, and don't cover how their text is joined.
+don't cover how a caption's text is joined.
 
 ## What's only tested
 - That no other breaks cost less. The search is compared with trying every way to break up to seven
   words, and with a slow model on scenes of up to 60 words and four lines to a caption. All three
   use the same costs. Those are worked out with every word on its nearby cut, and charge for a cut
-  that a caption would then have to give up.
+  that a caption would then have to give up. With a video, it's only compared with the slow model.
 - That the breaks read well, on examples. Nothing that's proved says that a flag couldn't have been
   avoided by other breaks, and some could.
 - Which periods end a sentence, on examples, on generated initials and on every capital letter.
@@ -128,6 +200,8 @@ stop at the `Caption` values, and don't cover how their text is joined.
   after each, on generated transcripts with no cuts.
 - That a caption does move onto a nearby cut when it can, and which word moves, on examples.
 - That the order of the cuts doesn't matter, on generated transcripts.
-- Which `Problem` and which word a refusal names, and which characters count as line breaks.
+- Which problem a refusal names, and which word or caption, and which characters count as line breaks.
+- The form of both files, on examples. That a WebVTT file reads back with the same times and lines,
+  apart from rounding and blank lines, is tested on generated captions, with a reader of our own.
 - The `text()` methods, and the widths that `Word(…)` measures.
 - Its speed.
