@@ -1,17 +1,18 @@
 # Notes
 
 ## Open questions
-- **Should a caption that's already done be kept up for its last word's turn?** Words that crowd into
-  a few frames can be said and read before the last of them gets its turn. We let the caption leave
-  then, as rule 8 asks, and take the ticket to mean that only the *gap* gives way for that frame. So
-  such a caption can leave on a cut, and still be too close to the next.
-- **Should a caption that holds U+0000 be refused?** WebVTT can't carry that character, and a reader
-  shows U+FFFD for it. The ticket lists no such refusal, so we write it as it is.
+- **Does a dash count toward its line's width?** The ticket says that it takes no time to read, and
+  nothing about width. It's drawn on the line, and rule 3 says that no line is too wide, so we count
+  it, as `dash_width`. So asking for dashes can move the breaks, but only if a dash wouldn't fit.
+- **May a dash make a line of one word too wide?** Rule 3 would allow it, but `is_too_wide` is for a
+  word that's wider than a line, so nothing would flag it. We give such a word a place where it needs
+  no dash, even if a caption is then too fast or too brief. A word that's too wide anyway may get one.
 
 ## Rules that must always hold
 1. Every word appears exactly once, in order and unchanged.
 2. Captions never overlap in time, and each is on screen for some time.
-3. No caption has too many lines, and no line is too wide unless it's a single word.
+3. No caption has too many lines, and no line is too wide unless it's a single word. A line's dash
+   counts toward its width, and never makes it too wide.
 4. Two speakers never share a line.
 5. A caption is flagged as too fast exactly when it's over the reading speed, and as too brief
    exactly when it's up for less than `min_duration`.
@@ -20,7 +21,8 @@
    caption, and with a video, to the gap before that and to the video's end. No word is shown only
    before it's said, or only after, unless it's over by its turn (see below).
 7. No caption is left too fast while there's silence after it that it could use, apart from the gap,
-   and none that's too fast, too brief or too close has lost time to a cut.
+   and none that's too fast, too brief or too close has lost time to a cut. But a caption that's
+   done may leave on a cut before its last word's turn, even if it's then too close.
 8. Once a caption has been said and read, and up for `min_duration`, it doesn't stay past a cut. Nor
    does it stay more than `linger` after its words, except that with a video it stays to the next
    frame, or to a deadline that's less than `hold` after that.
@@ -30,7 +32,12 @@
 11. With a video, every caption starts and ends on a frame within it, and lasts at least one.
 12. Captions are at least `gap` frames apart, except exactly those that are flagged as too close.
 13. A WebVTT file reads back as the same captions, with the same times and lines, except that times
-    are rounded down to a millisecond and a blank line becomes a no-break space.
+    are rounded down to a millisecond and a blank line becomes a no-break space. U+0000 is an
+    exception too: it's written as it is, and doesn't read back.
+14. With dashes on, a viewer can see every change of speaker within a caption, and a caption with one
+    speaker gets no dash. In a caption with more, the first line has a dash, and so does each line
+    whose speaker differs from that of the line above. No other line has one.
+15. With dashes off, no line has a dash, and their width makes no difference.
 
 ## Other rules
 - A word's *turn* is when it starts, or 1 ms after the turn of the word before it if that's later.
@@ -55,6 +62,7 @@
 - A word that's blank, or only a closing mark, is kept with the word before it. One that's only an
   opening mark is kept with the word after it. « and “ are taken to open, and » and ” to close.
 - A line break inside a caption counts as one character to read, as a space does.
+- A dash isn't weighed in choosing the breaks. It only rules out lines that have no room for it.
 - Speakers are the same only if their names are exactly the same.
 - Of the two words on either side of a cut, the one that best begins a caption is moved onto it. It
   has to start within `snap` of the cut, not be over by then, and stay 1 ms from its neighbors, or

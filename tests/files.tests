@@ -112,7 +112,7 @@ test "a WebVTT file reads back as the same captions" (sketches: List<Sketch>, sp
   )
 }
 
-// WebVTT can't carry U+0000. NOTES.md has that as an open question.
+// WebVTT can't carry U+0000. NOTES.md has that as an exception to rule 13.
 test "every character up to U+FFFF reads back, if it isn't a line break" {
   for code in 1..=0xffff {
     c = Char.of(u32(code)) else continue
