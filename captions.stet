@@ -24,10 +24,18 @@ pub type Rate = videos.Rate
 pub type Video = videos.Video
 pub type Problem = transcript.Problem
 
-pub data Line { speaker: Text, words: List<Word> }
+pub data Line {
+  speaker: Text,
+  words: List<Word>,
+  // Its text begins with "- ", to show a change of speaker.
+  has_dash: Bool = false,
+}
 
-// Joins the line's words. Pass "" for a language that's written without spaces.
-pub fn Line.text(self, space: Str = " ") -> Text { @words.map(word => word.text).join(space) }
+// Joins the line's words, after any dash. Pass "" for a language that's written without spaces.
+pub fn Line.text(self, space: Str = " ") -> Text {
+  said = @words.map(word => word.text).join(space)
+  if @has_dash { "- {said}" } else { said }
+}
 
 // It's on screen from `start` until just before `end`.
 pub data Caption {

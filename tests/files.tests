@@ -3,13 +3,19 @@
 import captions { Caption, Line, Word, break_words, to_srt, to_webvtt }
 
 // A caption as a caller might build it. Each line is a list of its words.
-fn caption(lines: [List<Text>], start: Duration = 0s, end: Duration = 1s) -> Caption {
+fn caption(
+  lines: [List<Text>],
+  start: Duration = 0s,
+  end: Duration = 1s,
+  has_dashes: Bool = false,
+) -> Caption {
   Caption {
     start,
     end,
     lines: lines.map(texts => Line {
       speaker: "Ann",
       words: texts.map(text => Word(text, start, end, "Ann")),
+      has_dash: has_dashes,
     }),
     is_too_fast: true,
     is_too_brief: true,
@@ -52,6 +58,19 @@ test "words are joined with what the caller chooses" {
 test "a blank line is written as one no-break space" {
   blank = each<List<Text>>([], [""], ["", ""], ["\t", "\u{3000}\u{a0}"])
   expect to_srt([caption([blank, ["", "a"]])]) == "1\n00:00:00,000 --> 00:00:01,000\n\u{a0}\n a\n\n"
+}
+
+test "a dash is written before its line, whatever the line says and whatever joins its words" {
+  dashed = [caption([["-5", "now."], ["-", "a"]], has_dashes: true)]
+  expect dashed[0].text() == "- -5 now.\n- - a"
+  expect to_srt(dashed, space: "").lines()[2..4] == ["- -5now.", "- -a"]
+  expect to_webvtt(dashed, space: "_").lines()[3..5] == ["- -5_now.", "- -_a"]
+}
+
+test "a blank line with a dash gets no no-break space" {
+  dashed = [caption([[""], ["\t"]], has_dashes: true)]
+  expect to_srt(dashed) == "1\n00:00:00,000 --> 00:00:01,000\n- \n- \t\n\n"
+  expect to_webvtt(dashed) == "WEBVTT\n\n00:00:00.000 --> 00:00:01.000\n- \n- \t\n\n"
 }
 
 test "a caption with a negative time is refused" {
@@ -99,14 +118,19 @@ table Piece   | text: Str {
 
 type Time = Duration where it >= 0s
 
-data Sketch { start: Time, end: Time, lines: List<List<List<Piece>>> }
+data Sketch { start: Time, end: Time, lines: List<List<List<Piece>>>, has_dashes: Bool }
 
 fn spell(pieces: [Piece]) -> Text { pieces.map(piece => piece.text).join("") }
 
 test "a WebVTT file reads back as the same captions" (sketches: List<Sketch>, space: List<Piece>) {
   expect_to_read_back(
     sketches.map(sketch => {
-      caption(sketch.lines.map(line => line.map(spell)), sketch.start, sketch.end)
+      caption(
+        sketch.lines.map(line => line.map(spell)),
+        sketch.start,
+        sketch.end,
+        sketch.has_dashes,
+      )
     }),
     spell(space),
   )
