@@ -4,11 +4,16 @@ import ./costs { Gap, most_cost }
 import ./transcript { Limits, Word }
 
 // One caption's lines. Line n holds the words from bounds[n] up to bounds[n + 1].
-pub data Layout { bounds: List<Size>, cost: i128 }
+pub data Layout { bounds: List<Size>, cost: i128, has_dashes: Bool = false }
 
 // The index of the caption's first word, and the index just past its last.
 pub fn Layout.first(self) -> Size { @bounds[0] }
 pub fn Layout.stop(self) -> Size { @bounds[@bounds.size - 1] }
+
+// Whether a line that begins with words[from] gets a dash.
+pub fn Layout.has_dash_at(self, from: Size, words: [Word]) -> Bool {
+  @has_dashes and (from == @first() or words[from].speaker != words[from - 1].speaker)
+}
 
 // Item n of the result is the cheapest layout of the n words that begin at `first`. The list stops
 // where no more words fit, and one word always does.
@@ -17,7 +22,31 @@ pub fn cheapest_layouts(words: [Word], gaps: [Gap], first: Size, limits: Limits)
   claim result.size >= 2
   claim are_layouts(result, words, first, limits)
 
-  var layouts: List<Layout> = [Layout { bounds: [first], cost: 0 }]
+  var layouts = grow_layouts(words, gaps, first, limits, has_dashes: false)
+  if not limits.has_dashes { return layouts }
+
+  // A second speaker puts a dash on the first line too, so the layouts that reach one start over.
+  in_reach = words[first..first + layouts.size - 1]
+  change = in_reach.find_where(word => word.speaker != words[first].speaker) else return layouts
+  dashed = grow_layouts(words, gaps, first, limits, has_dashes: true)
+  layouts.truncate(change + 1)
+  if dashed.size > layouts.size { layouts.extend(dashed[change + 1..]) }
+  layouts
+}
+
+// Does the same for layouts that all have dashes, or all have none. With dashes, no word may fit.
+fn grow_layouts(
+  words: [Word],
+  gaps: [Gap],
+  first: Size,
+  limits: Limits,
+  has_dashes: Bool,
+) -> List<Layout> {
+  proved require first < words.size and gaps.size == words.size
+  claim has_dashes or result.size >= 2
+  claim are_layouts(result, words, first, limits)
+
+  var layouts: List<Layout> = [Layout { bounds: [first], cost: 0, has_dashes }]
   for line_count in 0..limits.max_lines {
     // Each pass may add a line, and leaves every layout allowed.
     invariant are_layouts(layouts, words, first, limits)
@@ -26,7 +55,8 @@ pub fn cheapest_layouts(words: [Word], gaps: [Gap], first: Size, limits: Limits)
 
     // A new line only changes longer layouts, so going backward gives none two lines in one pass.
     for count in reverse 0..layouts.size {
-      invariant layouts.size >= 2
+      invariant has_dashes
+        or layouts.size >= 2
         or (line_count == 0 and count == 1 and layouts[0].bounds.size == 1)
 
       if layouts[count].bounds.size == line_count + 1 {
@@ -55,9 +85,18 @@ fn try_next_lines(
   proved require count < layouts.size and layouts[count].bounds.size <= limits.max_lines
   claim are_layouts(layouts, words, first, limits)
   claim layouts.size >= old layouts.size
-  claim if count == 0 and first < words.size { layouts.size >= 2 }
+  claim if count == 0 and not (old layouts)[0].has_dashes { layouts.size >= 2 }
 
   from = first + count
+  if from == words.size { return }
+
+  // A dash only takes room. It isn't in the cost, so it moves no break unless it wouldn't fit.
+  has_dash = layouts[count].has_dash_at(from, words)
+  room = limits.line_width - if has_dash { limits.dash_width } else { 0 }
+
+  // A word that fits on a line isn't pushed over the edge by a dash.
+  if room < words[from].width <= limits.line_width { return }
+
   var width = 0, cost_so_far = layouts[count].cost
   if count > 0 { cost_so_far += gaps[from - 1].line_break }
 
@@ -73,12 +112,12 @@ fn try_next_lines(
     word = words[last]
     if word.start - words[first].start > limits.max_span { break }
 
-    // A line always takes its first word, however wide, since words are never split.
+    // The line takes its first word, however wide, since words are never split.
     if last == from {
       width = word.width
     } else {
       width += limits.space_width + word.width
-      if width > limits.line_width or word.speaker != words[from].speaker { break }
+      if width > room or word.speaker != words[from].speaker { break }
       cost_so_far += gaps[last - 1].no_break
     }
 
@@ -86,7 +125,7 @@ fn try_next_lines(
     longer = last + 1 - first
     if longer < layouts.size and layouts[longer].cost <= cost { continue }
 
-    layout = Layout { bounds: layouts[count].bounds + [last + 1], cost }
+    layout = Layout { ..layouts[count], bounds: layouts[count].bounds + [last + 1], cost }
     if longer < layouts.size { layouts[longer] = layout } else { layouts.push(layout) }
   }
 }

@@ -49,3 +49,26 @@ test "there's a layout for each number of words, from any word" {
   layouts = cheapest_layouts(words, costs.gaps_after(words), 1, Limits { line_width: 2 })
   expect layouts.map(layout => layout.bounds) == [[1], [1, 2], [1, 2, 3]]
 }
+
+test "a second speaker's dash takes room on both lines" {
+  words = say("aa bb", speaker: "Ann") + say("cc dd", from: 1s, speaker: "Bo")
+  limits = Limits { max_lines: 4, has_dashes: true }
+  expect longest(words, Limits { ..limits, line_width: 7 }) == [0, 2, 4]
+  expect longest(words, Limits { ..limits, line_width: 6 }) == [0, 1, 2, 3, 4]
+  expect longest(words, Limits { ..limits, line_width: 6, dash_width: 1 }) == [0, 2, 4]
+}
+
+test "a line that gets no dash has its whole width" {
+  limits = Limits { max_lines: 3, line_width: 5, has_dashes: true }
+  expect longest(say("aa bb cc dd"), limits) == [0, 2, 4]
+
+  words = say("hi", speaker: "Ann") + say("oh aa bb", from: 1s, speaker: "Bo")
+  expect longest(words, limits) == [0, 1, 2, 4]
+}
+
+test "a caption stops short of a speaker if a dash would push a word over the edge" {
+  (ann, bo) = each(("four", "a"), ("a", "four"))
+  words = say(ann, speaker: "Ann") + say(bo, from: 1s, speaker: "Bo")
+  expect longest(words, Limits { line_width: each(4, 5), has_dashes: true }) == [0, 1]
+  expect longest(words, Limits { line_width: each(3, 6), has_dashes: true }) == [0, 1, 2]
+}

@@ -37,6 +37,10 @@ pub data Limits {
   snap: Interval = 250ms,
   // The words of one caption all start within this time of the first.
   max_span: Interval = 6s,
+  // In a caption with several speakers, "- " goes before the first line and each change of speaker.
+  has_dashes: Bool = false,
+  // The width of that "- ", including its space. It counts toward `line_width`.
+  dash_width: Size = 2,
 }
 
 // Why a transcript was refused. Each case holds the word's index.

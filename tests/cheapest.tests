@@ -97,7 +97,10 @@ fn least_cost(gaps: [costs.Gap], timeline: Timeline) -> Int {
   var least = Map.of_pairs([(0, 0)])
   for first in 0..timeline.words.size {
     before = least.get(first) else panic("a word always fits in a caption by itself")
-    for (stop, lines_cost) in every_layout(first, first, 1, gaps, timeline) {
+    for (bounds, lines_cost) in every_layout(first, first, 1, gaps, timeline) {
+      if not dashes_fit(bounds, timeline.words, timeline.limits) { continue }
+
+      stop = bounds[bounds.size - 1]
       total = before
         + lines_cost
         + costs.caption_cost(timeline.timing(first, stop), timeline.limits)
@@ -110,17 +113,17 @@ fn least_cost(gaps: [costs.Gap], timeline: Timeline) -> Int {
 }
 
 // Lists every way to finish a caption that began at `first`, with its next line beginning at
-// `from`. Each item is where the caption stops, and what those lines cost.
+// `from`, if there were no dashes. Each item is the bounds of those lines, and what they cost.
 fn every_layout(
   first: Int,
   from: Int,
   line_number: Int,
   gaps: [costs.Gap],
   timeline: Timeline,
-) -> List<(Int, Int)> {
+) -> List<(List<Int>, Int)> {
   words = timeline.words
   limits = timeline.limits
-  var layouts = List<(Int, Int)>()
+  var layouts = List<(List<Int>, Int)>()
   for stop in from + 1..=words.size {
     line = words[from..stop]
     width = line.sum(word => word.width) + (line.size - 1) * limits.space_width
@@ -129,15 +132,32 @@ fn every_layout(
     if line.any(word => word.start - words[first].start > limits.max_span) { break }
 
     cost: Int = costs.line_cost(width, limits) + gaps[from..stop - 1].sum(gap => gap.no_break)
-    layouts.push((stop, cost))
+    layouts.push(([from, stop], cost))
     if line_number == limits.max_lines { continue }
 
-    for (end, rest) in every_layout(first, stop, line_number + 1, gaps, timeline) {
-      layouts.push((end, cost + gaps[stop - 1].line_break + rest))
+    for (bounds, rest) in every_layout(first, stop, line_number + 1, gaps, timeline) {
+      layouts.push(([from] + bounds, cost + gaps[stop - 1].line_break + rest))
     }
   }
 
   layouts
+}
+
+// Whether no dash in a caption with these lines would make its line too wide.
+fn dashes_fit(bounds: [Int], words: [Word], limits: Limits) -> Bool {
+  if not limits.has_dashes { return true }
+
+  lines = List.filled_by(bounds.size - 1, n => copy words[bounds[n]..bounds[n + 1]])
+  if lines.all(line => line[0].speaker == lines[0][0].speaker) { return true }
+
+  for n, line in lines {
+    if n > 0 and line[0].speaker == lines[n - 1][0].speaker { continue }
+
+    width = line.sum(word => word.width) + (line.size - 1) * limits.space_width
+    if width <= limits.line_width < width + limits.dash_width { return false }
+  }
+
+  true
 }
 
 // Lists every choice of what comes after each word, given that the last one ends a caption.
@@ -159,7 +179,7 @@ fn cost_of(
   timeline: Timeline,
   limits: Limits,
 ) -> Int? {
-  var total = 0, caption_first = 0, line_first = 0, line_count = 0
+  var total = 0, caption_first = 0, line_first = 0, bounds: List<Int> = [0]
   for at, after in way {
     if words[at].start - words[caption_first].start > limits.max_span { return none }
     total += match after {
@@ -176,12 +196,12 @@ fn cost_of(
     if line.any(word => word.speaker != line[0].speaker) { return none }
     total += costs.line_cost(width, limits)
     line_first = at + 1
-    line_count += 1
+    bounds.push(at + 1)
     if after == :line_break { continue }
 
-    if line_count > limits.max_lines { return none }
+    if bounds.size - 1 > limits.max_lines or not dashes_fit(bounds, words, limits) { return none }
     total += costs.caption_cost(timeline.timing(caption_first, at + 1), limits)
-    (caption_first, line_count) = (at + 1, 0)
+    (caption_first, bounds) = (at + 1, [at + 1])
   }
 
   total

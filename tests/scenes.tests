@@ -28,6 +28,8 @@ pub data Settings {
   linger: Steps,
   snap: Steps,
   max_span: Steps,
+  has_dashes: Bool,
+  dash_width: Steps,
 }
 
 pub fn words_of(script: [Said]) -> List<Word> {
@@ -58,6 +60,8 @@ pub fn limits_of(settings: Settings) -> Limits {
     linger: 100ms * settings.linger,
     snap: 50ms * settings.snap,
     max_span: 500ms * settings.max_span,
+    has_dashes: settings.has_dashes,
+    dash_width: settings.dash_width,
   }
 }
 
@@ -121,7 +125,7 @@ pub fn long_scene(seed: u64) -> Scene {
     }
   }
 
-  Scene { words, cuts, limits }
+  Scene { words, cuts, limits: Limits { ..limits, has_dashes: rng.below(2) == 0 } }
 }
 
 // Gives each word the times of its whole sentence.
