@@ -246,6 +246,7 @@ fn caption_of(layout: Layout, timeline: Timeline, words: [Word]) -> Caption {
     lines.push(Line {
       speaker: words[bounds[n - 1]].speaker,
       words: words[bounds[n - 1]..bounds[n]],
+      has_dash: layout.has_dash_at(bounds[n - 1], words),
     })
   }
 

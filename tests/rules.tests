@@ -1,6 +1,6 @@
 // Checks the rules in NOTES.md on generated transcripts, using only what a caller can see.
 
-import captions { Caption, Limits, Word, break_words }
+import captions { Caption, Limits, Line, Word, break_words }
 import unicode
 import ./scenes { Said, Settings, cuts_of, limits_of, long_scene, timed_by_sentence, words_of }
 
@@ -35,7 +35,7 @@ test "words that start together can all be read, if they last long enough" (
 }
 
 // Generated values lean toward the ends of their ranges, where a sum might overflow.
-pub data Wild { text: Text, start: Duration, end: Duration, width: Size }
+pub data Wild { text: Text, start: Duration, end: Duration, width: Size, is_guest: Bool }
 
 test "the rules hold for any widths, times and limits" (
   wild: List<Wild>,
@@ -52,6 +52,7 @@ pub fn wild_words(wild: [Wild]) -> List<Word> {
     start: min(word.start, word.end).clamp(-thousand_years, thousand_years),
     end: max(word.start, word.end).clamp(-thousand_years, thousand_years),
     width: word.width,
+    speaker: if word.is_guest { "guest" } else { "" },
   })
 
   words.sorted_by(word => word.start)
@@ -98,17 +99,27 @@ pub fn words_in(caption: Caption) -> List<Word> { caption.lines.flat_map(line =>
 
 pub fn expect_lines_fit(caption: Caption, limits: Limits) {
   expect 1 <= caption.lines.size <= limits.max_lines
-  for line in caption.lines {
-    width = line.words.sum(word => word.width) + (line.words.size - 1) * limits.space_width
-    expect line.words.size == 1 or (line.words.size > 1 and width <= limits.line_width)
+  is_shared = caption.lines.any(line => line.speaker != caption.lines[0].speaker)
+  for at, line in caption.lines {
+    expect line.words.size == 1 or (line.words.size > 1 and fits(line, limits))
     expect line.words.all(word => word.speaker == line.speaker)
+
+    is_new_speaker = at == 0 or line.speaker != caption.lines[at - 1].speaker
+    expect line.has_dash == (limits.has_dashes and is_shared and is_new_speaker)
+    expect fits(line, limits) == fits(Line { ..line, has_dash: false }, limits)
   }
 
   // The text that's drawn has the lines and words that were counted.
-  expect caption.text("|").split('\n').map(line => Text(line))
-    == caption.lines.map(line => line.words.map(word => word.text).join("|"))
+  expect caption.text("|").split('\n').map(line => Text(line)) == caption.lines.map(line => {
+    (if line.has_dash { "- " } else { "" }) + line.words.map(word => word.text).join("|")
+  })
 
   expect caption.is_too_wide == words_in(caption).any(word => word.width > limits.line_width)
+}
+
+pub fn fits(line: Line, limits: Limits) -> Bool {
+  width = line.words.sum(word => word.width) + (line.words.size - 1) * limits.space_width
+  width + (if line.has_dash { limits.dash_width } else { 0 }) <= limits.line_width
 }
 
 // When each word counts as starting, once those with the same start have shared out their time.
