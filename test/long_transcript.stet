@@ -56,6 +56,13 @@ fn run(name: Str, words: [Word], cuts: [Duration], limits: Limits, video: Video?
     if result[at - 1].end > result[at].start { panic("{name}: caption {at} overlaps") }
   }
 
+  for at, caption in result {
+    is_shared = caption.lines.any(line => line.speaker != caption.lines[0].speaker)
+    if caption.text().starts_with("- ") != (limits.has_dashes and is_shared) {
+      panic("{name}: caption {at} has the wrong dashes")
+    }
+  }
+
   if files.any(file => file.count(" --> ") != result.size) { panic("{name}: a caption is missing") }
 
   flagged = result.count(caption => caption.is_too_fast)
@@ -73,6 +80,19 @@ fn main() {
 
   ntsc = Video { rate: Rate { frames: 30_000, seconds: 1_001 }, length: 25h }
   run("a day of video", day, cuts, Limits {}, ntsc)
+
+  dashes = Limits { has_dashes: true }
+  run("a day of video with dashes", day, cuts, dashes, ntsc)
+
+  var quarrel = copy day
+  for at in 0..quarrel.size { quarrel[at].speaker = "speaker {at / 3 % 2}" }
+  run("a day's quarrel with dashes", quarrel, cuts, dashes, ntsc)
+  run("no limits on lines, with dashes", day[..50_000], cuts, Limits {
+    ..dashes,
+    max_lines: 1 << 56,
+    line_width: 1 << 56,
+    dash_width: 1 << 55,
+  })
 
   // Every number here is as large as it may be, and the rate is just under 240.
   extreme = Video {
