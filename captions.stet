@@ -5,7 +5,7 @@ pub module
 part src/files
 
 import unicode
-import ./src/layout { Layout }
+import ./src/layout { Layout, begins_speech, needs_dashes }
 import ./src/search
 import ./src/sharing { differ_only_in_starts, share_time }
 import ./src/snapping { fits_video, is_cut_for, turn_in }
@@ -33,6 +33,8 @@ pub data Line {
 
 // Joins the line's words, after any dash. Pass "" for a language that's written without spaces.
 pub fn Line.text(self, space: Str = " ") -> Text {
+  claim if @has_dash { result.starts_with("- ") }
+
   said = @words.map(word => word.text).join(space)
   if @has_dash { "- {said}" } else { said }
 }
@@ -77,6 +79,22 @@ pub fn break_words(
   // No caption has too many lines, and two speakers never share one.
   claim if succeeds {
     every caption in result { has_good_lines(caption, limits) }
+  }
+
+  // With dashes on, a caption with several speakers has one on its first line, and on each line
+  // whose speaker differs from that of the line above. No other line has one.
+  claim if succeeds {
+    every caption in result { has_right_dashes(caption.lines, limits) }
+  }
+
+  // A viewer never takes two people for one, or one for two.
+  claim if succeeds and limits.has_dashes {
+    every caption in result { shows_who_speaks(caption) }
+  }
+
+  // Nothing runs over the edge unflagged, even with its dash.
+  claim if succeeds {
+    every caption in result { caption.is_too_wide or stays_in_width(caption, limits) }
   }
 
   // A caption's words all start within `max_span` of its first. Here and below, a word starts where
@@ -215,6 +233,9 @@ fn caption_of(layout: Layout, timeline: Timeline, words: [Word]) -> Caption {
   proved require differ_only_in_starts(timeline.words, words)
   claim words_in(result) == words[layout.first()..layout.stop()]
   claim has_good_lines(result, timeline.limits)
+  claim has_right_dashes(result.lines, timeline.limits)
+  claim if timeline.limits.has_dashes { shows_who_speaks(result) }
+  claim result.is_too_wide or stays_in_width(result, timeline.limits)
   claim fits_span(result, timeline.words, layout.first(), timeline.limits)
   claim result.start == timeline.cues[layout.first()]
   spec timed = timeline.words
@@ -241,6 +262,11 @@ fn caption_of(layout: Layout, timeline: Timeline, words: [Word]) -> Caption {
   var lines = List<Line>()
   for n in 1..bounds.size {
     invariant every line in lines { is_good_line(line, limits) }
+    invariant lines.size == n - 1
+    invariant every at, line in lines {
+      line.words == words[bounds[at]..bounds[at + 1]]
+        and line.has_dash == (layout.has_dashes and begins_speech(words, bounds[0], bounds[at]))
+    }
 
     proof reads_alike(timeline.words, words, bounds[n - 1], bounds[n])
     lines.push(Line {
@@ -250,6 +276,7 @@ fn caption_of(layout: Layout, timeline: Timeline, words: [Word]) -> Caption {
     })
   }
 
+  proof marks_each_speaker(lines, layout, words, limits)
   proof reads_alike(timeline.words, words, layout.first(), layout.stop())
   timing = timeline.timing(layout.first(), layout.stop())
 
@@ -271,6 +298,13 @@ fn caption_of(layout: Layout, timeline: Timeline, words: [Word]) -> Caption {
     video,
   )
   prove lines.flat_map(line => line.words) == said
+  prove every at, line in lines {
+    if line.words.size == 1 {
+      line.words.sum(word => word.width) == words[bounds[at]].width
+        and layout.first() <= bounds[at] < layout.stop()
+    }
+  }
+
   prove timeline.turns[layout.stop() - 1] == turn_in(timed, layout.stop() - 1, video)
 
   Caption {
@@ -282,6 +316,48 @@ fn caption_of(layout: Layout, timeline: Timeline, words: [Word]) -> Caption {
     is_too_wide: words[layout.first()..layout.stop()].any(word => word.width > limits.line_width),
     is_too_close: timeline.is_too_close(timing.end, layout.stop()),
   }
+}
+
+// A layout's dashes go by its words' speakers, which comes to the same as going by its lines'.
+proof fn marks_each_speaker(lines: [Line], layout: Layout, words: [Word], limits: Limits) {
+  spec bounds = layout.bounds
+
+  require lines.size >= 1, bounds.size == lines.size + 1
+  require every at, line in lines {
+    0 <= bounds[at] < bounds[at + 1] <= words.size
+      and (every n in bounds[at]..bounds[at + 1] { words[n].speaker == line.speaker })
+      and line.has_dash == (layout.has_dashes and begins_speech(words, bounds[0], bounds[at]))
+  }
+
+  require layout.has_dashes == needs_dashes(words, bounds[0], bounds[lines.size], limits)
+
+  claim has_right_dashes(lines, limits)
+
+  has_one_speaker(lines, bounds, words)
+  prove every at, line in lines {
+    words[bounds[at]].speaker == line.speaker and words[bounds[at + 1] - 1].speaker == line.speaker
+  }
+
+  prove every at in 1..lines.size { bounds[0] < bounds[at] }
+}
+
+proof fn has_one_speaker(lines: [Line], bounds: [Size], words: [Word]) {
+  require lines.size >= 1, bounds.size == lines.size + 1
+  require every at, line in lines {
+    0 <= bounds[at] < bounds[at + 1] <= words.size
+      and every n in bounds[at]..bounds[at + 1] { words[n].speaker == line.speaker }
+  }
+
+  claim every at in 1..bounds.size { bounds[0] < bounds[at] <= bounds[lines.size] }
+  claim (every line in lines { line.speaker == lines[0].speaker })
+    == every n in bounds[0]..bounds[lines.size] { words[n].speaker == words[bounds[0]].speaker }
+
+  if lines.size > 1 {
+    has_one_speaker(lines[..lines.size - 1], bounds[..lines.size], words)
+  }
+
+  prove words[bounds[0]].speaker == lines[0].speaker
+  prove words[bounds[lines.size - 1]].speaker == lines[lines.size - 1].speaker
 }
 
 // Sharing time changes neither how wide some words are, nor how much there is to read.
@@ -330,7 +406,38 @@ pub spec fn is_good_line(line: Line, limits: Limits) -> Bool {
   width = line.words.sum(word => word.width) + (line.words.size - 1) * limits.space_width
   line.words.size >= 1
     and (line.words.size == 1 or width <= limits.line_width)
+    and (if line.has_dash and width <= limits.line_width {
+      width + limits.dash_width <= limits.line_width
+    })
     and every word in line.words { word.speaker == line.speaker }
+}
+
+pub spec fn has_right_dashes(lines: [Line], limits: Limits) -> Bool {
+  is_shared = any line in lines { line.speaker != lines[0].speaker }
+  every at, line in lines {
+    line.has_dash
+      == (limits.has_dashes and is_shared and (at == 0 or line.speaker != lines[at - 1].speaker))
+  }
+}
+
+// A line with no dash goes on in the voice of the line above, and a dash means that someone else
+// speaks in the caption too.
+pub spec fn shows_who_speaks(caption: Caption) -> Bool {
+  every at, line in caption.lines {
+    if line.has_dash {
+      any other in caption.lines { other.speaker != line.speaker }
+    } else {
+      at == 0 or every word in line.words { word.speaker == caption.lines[at - 1].speaker }
+    }
+  }
+}
+
+pub spec fn stays_in_width(caption: Caption, limits: Limits) -> Bool {
+  every line in caption.lines {
+    dash = if line.has_dash { limits.dash_width } else { 0 }
+    dash + line.words.sum(word => word.width) + (line.words.size - 1) * limits.space_width
+      <= limits.line_width
+  }
 }
 
 // Here and below, the caption begins with words[first].

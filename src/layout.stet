@@ -12,6 +12,8 @@ pub fn Layout.stop(self) -> Size { @bounds[@bounds.size - 1] }
 
 // Whether a line that begins with words[from] gets a dash.
 pub fn Layout.has_dash_at(self, from: Size, words: [Word]) -> Bool {
+  proved require @bounds.size >= 1 and @first() <= from < words.size
+
   @has_dashes and (from == @first() or words[from].speaker != words[from - 1].speaker)
 }
 
@@ -21,6 +23,9 @@ pub fn cheapest_layouts(words: [Word], gaps: [Gap], first: Size, limits: Limits)
   require first < words.size, gaps.size == words.size
   claim result.size >= 2
   claim are_layouts(result, words, first, limits)
+  claim every count, layout in result {
+    layout.has_dashes == needs_dashes(words, first, first + count, limits)
+  }
 
   var layouts = grow_layouts(words, gaps, first, limits, has_dashes: false)
   if not limits.has_dashes { return layouts }
@@ -45,11 +50,13 @@ fn grow_layouts(
   proved require first < words.size and gaps.size == words.size
   claim has_dashes or result.size >= 2
   claim are_layouts(result, words, first, limits)
+  claim every layout in result { layout.has_dashes == has_dashes }
 
   var layouts: List<Layout> = [Layout { bounds: [first], cost: 0, has_dashes }]
   for line_count in 0..limits.max_lines {
     // Each pass may add a line, and leaves every layout allowed.
     invariant are_layouts(layouts, words, first, limits)
+    invariant every layout in layouts { layout.has_dashes == has_dashes }
 
     var has_grown = false
 
@@ -85,7 +92,12 @@ fn try_next_lines(
   proved require count < layouts.size and layouts[count].bounds.size <= limits.max_lines
   claim are_layouts(layouts, words, first, limits)
   claim layouts.size >= old layouts.size
-  claim if count == 0 and not (old layouts)[0].has_dashes { layouts.size >= 2 }
+  spec has_dashes = (old layouts)[count].has_dashes
+  claim if every layout in old layouts { layout.has_dashes == has_dashes } {
+    every layout in layouts { layout.has_dashes == has_dashes }
+  }
+
+  claim if count == 0 and not has_dashes { layouts.size >= 2 }
 
   from = first + count
   if from == words.size { return }
@@ -132,8 +144,30 @@ fn try_next_lines(
 
 // Whether the layout's lines follow one another, and each is allowed.
 pub spec fn Layout.is_valid(self, words: [Word], limits: Limits) -> Bool {
-  1 <= @bounds.size <= limits.max_lines + 1
-    and every n in 1..@bounds.size { is_line(words, @bounds[n - 1], @bounds[n], limits) }
+  1 <= @bounds.size <= limits.max_lines + 1 and every n in 1..@bounds.size {
+    is_line(words, @bounds[n - 1], @bounds[n], limits)
+      and if @has_dashes and begins_speech(words, @bounds[0], @bounds[n - 1]) {
+        has_room_for_dash(width_of(words[@bounds[n - 1]..@bounds[n]], limits), limits)
+      }
+  }
+}
+
+// Whether words[at] is the first of a caption that begins at `first`, or has a new speaker.
+pub spec fn begins_speech(words: [Word], first: Int, at: Int) -> Bool {
+  at == first or (0 < at < words.size and words[at].speaker != words[at - 1].speaker)
+}
+
+// A line that's too wide anyway loses nothing by a dash.
+pub spec fn has_room_for_dash(width: Int, limits: Limits) -> Bool {
+  width > limits.line_width or width + limits.dash_width <= limits.line_width
+}
+
+// Whether a caption of the words from `first` up to `stop` gets dashes.
+pub spec fn needs_dashes(words: [Word], first: Int, stop: Int, limits: Limits) -> Bool {
+  limits.has_dashes
+    and 0 <= first
+    and stop <= words.size
+    and any at in first..stop { words[at].speaker != words[first].speaker }
 }
 
 // Whether the words from `first` up to `stop` start soon enough to share a caption.

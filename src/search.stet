@@ -1,7 +1,7 @@
 // Chooses caption breaks and line breaks together, by dynamic programming over the words.
 
 import ./costs
-import ./layout { Layout, cheapest_layouts, is_in_span }
+import ./layout { Layout, cheapest_layouts, is_in_span, needs_dashes }
 import ./timeline { Timeline }
 
 // Returns the layouts of the captions that have the lowest total cost, in order.
@@ -72,6 +72,8 @@ pub spec fn is_caption(layout: Layout, timeline: Timeline) -> Bool {
   layout.is_valid(timeline.words, timeline.limits)
     and layout.first() < layout.stop() <= timeline.words.size
     and is_in_span(timeline.words, layout.first(), layout.stop(), timeline.limits)
+    and layout.has_dashes
+      == needs_dashes(timeline.words, layout.first(), layout.stop(), timeline.limits)
 }
 
 // Whether the layouts hold the words before `stop`, with none skipped or repeated.
