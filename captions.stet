@@ -298,6 +298,8 @@ fn caption_of(layout: Layout, timeline: Timeline, words: [Word]) -> Caption {
     video,
   )
   prove lines.flat_map(line => line.words) == said
+
+  // A line of one word is as wide as that word, so it's flagged if it's too wide.
   prove every at, line in lines {
     if line.words.size == 1 {
       line.words.sum(word => word.width) == words[bounds[at]].width
@@ -334,13 +336,9 @@ proof fn marks_each_speaker(lines: [Line], layout: Layout, words: [Word], limits
   claim has_right_dashes(lines, limits)
 
   has_one_speaker(lines, bounds, words)
-  prove every at, line in lines {
-    words[bounds[at]].speaker == line.speaker and words[bounds[at + 1] - 1].speaker == line.speaker
-  }
-
-  prove every at in 1..lines.size { bounds[0] < bounds[at] }
 }
 
+// The lines all have one speaker exactly when their words do.
 proof fn has_one_speaker(lines: [Line], bounds: [Size], words: [Word]) {
   require lines.size >= 1, bounds.size == lines.size + 1
   require every at, line in lines {
@@ -356,7 +354,6 @@ proof fn has_one_speaker(lines: [Line], bounds: [Size], words: [Word]) {
     has_one_speaker(lines[..lines.size - 1], bounds[..lines.size], words)
   }
 
-  prove words[bounds[0]].speaker == lines[0].speaker
   prove words[bounds[lines.size - 1]].speaker == lines[lines.size - 1].speaker
 }
 

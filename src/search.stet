@@ -39,7 +39,6 @@ fn best_choices(timeline: Timeline) -> List<Choice> {
   var choices = List.filled(timeline.words.size + 1, nothing_left)
 
   for first in reverse 0..timeline.words.size {
-    invariant choices.size == timeline.words.size + 1
     invariant every at in first..timeline.words.size {
       is_caption(choices[at].layout, timeline) and choices[at].layout.first() == at
     }

@@ -115,6 +115,7 @@ pub proof fn spans_its_words(timeline: Timeline, first: Int, stop: Int, end: Dur
   prove every at in first..stop {
     if timeline.turns[at] < end { timeline.words[at].start < end }
   } by {
+    // With a video, that's because `end` is on a frame too.
     starts_by_its_turn(timeline.words, at, timeline.video, end)
   }
 }
