@@ -3,7 +3,8 @@
 A Stet package that cuts a timed transcript into captions. It chooses caption breaks and line breaks
 together, favoring punctuation, pauses, even lines and changes of speaker or scene. It extends each
 caption into the silence after it, and flags those that are still too fast or too brief. It can
-time the captions on a video's frames, and write them as SRT or WebVTT.
+mark changes of speaker with dashes, time the captions on a video's frames, and write them as SRT or
+WebVTT.
 
 Add it to a project with `stet add PATH/TO/THIS/FOLDER video/captions`.
 
@@ -36,8 +37,8 @@ demo/main.stet captions a longer scene, with several speakers.
 
 ## What goes in
 `Word(text, start, end, speaker)` measures a word in columns. For another unit, such as pixels, write
-`Word { text, start, end, width, speaker }`, and give `line_width` and `space_width` in that unit.
-Words come in order of their start times, and may overlap. Cuts come in any order.
+`Word { text, start, end, width, speaker }`, and give `line_width`, `space_width` and `dash_width` in
+that unit. Words come in order of their start times, and may overlap. Cuts come in any order.
 
 | Limit | Default | Meaning |
 |-|-|-|
@@ -49,6 +50,8 @@ Words come in order of their start times, and may overlap. Cuts come in any orde
 | `linger` | 500ms | How long a caption stays after its last word, if there's room and no cut |
 | `snap` | 250ms | How far a caption's start may move from its first word, to land on a cut |
 | `max_span` | 6s | A caption's words all start within this time of its first |
+| `has_dashes` | false | Whether dashes show where the speaker changes within a caption |
+| `dash_width` | 2 | The width of a dash and the space after it |
 
 `break_words` fails with a `Problem` that gives a word's index if that word ends before it starts,
 starts before the one ahead of it, holds a line break, is timed over 1,000 years from zero, or takes
@@ -65,11 +68,11 @@ and it comes back with the times that you gave. If one of the words takes no tim
 share.
 
 ## What comes out
-A `Caption` has a `start`, an `end` and `lines`, and each `Line` has its `speaker` and its `words`.
-Both have `text()`. `is_too_fast` flags a caption that's over the reading speed, `is_too_brief` one
-that's up for less than `min_duration`, and `is_too_wide` one with a word that's wider than a line.
-With a video, `is_too_close` flags one that leaves less than `gap` frames before the next comes up.
-Words are never dropped, split or changed.
+A `Caption` has a `start`, an `end` and `lines`, and each `Line` has its `speaker`, its `words` and
+`has_dash`. Both have `text()`. `is_too_fast` flags a caption that's over the reading speed,
+`is_too_brief` one that's up for less than `min_duration`, and `is_too_wide` one with a word that's
+wider than a line. With a video, `is_too_close` flags one that leaves less than `gap` frames before
+the next comes up. Words are never dropped, split or changed.
 
 Punctuation is read in several scripts, and a mark may be a word of its own. Only English gets help
 from its words, such as keeping "the" or "Dr." with what follows. The weights of all the preferences
@@ -80,9 +83,44 @@ unless a mark follows it. "I." isn't taken for an initial. So a sentence that re
 as in "plan B.", is missed, and other abbreviations, such as "Mt.", still end one.
 
 A day of talk (240,000 words) takes about a second, whether it's timed by the word or by the
-sentence, and with a video and a file or without. The time grows in step with the transcript's
-length, and with the square of the number of words that one caption can hold. So keep either
-`max_lines` or `max_span` small: with neither limit, 2,000 words take about seven seconds.
+sentence, and with dashes, a video and a file or without. The time grows in step with the
+transcript's length, and with the square of the number of words that one caption can hold. So keep
+either `max_lines` or `max_span` small: with neither limit, 2,000 words take about seven seconds, and
+up to twice that with dashes.
+
+## Dashes for changes of speaker
+```stet
+import video/captions { Limits, Word }
+
+fn main() {
+  words = [
+    Word("Yes.", 0s, 400ms, "Ann"),
+    Word("No.", 400ms, 800ms, "Bo"),
+    Word("Welcome.", 5s, 5500ms, "Cy"),
+  ]
+
+  Console.print(captions.to_srt(captions.break_words(words, limits: Limits { has_dashes: true })))
+}
+```
+```text
+1
+00:00:00,000 --> 00:00:01,300
+- Yes.
+- No.
+
+2
+00:00:05,000 --> 00:00:06,000
+Welcome.
+```
+In a caption with more than one speaker, the first line gets a dash, and so does each line whose
+speaker differs from that of the line above. It works with a video or without.
+
+The dash is `- `, whatever the line says and whatever joins its words. It's in both `text()` methods
+and both files, but not in the line's `words`, and it takes no time to read.
+
+It does take `dash_width` of its line, so the breaks move if a line has no room for it. A word that
+only fits on a line without a dash is put where it needs none, even if a caption is then too fast or
+too brief.
 
 ## Timing for a video
 ```stet
@@ -134,8 +172,8 @@ Building a `Rate` that's out of range panics. For a rate that's read from a file
 `to_srt(captions)` and `to_webvtt(captions)` return a file's text, for any list of captions. Words
 are joined with a space, or with what you pass as `space`. Times are rounded down to a millisecond,
 and speakers and flags aren't written. A line that's empty or only white space would end its caption
-early, so it's written as one no-break space. Both fail with an `Unwritable` that gives a caption's
-index, if that caption has a negative time, or a line break within a line.
+early, so it's written as one no-break space, unless it has a dash. Both fail with an `Unwritable`
+that gives a caption's index, if that caption has a negative time, or a line break within a line.
 
 WebVTT writes `&`, `<` and `>` as `&amp;`, `&lt;` and `&gt;`. **SRT has no escapes, so a player may
 misread such text,** and take `<b>` for a tag or `-->` for a caption's times. U+0000 is written as it
@@ -148,7 +186,10 @@ These hold of `break_words` for all words, cuts and limits, with any video or no
 - Captions never overlap, and each is up for at least a millisecond. That can be too brief to see.
 - No caption has too many lines, and two speakers never share a line.
 - Every line has a word, though it may be a blank one that you gave. No line is too wide unless it's
-  one word, which is flagged.
+  one word, which is flagged. That counts its dash, and a dash never makes a line too wide.
+- With dashes on, exactly the lines described above have one. So every change of speaker within a
+  caption has a dash, and a caption with one speaker has none. With dashes off, no line has one.
+  Dashes aren't counted in the reading speed.
 - Words that start together share out their time exactly as described above. Sharing moves a word's
   start only if it starts with the word before it, and then only to a time before its own end, and
   before any word that starts later. From here on, a word *starts* where its share begins.
@@ -186,7 +227,7 @@ WebVTT line holds no `<` or `>`. What else the files say is only tested.
 
 The proofs assume that memory doesn't run out, and rely on the claims of Stet's own libraries.
 Characters are counted by its `unicode` library, and widths are taken as they're given. The proofs
-don't cover how a caption's text is joined.
+don't cover how a caption's text is joined, except that a line with a dash begins with `- `.
 
 ## What's only tested
 - That no other breaks cost less. The search is compared with trying every way to break up to seven
@@ -199,9 +240,12 @@ don't cover how a caption's text is joined.
 - That words that start together aren't too fast if their time is enough to read them with a space
   after each, on generated transcripts with no cuts.
 - That a caption does move onto a nearby cut when it can, and which word moves, on examples.
+- That dashes change nothing else if they all fit, and that `dash_width` changes nothing with dashes
+  off, on generated transcripts.
 - That the order of the cuts doesn't matter, on generated transcripts.
 - Which problem a refusal names, and which word or caption, and which characters count as line breaks.
 - The form of both files, on examples. That a WebVTT file reads back with the same times and lines,
-  apart from rounding and blank lines, is tested on generated captions, with a reader of our own.
-- The `text()` methods, and the widths that `Word(…)` measures.
+  apart from rounding, blank lines and U+0000, is tested on generated captions, with a reader of our
+  own.
+- The rest of the `text()` methods, and the widths that `Word(…)` measures.
 - Its speed.

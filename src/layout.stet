@@ -39,7 +39,8 @@ pub fn cheapest_layouts(words: [Word], gaps: [Gap], first: Size, limits: Limits)
   layouts
 }
 
-// Does the same for layouts that all have dashes, or all have none. With dashes, no word may fit.
+// Does the same for layouts that all have dashes, or all have none. With dashes, even the first
+// word might not fit.
 fn grow_layouts(
   words: [Word],
   gaps: [Gap],
