@@ -180,31 +180,41 @@ misread such text,** and take `<b>` for a tag or `-->` for a caption's times. U+
 is, though a WebVTT reader shows U+FFFD for it.
 
 ## What's proved
-These hold of `break_words` for all words, cuts and limits, with any video or none:
+These hold of `break_words` for all words, cuts and limits, with any video or none.
+
+Words and lines:
 - It never panics, it comes to an end, and it refuses a transcript only for the reasons above.
+  Building its arguments can still panic, if a value is out of range, such as `max_lines: 0`.
 - Every word appears exactly once, in order and unchanged.
-- Captions never overlap, and each is up for at least a millisecond. That can be too brief to see.
 - No caption has too many lines, and two speakers never share a line.
-- Every line has a word, though it may be a blank one that you gave. No line is too wide unless it's
-  one word, which is flagged. That counts its dash, and a dash never makes a line too wide.
+- Every line has a word, though it may be a blank one that you gave.
+- Every line fits, counting its dash. The exception is a single word that's wider than a line, and
+  its caption is flagged.
 - With dashes on, exactly the lines described above have one. So every change of speaker within a
   caption has a dash, and a caption with one speaker has none. With dashes off, no line has one.
-  Dashes aren't counted in the reading speed.
-- Words that start together share out their time exactly as described above. Sharing moves a word's
-  start only if it starts with the word before it, and then only to a time before its own end, and
-  before any word that starts later. From here on, a word *starts* where its share begins.
+
+The rules on time use two terms. A word *starts* where its share begins, if it shares its time. Its
+*turn* is when it starts, or a millisecond after the turn of the word before it if that's later.
+With a video, turns go by frames, as "Coming up" says.
+- Words that start together share out their time exactly as described above. Sharing moves no other
+  word's start, and a share that's delayed begins before its word ends and before any later word.
+- Captions never overlap, and each is up for at least a millisecond. That can be too brief to see.
 - A caption's words all start within `max_span` of its first.
-- A caption is flagged as too fast exactly when it's over the reading speed, and as too brief
-  exactly when it's up for less than `min_duration`. With either flag, it has used all the time up
-  to the next one, or with a video, up to the gap or the video's end.
-- A caption that's too fast, too brief or too close doesn't wait for a cut, and the next one doesn't
-  come up early for one. So with no video, it's up from its first word's turn until the turn of the
-  word after its last.
 - A caption comes up on its first word's turn, or on a cut within `snap` of that word's start. It
   waits for a cut only while that word is still being said.
-- Every word is on screen for some of the time that it's said, however briefly. The exception is a
-  word that's over by its turn, such as one that takes no time. Its caption is up by that turn, and
+- Every word is on screen for some of the time that it's said, however briefly, unless it's over by
+  its turn, as a word that takes no time can be. Such a word's caption is up by that turn, and
   doesn't leave before the word starts.
+- A caption is flagged as too fast exactly when it's over the reading speed, not counting dashes,
+  and as too brief exactly when it's up for less than `min_duration`. With either flag, it has used
+  all the time up to the next one, or with a video, up to the gap or the video's end.
+- A caption that's too fast, too brief or too close doesn't wait for a cut, and the next one doesn't
+  come up early for one.
+
+**These rules keep captions close to their turns, and turns can fall behind the speech.** Each word
+takes a millisecond, or with a video a whole frame, so words that come faster than that have to
+wait. Nothing limits the delay, and no flag shows it. At 1 frame a second, a minute of ordinary talk
+can end over a minute late, or be refused for running past the video's end.
 
 With no video:
 - Unless the next caption comes up first, a caption stays until it's done: its words have ended,
@@ -217,17 +227,14 @@ With a video:
 - Captions are at least `gap` frames apart, except exactly those that are flagged as too close.
 - Each leaves exactly when "Leaving" and "The gap" say above.
 
-With no video, a word's *turn* is when it starts, or a millisecond after the turn of the word before
-it if that's later. So where there's no time to share, or a share is under a millisecond, the words
-that are crowded wait up to a millisecond for each word in the crowd, and some can be over by their
-turns. With a video, the same goes for frames.
-
-`to_srt` and `to_webvtt` never panic, and refuse just the lists that are described above. An escaped
-WebVTT line holds no `<` or `>`. What else the files say is only tested.
+All of that is about a caption's fields, such as `words` and `has_dash`. **That its text and the
+files show them rightly is only tested,** apart from this:
+- `to_srt` and `to_webvtt` never panic, and refuse just the lists that are described above.
+- The `text()` of a line with a dash begins with `- `.
+- WebVTT's escaping leaves no `<` or `>`. That every line gets escaped is only tested.
 
 The proofs assume that memory doesn't run out, and rely on the claims of Stet's own libraries.
-Characters are counted by its `unicode` library, and widths are taken as they're given. The proofs
-don't cover how a caption's text is joined, except that a line with a dash begins with `- `.
+Characters are counted by its `unicode` library, and widths are taken as they're given.
 
 ## What's only tested
 - That no other breaks cost less. The search is compared with trying every way to break up to seven
