@@ -1,12 +1,7 @@
 # Notes
 
 ## Open questions
-- **Does a dash count toward its line's width?** The ticket says that it takes no time to read, and
-  nothing about width. It's drawn on the line, and rule 3 says that no line is too wide, so we count
-  it, as `dash_width`. So asking for dashes can move the breaks, but only if a dash wouldn't fit.
-- **May a dash make a line of one word too wide?** Rule 3 would allow it, but `is_too_wide` is for a
-  word that's wider than a line, so nothing would flag it. We give such a word a place where it needs
-  no dash, even if a caption is then too fast or too brief. A word that's too wide anyway may get one.
+None.
 
 ## Rules that must always hold
 1. Every word appears exactly once, in order and unchanged.
@@ -26,8 +21,8 @@
 8. Once a caption has been said and read, and up for `min_duration`, it doesn't stay past a cut. Nor
    does it stay more than `linger` after its words, except that with a video it stays to the next
    frame, or to a deadline that's less than `hold` after that.
-9. Sharing time never puts a word on screen only after it has been said, and never delays any other
-   word, beyond the 1 ms or the frame between turns.
+9. Sharing time moves no other word's start, and a share that's delayed begins before its word ends.
+   Turns can still fall behind, if shares are under 1 ms or a frame (see below).
 10. No words, cuts, limits or video make it panic.
 11. With a video, every caption starts and ends on a frame within it, and lasts at least one.
 12. Captions are at least `gap` frames apart, except exactly those that are flagged as too close.
@@ -47,7 +42,8 @@
   before it if that's later.
 - A share that's under 1 ms isn't widened. If "Absolutely.", "I" and "I" all run from 0 to 4 ms, their
   turns are at 0, 3 and 4 ms, and a word that starts at 4 ms waits until 5 ms. With a video, the
-  same goes for a share that's under a frame.
+  same goes for a share that's under a frame. So a word that shares its time can come up only after
+  it has been said, and can delay the words that follow, even if there was a frame for each.
 - Only a caption's end is extended into silence. It doesn't come up early to borrow any.
 - The time to read wins over a cut: a caption that needs it stays past the cut, or misses the cut by
   up to `snap`. So does showing a word as it's said, for which any overlap counts, however brief.
@@ -55,14 +51,16 @@
 - A flag isn't avoided at any price. Time on screen is weighed against the other aims, so a caption
   can be flagged though uglier breaks would have avoided it.
 - Reading speed counts characters, whatever their widths.
-- A title in capitals, such as "DR.", counts as one only if the word after it is in capitals too.
+- A title in capitals, such as "DR.", counts as one unless the word after it has a small letter from
+  a to z, or is a single ASCII character. So "MS." is taken for a title before "20", but not "5".
 - The gap after "St.", "ST." or a word of initials is judged as if its last period weren't there, so
   "A." counts as the article. Opening marks make no difference, and a capital may have accents. If a
   mark follows the period, it's read like any other period.
 - A word that's blank, or only a closing mark, is kept with the word before it. One that's only an
   opening mark is kept with the word after it. « and “ are taken to open, and » and ” to close.
 - A line break inside a caption counts as one character to read, as a space does.
-- A dash isn't weighed in choosing the breaks. It only rules out lines that have no room for it.
+- A dash isn't weighed in choosing the breaks. It only rules out lines that have no room for it. A
+  word that's too wide anyway may get one.
 - Speakers are the same only if their names are exactly the same.
 - Of the two words on either side of a cut, the one that best begins a caption is moved onto it. It
   has to start within `snap` of the cut, not be over by then, and stay 1 ms from its neighbors, or
