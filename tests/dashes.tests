@@ -4,26 +4,16 @@ import captions { Caption, Limits, Line, Rate, Video, Word, break_words, to_srt,
 import ../src/samples { say }
 import ./rules { fits }
 import ./scenes { Footage, Said, Settings, cuts_of, limits_of, long_scene, video_of, words_of }
+import ./showings { Flag, shown }
 
 const dashes = Limits { has_dashes: true }
-
-type Flag = too_fast | too_brief | too_wide | too_close
 
 // Each caption's text, start, end and flags.
 fn showings(
   words: [Word],
   limits: Limits = dashes,
 ) -> List<(Text, Duration, Duration, List<Flag>)> {
-  break_words(words, [], limits).map(caption => {
-    flags = Flag.all.filter(flag => match flag {
-      :too_fast => caption.is_too_fast
-      :too_brief => caption.is_too_brief
-      :too_wide => caption.is_too_wide
-      :too_close => caption.is_too_close
-    })
-
-    (caption.text(), caption.start, caption.end, flags)
-  })
+  shown(break_words(words, [], limits))
 }
 
 fn answers() -> List<Word> {

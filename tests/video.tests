@@ -1,10 +1,9 @@
 // Examples of captions that are timed for a video.
 
 import captions { Limits, Rate, Video, Word, break_words, to_srt, to_webvtt }
+import ./showings { Flag, flags_of }
 
 const pal = Video { rate: Rate { frames: 25 }, length: 60s }
-
-type Flag = too_fast | too_brief | too_wide | too_close
 
 // Each caption's start, end and flags, with one line to a caption.
 fn showings(
@@ -12,16 +11,8 @@ fn showings(
   cuts: [Duration] = [],
   video: Video? = pal,
 ) -> List<(Duration, Duration, List<Flag>)> {
-  break_words(words, cuts, Limits { max_lines: 1 }, video).map(caption => {
-    flags = Flag.all.filter(flag => match flag {
-      :too_fast => caption.is_too_fast
-      :too_brief => caption.is_too_brief
-      :too_wide => caption.is_too_wide
-      :too_close => caption.is_too_close
-    })
-
-    (caption.start, caption.end, flags)
-  })
+  break_words(words, cuts, Limits { max_lines: 1 }, video)
+    .map(caption => (caption.start, caption.end, flags_of(caption)))
 }
 
 test "a caption comes up in its word's frame, and stays to the end of a frame" {

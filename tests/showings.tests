@@ -1,0 +1,19 @@
+// Puts captions in a form that an example can spell out.
+
+import captions { Caption }
+
+pub type Flag = too_fast | too_brief | too_wide | too_close
+
+// Each caption's text, start, end and flags.
+pub fn shown(captions: [Caption]) -> List<(Text, Duration, Duration, List<Flag>)> {
+  captions.map(caption => (caption.text(), caption.start, caption.end, flags_of(caption)))
+}
+
+pub fn flags_of(caption: Caption) -> List<Flag> {
+  Flag.all.filter(flag => match flag {
+    :too_fast => caption.is_too_fast
+    :too_brief => caption.is_too_brief
+    :too_wide => caption.is_too_wide
+    :too_close => caption.is_too_close
+  })
+}
