@@ -88,3 +88,13 @@ fn gap_between(before: Word, after: Word, boundary: Boundary) -> Gap {
     caption_break: gap.caption_break * short_of_full / full_pause_ms,
   }
 }
+
+// At any boundary, a longer pause never makes a caption break dearer next to the other two choices.
+pub proof fn pauses_favor_breaks(before: Word, sooner: Word, later: Word, boundary: Boundary) {
+  require sooner.start <= later.start
+
+  spec short = gap_between(before, sooner, boundary)
+  spec long = gap_between(before, later, boundary)
+  claim long.caption_break - long.line_break <= short.caption_break - short.line_break
+  claim long.caption_break - long.no_break <= short.caption_break - short.no_break
+}

@@ -1,7 +1,13 @@
 // Checks that a pause between two sentences favors a caption break there.
 
-import captions { Word, break_words }
+import captions { Limits, Video, Word, break_words }
 import ../src/samples { say }
+import ../src/sharing { share_time }
+import ../src/timeline { Timeline }
+import ./rules { words_in }
+import ./scenes {
+  Footage, Said, Settings, begins_sentence, interview, limits_of, long_scene, video_of, words_of,
+}
 import ./showings { shown }
 
 fn whodunit(pause: Duration, speakers: [Text] = ["Ann", "Bo", "Cy"]) -> List<Word> {
@@ -31,4 +37,48 @@ test "an answer that would be too brief alone still shares a caption across a pa
     + [Word("Me.", 1800ms, 2s, "Bo")]
     + say("I knew it all along, from the very first day that you came here.", 2s, speaker: "Cy")
   expect shown(break_words(words))[0] == ("Who did it?\nMe.", 0s, 2s, [])
+}
+
+test "in an interview, a caption runs across a pause only if words need the time" (
+  seed: u64,
+  footage: Footage,
+) {
+  words = interview(seed)
+  expect_breaks_at_pauses(words, Limits {}, none)
+  expect_breaks_at_pauses(words, long_scene(seed).limits, video_of(footage, words))
+}
+
+test "in a crowded scene, a caption runs across a pause only if words need the time" (
+  script: List<Said>,
+  settings: Settings,
+) {
+  expect_breaks_at_pauses(words_of(script), limits_of(settings), none)
+}
+
+test "a wide space is no reason to run across a pause" {
+  words = say("Me.", pace: 1s) + say("Me.", from: 1100ms, pace: 1s)
+  expect_breaks_at_pauses(words, Limits { space_width: each(0..=42) }, none)
+}
+
+// This holds of every pause, so making one longer can't take its break away for any other reason.
+fn expect_breaks_at_pauses(said: [Word], limits: Limits, video: Video?) {
+  words = share_time(said)
+  timeline = Timeline(words, [], limits, video)
+
+  var first = 0
+  for caption in break_words(said, [], limits, video) {
+    stop = first + words_in(caption).size
+    for at in first + 1..stop {
+      if begins_sentence(words, at) and words[at - 1].end < words[at].start {
+        expect is_short_of_time(timeline, first, at) or is_short_of_time(timeline, at, stop)
+      }
+    }
+
+    first = stop
+  }
+}
+
+fn is_short_of_time(timeline: Timeline, first: Size, stop: Size) -> Bool {
+  timing = timeline.timing(first, stop)
+  timing.is_too_fast() or timing.duration() < timeline.limits.min_duration
 }

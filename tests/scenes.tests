@@ -3,6 +3,7 @@
 
 import captions { Limits, Rate, Video, Word }
 import random
+import ../src/samples { say }
 
 pub table Spelling | text: Str {
   empty            | ""
@@ -126,6 +127,40 @@ pub fn long_scene(seed: u64) -> Scene {
   }
 
   Scene { words, cuts, limits: Limits { ..limits, has_dashes: rng.below(2) == 0 } }
+}
+
+const sentences: List<Text> = [
+  "Me.",
+  "Not yet.",
+  "Who did it?",
+  "The butler did.",
+  "Are you sure about that?",
+  "Nobody ever told me anything.",
+  "We went upstairs, and there it was.",
+  "When the storm reached the island, the lamp had been dark for a week.",
+  "I climbed the tower with a can of oil in one hand and a box of wet matches in the other.",
+]
+
+// Two people say eight sentences, from brisk to slow, and most of them after a pause.
+pub fn interview(seed: u64) -> List<Word> {
+  var rng = random.new(seed), words = List<Word>(), start = 500ms
+  for _ in 0..8 {
+    if rng.below(4) > 0 { start += 10ms * rng.below(120) }
+
+    pace = 200ms + 10ms * rng.below(25)
+    words.append(say(sentences[rng.below(sentences.size)], start, pace, "speaker {rng.below(2)}"))
+    start = words[words.size - 1].end
+  }
+
+  words
+}
+
+// Whether a speaker or a sentence begins at words[at], in these scenes.
+pub fn begins_sentence(words: [Word], at: Size) -> Bool {
+  if at == 0 or words[at].speaker != words[at - 1].speaker { return true }
+
+  words[at - 1].text.chars.last() is some('.' | '?')
+    and words[at].text.chars.first() is some('A'..='Z')
 }
 
 // Gives each word the times of its whole sentence.
