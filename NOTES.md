@@ -33,6 +33,8 @@ None.
     speaker gets no dash. In a caption with more, the first line has a dash, and so does each line
     whose speaker differs from that of the line above. No other line has one.
 15. With dashes off, no line has a dash, and their width makes no difference.
+16. With no cuts, a longer pause between two sentences or speakers never takes away the caption break
+    there, unless words need the time: one side of it would be too fast or too brief alone.
 
 ## Other rules
 - A word's *turn* is when it starts, or 1 ms after the turn of the word before it if that's later.
@@ -50,6 +52,8 @@ None.
 - Crosstalk that's listed turn by turn, so that its starts are out of order, is refused.
 - A flag isn't avoided at any price. Time on screen is weighed against the other aims, so a caption
   can be flagged though uglier breaks would have avoided it.
+- Sharing a caption is as costly across a pause between sentences as it is with none, so a slight
+  shortage of time is flagged instead. If they do share one, the pause doesn't add a line break.
 - Reading speed counts characters, whatever their widths.
 - A title in capitals, such as "DR.", counts as one unless the word after it has a small letter from
   a to z, or is a single ASCII character. So "MS." is taken for a title before "20", but not "5".

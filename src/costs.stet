@@ -66,35 +66,53 @@ table gap_at(boundary: Boundary) -> Gap {
 const full_pause_ms = 600
 
 // Item n is the gap after word n. The last word's is free.
-pub fn gaps_after(words: [Word]) -> List<Gap> {
+pub fn gaps_after(words: [Word], limits: Limits) -> List<Gap> {
   claim result.size == words.size
 
   List.filled_by(words.size, at => match words.get(at + 1) {
-    some(next) => gap_between(words[at], next, boundary_before(words, at + 1))
+    some(next) => gap_with(next.start - words[at].end, boundary_before(words, at + 1), limits)
     none => Gap { no_break: 0, line_break: 0, caption_break: 0 }
   })
 }
 
-fn gap_between(before: Word, after: Word, boundary: Boundary) -> Gap {
-  gap = gap_at(boundary)
-  pause_ms = max((after.start - before.end).ms(), 0)
-  short_of_full = max(full_pause_ms - pause_ms, 0)
+fn gap_with(pause: Duration, boundary: Boundary, limits: Limits) -> Gap {
+  var gap = gap_at(boundary)
+  pause_ms = max(pause.ms(), 0)
+
+  // After a sentence or a speaker, a caption break is free already. A cheaper line break would only
+  // take its place.
+  if boundary is not :sentence_end | :new_speaker {
+    short_of_full = max(full_pause_ms - pause_ms, 0)
+    gap.line_break = gap.line_break * short_of_full / full_pause_ms
+    gap.caption_break = gap.caption_break * short_of_full / full_pause_ms
+  }
+
+  // A very wide space fills out a line, which is no reason to run on past a pause.
+  if boundary is :sentence_end and pause > 0s {
+    gap.no_break = max(gap.no_break, most_to_split_line(limits) + 1)
+  }
 
   // A caption that's held through a long silence shows words well before they're said.
   waiting = max(pause_ms - full_pause_ms, 0) * 2
-  Gap {
-    no_break: gap.no_break + waiting,
-    line_break: gap.line_break * short_of_full / full_pause_ms + waiting,
-    caption_break: gap.caption_break * short_of_full / full_pause_ms,
-  }
+  Gap { ..gap, no_break: gap.no_break + waiting, line_break: gap.line_break + waiting }
+}
+
+// What it costs to make two captions of one line, at worst, which is when it's only a space.
+fn most_to_split_line(limits: Limits) -> Int {
+  each_caption + 2 * line_cost(0, limits) - line_cost(limits.space_width, limits)
 }
 
 // At any boundary, a longer pause never makes a caption break dearer next to the other two choices.
-pub proof fn pauses_favor_breaks(before: Word, sooner: Word, later: Word, boundary: Boundary) {
-  require sooner.start <= later.start
+pub proof fn pauses_favor_breaks(
+  shorter: Duration,
+  longer: Duration,
+  boundary: Boundary,
+  limits: Limits,
+) {
+  require shorter <= longer
 
-  spec short = gap_between(before, sooner, boundary)
-  spec long = gap_between(before, later, boundary)
+  spec short = gap_with(shorter, boundary, limits)
+  spec long = gap_with(longer, boundary, limits)
   claim long.caption_break - long.line_break <= short.caption_break - short.line_break
   claim long.caption_break - long.no_break <= short.caption_break - short.no_break
 }

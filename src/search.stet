@@ -34,7 +34,7 @@ fn best_choices(timeline: Timeline) -> List<Choice> {
     is_caption(result[at].layout, timeline) and result[at].layout.first() == at
   }
 
-  gaps = costs.gaps_after(timeline.words)
+  gaps = costs.gaps_after(timeline.words, timeline.limits)
   nothing_left = Choice { layout: Layout { bounds: [timeline.words.size], cost: 0 }, total: 0 }
   var choices = List.filled(timeline.words.size + 1, nothing_left)
 

@@ -18,7 +18,7 @@ test "no other breaks cost less" (script: Script, cut_steps: List<u8>, settings:
   words = share_time(said)
   cuts = cuts_of(cut_steps)
   limits = limits_of(settings)
-  gaps = costs.gaps_after(words)
+  gaps = costs.gaps_after(words, limits)
   timeline = Timeline(words, cuts, limits)
   chosen = chosen_way(said, cuts, limits)
 
@@ -66,7 +66,7 @@ test "the long scenes have full captions, and captions of four lines" {
 
 fn expect_cheapest(said: [Word], cuts: [Duration], limits: Limits, video: Video? = none) {
   words = share_time(said)
-  gaps = costs.gaps_after(words)
+  gaps = costs.gaps_after(words, limits)
   timeline = Timeline(words, cuts, limits, video)
   expect cost_of(chosen_way(said, cuts, limits, video), words, gaps, timeline, limits)
     == least_cost(gaps, timeline)
