@@ -12,6 +12,9 @@ import ./scenes {
 type After = nothing | line_break | caption_break
 type Script = List<Said> where it.size <= 7
 
+// The model's time grows with the fourth power of the words that fit in a caption, or faster.
+type LongScript = List<Said> where it.size <= 60
+
 test "no other breaks cost less" (script: Script, cut_steps: List<u8>, settings: Settings) {
   set_time_limit(120s)
   said = words_of(script)
@@ -30,7 +33,7 @@ test "no other breaks cost less" (script: Script, cut_steps: List<u8>, settings:
 }
 
 test "no other breaks cost less in a crowded scene" (
-  script: List<Said>,
+  script: LongScript,
   cut_steps: List<u8>,
   settings: Settings,
 ) {
