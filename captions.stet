@@ -52,6 +52,8 @@ pub data Caption {
   is_too_wide: Bool,
   // The next caption comes up less than the video's `gap` after this one leaves.
   is_too_close: Bool = false,
+  // It comes up more than a second after its first word starts, or that word's share begins.
+  is_too_late: Bool = false,
 }
 
 // Joins the caption's lines with line feeds.

@@ -2,6 +2,8 @@
 
 import ./transcript { Word }
 
+pub const storm = "When the storm reached the island, the lamp had been dark for a week."
+
 // Times a text's words one after another, with no pauses.
 pub fn say(
   text: Str,

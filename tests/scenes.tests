@@ -3,7 +3,7 @@
 
 import captions { Limits, Rate, Video, Word }
 import random
-import ../src/samples { say }
+import ../src/samples { say, storm }
 
 pub table Spelling | text: Str {
   empty            | ""
@@ -137,7 +137,7 @@ const sentences: List<Text> = [
   "Are you sure about that?",
   "Nobody ever told me anything.",
   "We went upstairs, and there it was.",
-  "When the storm reached the island, the lamp had been dark for a week.",
+  storm,
   "I climbed the tower with a can of oil in one hand and a box of wet matches in the other.",
 ]
 

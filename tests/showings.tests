@@ -2,7 +2,7 @@
 
 import captions { Caption }
 
-pub type Flag = too_fast | too_brief | too_wide | too_close
+pub type Flag = too_fast | too_brief | too_wide | too_close | too_late
 
 // Each caption's text, start, end and flags.
 pub fn shown(captions: [Caption]) -> List<(Text, Duration, Duration, List<Flag>)> {
@@ -15,5 +15,6 @@ pub fn flags_of(caption: Caption) -> List<Flag> {
     :too_brief => caption.is_too_brief
     :too_wide => caption.is_too_wide
     :too_close => caption.is_too_close
+    :too_late => caption.is_too_late
   })
 }
