@@ -131,6 +131,14 @@ pub fn break_words(
     }
   }
 
+  // It's flagged as too late exactly when it comes up more than a second after its first word
+  // starts. So with no flag, a viewer never waits longer than that for any of its words.
+  claim if succeeds {
+    every at, caption in result {
+      flags_lateness(caption, share_time(words), word_count(result[..at]))
+    }
+  }
+
   // Each stays until its words have ended or it has to give way, and is flagged exactly when it's
   // too fast or too brief.
   claim if succeeds {
@@ -470,6 +478,13 @@ pub spec fn comes_up_on_time(
   0 <= first < words.size
     and (caption.start == turn_in(words, first, video)
       or (cuts.has(caption.start) and is_cut_for(words[first], caption.start, limits.snap)))
+}
+
+pub spec fn flags_lateness(caption: Caption, words: [Word], first: Int) -> Bool {
+  stop = first + words_in(caption).size
+  0 <= first < stop <= words.size
+    and caption.is_too_late == (caption.start - words[first].start > 1s)
+    and (caption.is_too_late or every at in first..stop { caption.start <= words[at].start + 1s })
 }
 
 // Each word is on screen for some of the time that it's said. One that's over by its turn, as a

@@ -162,6 +162,7 @@ pub fn expect_in_sync(
 
   is_on_near_cut = cuts.has(caption.start) and (caption.start - starts[0]).abs() <= limits.snap
   expect caption.start == turns[0] or is_on_near_cut
+  expect caption.is_too_late == starts.any(start => caption.start > start + 1s)
 
   // No word is shown only before it's said, or only after.
   for at, word in words_in(caption) {
