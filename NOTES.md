@@ -35,6 +35,8 @@ None.
 15. With dashes off, no line has a dash, and their width makes no difference.
 16. With no cuts, a longer pause between two sentences or speakers never takes away the caption break
     there, unless words need the time: one side of it would be too fast or too brief alone.
+17. A caption is flagged as too late exactly when it comes up more than a second after its first word
+    starts, or that word's share begins.
 
 ## Other rules
 - A word's *turn* is when it starts, or 1 ms after the turn of the word before it if that's later.

@@ -72,7 +72,9 @@ A `Caption` has a `start`, an `end` and `lines`, and each `Line` has its `speake
 `has_dash`. Both have `text()`. `is_too_fast` flags a caption that's over the reading speed,
 `is_too_brief` one that's up for less than `min_duration`, and `is_too_wide` one with a word that's
 wider than a line. With a video, `is_too_close` flags one that leaves less than `gap` frames before
-the next comes up. Words are never dropped, split or changed.
+the next comes up. `is_too_late` flags one that comes up more than a second after its first word
+starts, or that word's share begins, with a video or without. It isn't weighed in choosing the breaks.
+Words are never dropped, split or changed.
 
 Punctuation is read in several scripts, and a mark may be a word of its own. Only English gets help
 from its words, such as keeping "the" or "Dr." with what follows. The weights of all the preferences
@@ -168,6 +170,15 @@ Building a `Rate` that's out of range panics. For a rate that's read from a file
   starts before zero (`before_video`), or its turn isn't before the video's end (`after_video`). So a
   sentence whose words all carry its times can be refused for running past the end.
 
+### Slides and other slow videos
+Each word takes a frame, so with fewer frames a second than words, captions fall ever further behind.
+They're flagged with `is_too_late`, or refused for running past the video's end. Check for that flag
+at anything under about 5 frames a second.
+
+For such a video, leave out `video`, or give it a usual rate such as 25 frames a second, with its real
+length. SRT and WebVTT go by time and not by frames, so the files still fit. If the captions are to be
+drawn into the picture, convert the video to that rate first.
+
 ## Writing files
 `to_srt(captions)` and `to_webvtt(captions)` return a file's text, for any list of captions. Words
 are joined with a space, or with what you pass as `space`. Times are rounded down to a millisecond,
@@ -210,11 +221,12 @@ With a video, turns go by frames, as "Coming up" says.
   all the time up to the next one, or with a video, up to the gap or the video's end.
 - A caption that's too fast, too brief or too close doesn't wait for a cut, and the next one doesn't
   come up early for one.
+- A caption is flagged as too late exactly when it comes up more than a second after its first word
+  starts. So with no such flag, none of its words has to wait longer than that.
 
 **These rules keep captions close to their turns, and turns can fall behind the speech.** Each word
 takes a millisecond, or with a video a whole frame, so words that come faster than that have to
-wait. Nothing limits the delay, and no flag shows it. At 1 frame a second, a minute of ordinary talk
-can end over a minute late, or be refused for running past the video's end.
+wait. Nothing limits the delay, and only `is_too_late` shows it.
 
 With no video:
 - Unless the next caption comes up first, a caption stays until it's done: its words have ended,

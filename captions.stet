@@ -39,6 +39,9 @@ pub fn Line.text(self, space: Str = " ") -> Text {
   if @has_dash { "- {said}" } else { said }
 }
 
+// A caption that comes up any later than this after its first word starts is flagged.
+const longest_delay = 1s
+
 // It's on screen from `start` until just before `end`.
 pub data Caption {
   start: Duration,
@@ -203,6 +206,7 @@ pub fn break_words(
         and fits_span(caption, timed, first, limits)
         and comes_up_on_time(caption, timed, first, cuts_in(cuts, video), limits, video)
         and shows_each_word(caption, timed, first, video)
+        and flags_lateness(caption, timed, first)
     }
 
     // The captions so far are apart.
@@ -265,6 +269,7 @@ fn caption_of(layout: Layout, timeline: Timeline, words: [Word]) -> Caption {
   )
   claim comes_up_on_time(result, timed, layout.first(), timeline.cuts, timeline.limits, video)
   claim shows_each_word(result, timed, layout.first(), video)
+  claim flags_lateness(result, timed, layout.first())
   claim has_its_time(result, timed, layout.first(), next_start, timeline.limits, video)
 
   limits = timeline.limits
@@ -327,6 +332,7 @@ fn caption_of(layout: Layout, timeline: Timeline, words: [Word]) -> Caption {
     is_too_brief: timing.duration() < limits.min_duration,
     is_too_wide: words[layout.first()..layout.stop()].any(word => word.width > limits.line_width),
     is_too_close: timeline.is_too_close(timing.end, layout.stop()),
+    is_too_late: timing.start - timeline.words[layout.first()].start > longest_delay,
   }
 }
 
