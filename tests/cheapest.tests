@@ -95,24 +95,57 @@ fn chosen_way(
   chosen
 }
 
-// The model. It tries every allowed caption, in every layout, after the cheapest way to reach it.
-fn least_cost(gaps: [costs.Gap], timeline: Timeline) -> Int {
-  var least = Map.of_pairs([(0, 0)])
-  for first in 0..timeline.words.size {
-    before = least.get(first) else panic("a word always fits in a caption by itself")
-    for (bounds, lines_cost) in every_layout(first, first, 1, gaps, timeline) {
-      if not dashes_fit(bounds, timeline.words, timeline.limits) { continue }
+// One way to caption the words up to some point. Its last caption begins at `first`, and that one's
+// time isn't in the total yet, since the next may still give up a cut.
+data Partial { timeline: Timeline, first: Int, total: Int }
 
-      stop = bounds[bounds.size - 1]
-      total = before
-        + lines_cost
-        + costs.caption_cost(timeline.timing(first, stop), timeline.limits)
-        + gaps[stop - 1].caption_break
-      least[stop] = min(least.get(stop) else total, total)
+// The model. It tries every allowed caption, in every layout, after every caption that could come
+// before it, and lets each give up its cuts.
+fn least_cost(gaps: [costs.Gap], timeline: Timeline) -> Int {
+  size = timeline.words.size
+  var partials = List.filled(size + 1, Map<(Int, Duration), Partial>())
+  partials[0][(0, 0s)] = Partial { timeline, first: 0, total: 0 }
+  for first in 0..size {
+    so_far = partials[first].values()
+    for stop, lines_cost in cheapest_lines(first, gaps, timeline) {
+      for before in so_far {
+        var settled = copy before.timeline
+        settled.make_room(first, stop)
+        total = before.total
+          + time_cost(settled, before.first, first)
+          + lines_cost
+          + gaps[stop - 1].caption_break
+
+        key = (first, settled.cues[first])
+        if partials[stop].get(key) is some(known) and known.total <= total { continue }
+        partials[stop][key] = Partial { timeline: settled, first, total }
+      }
     }
   }
 
-  least.get(timeline.words.size) else panic("the last word was never reached")
+  totals = partials[size].map((_, last) => last.total + time_cost(last.timeline, last.first, size))
+  totals.min() else panic("the last word was never reached")
+}
+
+fn time_cost(timeline: Timeline, first: Int, stop: Int) -> Int {
+  if first == stop {
+    0
+  } else {
+    costs.caption_cost(timeline.timing(first, stop), timeline.limits)
+  }
+}
+
+// For each place where a caption that begins at `first` could stop, the least that its lines cost.
+fn cheapest_lines(first: Int, gaps: [costs.Gap], timeline: Timeline) -> Map<Int, Int> {
+  var least = Map<Int, Int>()
+  for (bounds, cost) in every_layout(first, first, 1, gaps, timeline) {
+    if not dashes_fit(bounds, timeline.words, timeline.limits) { continue }
+
+    stop = bounds[bounds.size - 1]
+    least[stop] = min(least.get(stop) else cost, cost)
+  }
+
+  least
 }
 
 // Lists every way to finish a caption that began at `first`, with its next line beginning at
@@ -174,7 +207,7 @@ fn every_way(word_count: Size) -> List<List<After>> {
   ways
 }
 
-// Returns none if the breaks aren't allowed.
+// Costs the captions with the times that a viewer gets. Returns none if the breaks aren't allowed.
 fn cost_of(
   way: [After],
   words: [Word],
@@ -183,6 +216,7 @@ fn cost_of(
   limits: Limits,
 ) -> Int? {
   var total = 0, caption_first = 0, line_first = 0, bounds: List<Int> = [0]
+  var settled = copy timeline, spans = List<(Int, Int)>()
   for at, after in way {
     if words[at].start - words[caption_first].start > limits.max_span { return none }
     total += match after {
@@ -203,9 +237,10 @@ fn cost_of(
     if after == :line_break { continue }
 
     if bounds.size - 1 > limits.max_lines or not dashes_fit(bounds, words, limits) { return none }
-    total += costs.caption_cost(timeline.timing(caption_first, at + 1), limits)
+    settled.make_room(caption_first, at + 1)
+    spans.push((caption_first, at + 1))
     (caption_first, bounds) = (at + 1, [at + 1])
   }
 
-  total
+  total + spans.sum(((first, stop)) => time_cost(settled, first, stop))
 }

@@ -2,8 +2,10 @@
 
 import captions { Limits, Rate, Video, Word, break_words }
 import ../src/samples { say, storm }
+import ./scenes { begins_sentence, interview }
 import ./showings { shown }
 
+const pal = Video { rate: Rate { frames: 25 }, length: 600s }
 const whole_storm = "When the storm reached the island,\nthe lamp had been dark for a week."
 
 fn storm_and_reply(pace: Duration, reply_at: Duration) -> List<Word> {
@@ -20,7 +22,6 @@ test "it stays whole if the reply comes sooner after it, with a video or without
   expect shown(break_words(words, [200ms]))
     == [(whole_storm, 0s, 4240ms, []), ("Are you sure about that?", 4240ms, 6140ms, [])]
 
-  pal = Video { rate: Rate { frames: 25 }, length: 60s }
   expect shown(break_words(words, [200ms], Limits {}, pal))
     == [(whole_storm, 0s, 4160ms, []), ("Are you sure about that?", 4240ms, 6160ms, [])]
 }
@@ -34,4 +35,21 @@ test "a cut that would bring the next caption up too soon doesn't join two speak
 test "a sentence that can spare the time still waits for the cut" {
   expect shown(break_words(storm_and_reply(400ms, 7s), [200ms]))[0]
     == (whole_storm, 200ms, 6100ms, [])
+}
+
+test "a cut that no caption lands on leaves the captions as they are with no snap" (seed: u64) {
+  set_time_limit(120s)
+  words = interview(seed)
+  video: Video? = if seed % 2 == 0 { pal } else { none }
+  for at, word in words {
+    if not begins_sentence(words, at) { continue }
+
+    for offset in [-200ms, -80ms, 80ms, 200ms] {
+      cut = 40ms * ((word.start + offset).ms() / 40)
+      snapped = break_words(words, [cut], Limits {}, video)
+      if snapped.any(caption => caption.start == cut) { continue }
+
+      expect snapped == break_words(words, [cut], Limits { snap: 0s }, video)
+    }
+  }
 }
