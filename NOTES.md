@@ -77,7 +77,7 @@ None.
 - Frames are taken to go on before zero. So a cut that's just before zero moves to zero, and counts,
   and one that's no nearer to zero than to the frame before it is ignored.
 - Being too close isn't weighed in choosing the breaks, beyond the time that the caption has and the
-  cuts that it gives up.
+  cuts that it crosses.
 - In a file, a line break is any of the seven that a word may not hold, even in what joins the words,
   and white space is all that Unicode calls so. Captions are written in the order given, and aren't
   checked for overlaps or for ending before they start.

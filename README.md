@@ -90,6 +90,18 @@ transcript's length, and with the square of the number of words that one caption
 either `max_lines` or `max_span` small: with neither limit, 2,000 words take about seven seconds, and
 up to twice that with dashes.
 
+### Pauses and cuts
+With no cuts, a pause of any length between two sentences or speakers gets a caption break, unless the
+words on one side would be too fast or too brief alone.
+
+A caption comes up on a cut within `snap` of its first word, but gives the cut up if it or the caption
+before needs the time. A cut that's given up weighs just what it does with `snap` at 0. The breaks can
+still be worse than with `snap` at 0 in two rare cases:
+- **A caption does land on a cut.** That can be worth a split sentence or a flag. Coming up early can
+  also give a caption nearly enough time, so that it stands alone, flagged, where it would have shared.
+- **Cuts come in quick succession,** so that a caption that landed on one would have to stay past
+  others. The breaks may then move to avoid that caption, and none may land on a cut.
+
 ## Dashes for changes of speaker
 ```stet
 import video/captions { Limits, Word }
@@ -251,8 +263,12 @@ Characters are counted by its `unicode` library, and widths are taken as they're
 ## What's only tested
 - That no other breaks cost less. The search is compared with trying every way to break up to seven
   words, and with a slow model on scenes of up to 60 words and four lines to a caption. All three
-  use the same costs. Those are worked out with every word on its nearby cut, and charge for a cut
-  that a caption would then have to give up. With a video, it's only compared with the slow model.
+  use the same costs. Those go by the times that captions end up with, once they have given up any
+  cuts. With a video, it's only compared with the slow model.
+- That with no cuts, a caption runs across a pause between two sentences or speakers only if one side
+  would be too fast or too brief alone, on generated transcripts.
+- That a cut which no caption lands on changes nothing from `snap: 0s`, on generated transcripts with
+  one cut.
 - That the breaks read well, on examples. Nothing that's proved says that a flag couldn't have been
   avoided by other breaks, and some could.
 - Which periods end a sentence, on examples, on generated initials and on every capital letter.

@@ -301,7 +301,7 @@ fn caption_of(layout: Layout, timeline: Timeline, words: [Word]) -> Caption {
   proof loses_nothing(timeline, layout.first(), layout.stop(), timing.end)
 
   spec said = words[layout.first()..layout.stop()]
-  spec limit = timeline.limit(layout.first(), layout.stop(), next_start)
+  spec limit = timeline.limit(timing.start, layout.stop(), next_start)
   proof leaves_alike(
     timed[layout.first()..layout.stop()],
     said,

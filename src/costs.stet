@@ -22,7 +22,6 @@ pub fn caption_cost(timing: Timing, limits: Limits) -> Cost {
 
   brief = percent_short(timing.duration(), limits.min_duration)
   var cost = each_caption + timing.cuts_crossed * each_cut_crossed + brief * brief
-  cost += timing.cuts_in_the_way * each_cut_crossed
 
   // This is charged for each character. If it were for each caption, speech that's too fast anyway
   // would be crammed into as few as possible. Squaring shares a shortage of time among captions.

@@ -39,18 +39,16 @@ pub data Timing {
   characters: Int,
   reading_time: Interval,
   cuts_crossed: Int,
-  // How many of its two ends are on cuts that take time it needs. It would cross those as well.
-  cuts_in_the_way: Int = 0,
 }
+
+// Whether a caption, and the one after it, are to come up on their turns and give up their cuts.
+pub data OffCuts { own: Bool = false, next: Bool = false }
 
 pub fn Timing.duration(self) -> Duration { @end - @start }
 pub fn Timing.is_too_fast(self) -> Bool { @duration() < @reading_time }
 
 pub spec fn Timing.is_valid(self) -> Bool {
-  @start < @end
-    and 0 <= @characters <= longest_text
-    and 0 <= @cuts_crossed <= Size.max_items()
-    and 0 <= @cuts_in_the_way <= 2
+  @start < @end and 0 <= @characters <= longest_text and 0 <= @cuts_crossed <= Size.max_items()
 }
 
 pub fn Timeline.new(
@@ -82,13 +80,14 @@ pub fn Timeline.new(
   }
 }
 
-// Times a caption of the words from `first` up to `stop`. It doesn't depend on the other breaks.
-pub fn Timeline.timing(self, first: Size, stop: Size) -> Timing {
+// Times a caption of the words from `first` up to `stop`. The other breaks only matter through
+// `off`.
+pub fn Timeline.timing(self, first: Size, stop: Size, off: OffCuts = OffCuts {}) -> Timing {
   require first < stop <= @cues.size
-  spec next_cue = @cues.get(stop)
-  spec limit = @limit(first, stop, next_cue)
+  spec next_cue = @starts(off.next).get(stop)
+  spec limit = @limit(@starts(off.own)[first], stop, next_cue)
   claim result.is_valid()
-  claim result.start == @cues[first] and result.start + tick <= result.end
+  claim result.start == @starts(off.own)[first] and result.start + tick <= result.end
   claim if next_cue is some(cue) { result.end <= cue }
   claim if limit is some(time) { result.end <= time and @turns[stop - 1] < time }
   claim result.end == limit or every word in @words[first..stop] { word.end <= result.end }
@@ -100,7 +99,7 @@ pub fn Timeline.timing(self, first: Size, stop: Size) -> Timing {
 
   claim is_right_end(@words[first..stop], result.start, result.end, limit, @cuts, @limits, @video)
 
-  start = @cues[first]
+  start = @starts(off.own)[first]
   speech_end = latest_end(@words[first..stop])
   characters = @characters(first, stop)
   reading_time = time_to_read(characters, @limits)
@@ -117,8 +116,8 @@ pub fn Timeline.timing(self, first: Size, stop: Size) -> Timing {
   }
 
   // A cut ends the lingering, but not the speech or the time that it takes to read.
-  gives_way = @gives_way_at(first, stop, @cues.get(stop))
-  proof has_limit(self, first, stop)
+  gives_way = @gives_way_at(start, stop, @starts(off.next).get(stop))
+  proof has_limit(self, first, stop, off)
   next_cut = @cuts.get(@cuts_before(max(read_by, speech_end)))
   prove is_first_cut(next_cut, max(read_by, speech_end), @cuts)
   end = leaves_at(lingered, gives_way, next_cut, @video)
@@ -136,12 +135,11 @@ pub fn Timeline.timing(self, first: Size, stop: Size) -> Timing {
   )
 
   cuts_crossed = @cuts_before(end) - @cuts.partition_point(cut => cut <= start)
+  Timing { start, end, characters, reading_time, cuts_crossed }
+}
 
-  var cuts_in_the_way = 0
-  if @starts_too_late(first, stop, reading_time) { cuts_in_the_way += 1 }
-  if @next_is_too_soon(first, stop, reading_time) { cuts_in_the_way += 1 }
-
-  Timing { start, end, characters, reading_time, cuts_crossed, cuts_in_the_way }
+fn Timeline.starts(self, is_off_cut: Bool) -> [Duration] {
+  if is_off_cut { @turns } else { @cues }
 }
 
 // When a caption leaves, if it has been said and read and has lingered by `lingered`.
@@ -161,14 +159,14 @@ fn sooner(a: Duration?, b: Duration?) -> Duration? {
   if a is some(one) and b is some(other) { min(one, other) } else { a else b }
 }
 
-// When a caption has to be gone, done or not, if the next one comes up at `next`.
-fn Timeline.gives_way_at(self, first: Size, stop: Size, next: Duration?) -> Duration? {
-  require first < stop <= @cues.size
-  claim result == @limit(first, stop, next)
+// When a caption that came up at `start` has to be gone, done or not, if the next comes at `next`.
+fn Timeline.gives_way_at(self, start: Duration, stop: Size, next: Duration?) -> Duration? {
+  require 0 < stop <= @cues.size
+  claim result == @limit(start, stop, next)
 
   video = @video else return next
   next_start = next else return video.end()
-  video.gap_start(max(@cues[first], @turns[stop - 1]), next_start)
+  video.gap_start(max(start, @turns[stop - 1]), next_start)
 }
 
 // Whether a caption that leaves at `end` is within the gap before the one that begins at `stop`.
@@ -189,13 +187,24 @@ pub fn Timeline.make_room(edit self, first: Size, stop: Size) {
   claim @turns == old @turns and @cues[..first] == (old @cues)[..first]
   claim @cues[first] == (old @cues)[first] or @turns[first] == @cues[first] < (old @cues)[first]
 
-  reading_time = time_to_read(@characters(first, stop), @limits)
+  spec reading_time = time_to_read(@characters(first, stop), @limits)
   prove every room: Duration {
     is_over_speed(@words[first..stop], room, @limits) == (room < reading_time)
   }
 
-  if @starts_too_late(first, stop, reading_time) { @take_off_cut(first) }
-  if @next_is_too_soon(first, stop, reading_time) { @take_off_cut(stop) }
+  if @starts_too_late(first, stop) { @take_off_cut(first) }
+  if @next_is_too_soon(first, stop, @cues[first]) { @take_off_cut(stop) }
+}
+
+// Whether `make_room` could leave a caption of these words as `off` says. A cut that's after a turn
+// is for that word's caption to give up, and one that's before it is for the caption before.
+pub fn Timeline.may_end_up(self, first: Size, stop: Size, off: OffCuts) -> Bool {
+  require first < stop <= @cues.size
+
+  is_up_to_last = first > 0 and @cues[first] < @turns[first]
+  is_up_to_next = stop < @cues.size and @cues[stop] > @turns[stop]
+  (is_up_to_last or off.own == @starts_too_late(first, stop))
+    and (is_up_to_next or off.next == @next_is_too_soon(first, stop, @starts(off.own)[first]))
 }
 
 fn Timeline.take_off_cut(edit self, at: Size) {
@@ -210,51 +219,51 @@ fn Timeline.take_off_cut(edit self, at: Size) {
 
 // Whether the caption waits for a cut, and needs that time. It keeps the cut if it's too close only
 // because the next caption comes up early, since it's then the next one that has to move.
-fn Timeline.starts_too_late(self, first: Size, stop: Size, reading_time: Duration) -> Bool {
+fn Timeline.starts_too_late(self, first: Size, stop: Size) -> Bool {
   require first < stop <= @cues.size
 
-  @cues[first] > @turns[first]
-    and (@is_cramped(first, stop, reading_time) or @has_no_gap(first, stop, @turns))
+  cue = @cues[first]
+  cue > @turns[first] and (@is_cramped(first, stop, cue) or @has_no_gap(cue, stop, @turns))
 }
 
-// Whether the next caption comes up early for a cut, and this one needs that time.
-fn Timeline.next_is_too_soon(self, first: Size, stop: Size, reading_time: Duration) -> Bool {
+// Whether the next caption comes up early for a cut, and this one, from `start`, needs that time.
+fn Timeline.next_is_too_soon(self, first: Size, stop: Size, start: Duration) -> Bool {
   require first < stop <= @cues.size
 
   stop < @cues.size
     and @cues[stop] < @turns[stop]
-    and (@is_cramped(first, stop, reading_time) or @has_no_gap(first, stop, @cues))
+    and (@is_cramped(first, stop, start) or @has_no_gap(start, stop, @cues))
 }
 
 // It doesn't count on the next caption waiting for a cut, since that one may need the time itself.
-fn Timeline.is_cramped(self, first: Size, stop: Size, reading_time: Duration) -> Bool {
+fn Timeline.is_cramped(self, first: Size, stop: Size, start: Duration) -> Bool {
   require first < stop <= @cues.size
 
-  needed = max(reading_time, @limits.min_duration)
+  needed = max(time_to_read(@characters(first, stop), @limits), @limits.min_duration)
   next = @cues.get(stop).map(cue => min(cue, @turns[stop]))
-  @gives_way_at(first, stop, next) is some(limit) and limit < @cues[first] + needed
+  @gives_way_at(start, stop, next) is some(limit) and limit < start + needed
 }
 
 // Whether the gap would have to give way, if the next caption came up at starts[stop].
-fn Timeline.has_no_gap(self, first: Size, stop: Size, starts: [Duration]) -> Bool {
-  require first < stop <= @cues.size
+fn Timeline.has_no_gap(self, start: Duration, stop: Size, starts: [Duration]) -> Bool {
+  require 0 < stop <= @cues.size
 
   video = @video else return false
   next = starts.get(stop) else return false
-  video.is_too_close(video.gap_start(max(@cues[first], @turns[stop - 1]), next), next)
+  video.is_too_close(video.gap_start(max(start, @turns[stop - 1]), next), next)
 }
 
-pub spec fn Timeline.limit(self, first: Int, stop: Int, next: Duration?) -> Duration? {
-  require 0 <= first < stop <= @cues.size
+pub spec fn Timeline.limit(self, start: Duration, stop: Int, next: Duration?) -> Duration? {
+  require 0 < stop <= @cues.size
 
-  limit_of(max(@cues[first], @turns[stop - 1]), next, @video)
+  limit_of(max(start, @turns[stop - 1]), next, @video)
 }
 
 // Whether a caption of these words has the time that it needs, or at least loses none to a cut.
 pub spec fn Timeline.leaves_room(self, first: Int, stop: Int) -> Bool {
   0 <= first < stop <= @cues.size and {
     next: Duration? = if stop < @cues.size { min(@cues[stop], @turns[stop]) } else { none }
-    if @limit(first, stop, next) is some(limit) {
+    if @limit(@cues[first], stop, next) is some(limit) {
       room = limit - @cues[first]
       has_room = room >= @limits.min_duration
         and not is_over_speed(@words[first..stop], room, @limits)

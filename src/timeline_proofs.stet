@@ -3,15 +3,14 @@
 part of timeline
 
 // A caption's limit leaves it the frame or the tick of its cue and its last turn.
-proof fn has_limit(timeline: Timeline, first: Int, stop: Int) {
+proof fn has_limit(timeline: Timeline, first: Int, stop: Int, off: OffCuts) {
   require 0 <= first < stop <= timeline.cues.size
 
-  spec next_cue = timeline.cues.get(stop)
-  spec limit = timeline.limit(first, stop, next_cue)
+  spec start = timeline.starts(off.own)[first]
+  spec next_cue = timeline.starts(off.next).get(stop)
+  spec limit = timeline.limit(start, stop, next_cue)
   claim if next_cue is some(cue) { limit is some(time) and time <= cue }
-  claim if limit is some(time) {
-    timeline.cues[first] + tick <= time and timeline.turns[stop - 1] < time
-  }
+  claim if limit is some(time) { start + tick <= time and timeline.turns[stop - 1] < time }
 
   claim if timeline.video is some(video) {
     limit is some(time) and video.rate.is_frame_start(time) and time <= video.end_time()
@@ -71,7 +70,7 @@ pub proof fn loses_nothing(timeline: Timeline, first: Int, stop: Int, end: Durat
   require timeline.leaves_room(first, stop)
 
   spec next_cue = timeline.cues.get(stop)
-  spec limit = timeline.limit(first, stop, next_cue)
+  spec limit = timeline.limit(timeline.cues[first], stop, next_cue)
   spec shown = end - timeline.cues[first]
 
   require if limit is some(time) { end <= time }
