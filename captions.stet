@@ -6,6 +6,7 @@ part src/files
 
 import unicode
 import ./src/layout { Layout, begins_speech, needs_dashes }
+import ./src/marks { tears_marks }
 import ./src/search
 import ./src/sharing { differ_only_in_starts, share_time }
 import ./src/snapping { fits_video, is_cut_for, turn_in }
@@ -107,6 +108,13 @@ pub fn break_words(
   claim if succeeds {
     every at, caption in result {
       fits_span(caption, share_time(words), word_count(result[..at]), limits)
+    }
+  }
+
+  // No break parts a word from the marks that are set apart from it, if they'd fit on one line.
+  claim if succeeds {
+    every at, caption in result {
+      keeps_marks(caption, share_time(words), word_count(result[..at]), limits)
     }
   }
 
@@ -459,6 +467,12 @@ pub spec fn fits_span(caption: Caption, words: [Word], first: Int, limits: Limit
   0 <= first
     and stop <= words.size
     and every at in first..stop { words[at].start - words[first].start <= limits.max_span }
+}
+
+pub spec fn keeps_marks(caption: Caption, words: [Word], first: Int, limits: Limits) -> Bool {
+  every n in 0..caption.lines.size {
+    not tears_marks(words, first + caption.lines[..n].flat_map(line => line.words).size, limits)
+  }
 }
 
 pub spec fn are_apart(captions: [Caption]) -> Bool {

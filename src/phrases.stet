@@ -31,11 +31,27 @@ pub fn boundary_before(words: [Word], at: Size) -> Boundary {
   require at < words.size
 
   if is_new_speaker(words, at) { return :new_speaker }
-  if is_trailing(words, at) { return :attached }
+  if is_joined_by_mark(words, at) { return :attached }
 
   var before = at - 1
   while is_trailing(words, before) { before -= 1 }
   boundary_between(spelling_at(words, before), spelling_at(words, at))
+}
+
+// Whether words[at] trails the word before it, or follows an opening mark that's set apart.
+pub fn is_joined_by_mark(words: [Word], at: Size) -> Bool {
+  require at < words.size
+
+  if is_new_speaker(words, at) { return false }
+  if is_trailing(words, at) { return true }
+
+  var before = at - 1
+  while unicode.trim(words[before].text).is_empty() {
+    if is_new_speaker(words, before) { return false }
+    before -= 1
+  }
+
+  unicode.trim(words[before].text).chars.all(is_opening_mark)
 }
 
 fn is_new_speaker(words: [Word], at: Size) -> Bool {
@@ -59,8 +75,6 @@ fn spelling_at(words: [Word], at: Size) -> Text {
 }
 
 fn boundary_between(spelling: Str, next: Str) -> Boundary {
-  if not spelling.is_empty() and spelling.chars.all(is_opening_mark) { return :attached }
-
   (_, bare) = unicode.split_prefix_where(spelling, unicode.is_punctuation_or_symbol)
   if is_title(bare, next) { return :attached }
   if bare.strip_suffix(".") is some(stem) and is_short_for_name(stem) {

@@ -1,7 +1,9 @@
 // Checks that a mark that's set apart stays on its word's line.
 
-import captions { Limits, Word, break_words }
+import captions { Limits, Line, Video, Word, break_words }
 import ../src/samples { say }
+import ./rules { fits, shared_starts }
+import ./scenes { Footage, Settings, cuts_of, limits_of, video_of }
 import ./showings { shown }
 
 fn question(mark: Word) -> List<Word> { say("Are you sure about that one") + [mark] }
@@ -54,4 +56,81 @@ test "a caption isn't held through a long silence for having a mark after it" {
 test "a long pause can still part a title from its name" {
   expect texts(say("We asked Dr.") + say("Lee to come by.", from: 4s))
     == ["We asked Dr.", "Lee to come by."]
+}
+
+table Opening | text: Str {
+  guillemet   | "«"
+  round       | "("
+  question    | "¿"
+}
+
+table Closing | text: Str {
+  guillemet   | "»"
+  question    | "?"
+  comma       | ","
+  blank       | ""
+}
+
+table Stem | text: Str {
+  short    | "a"
+  name     | "Lee"
+  title    | "Dr."
+  long     | "extraordinary"
+}
+
+// Each piece comes so many quarters of a second after the one before it starts.
+type Wait = Int where 0 <= it <= 12
+type Few<T> = List<T> where it.size <= 3
+
+data Marked {
+  openings: Few<(Opening, Wait)>,
+  stem: (Stem, Wait),
+  closings: Few<(Closing, Wait)>,
+  is_guest: Bool,
+}
+
+test "no pause, cut or hurry parts a mark from its word, if the limits let them share a line" (
+  script: List<Marked>,
+  cuts: List<u8>,
+  settings: Settings,
+  footage: Footage?,
+) {
+  var words = List<Word>(), start = 0s, groups = List<(Int, Int, Int)>()
+  for marked in script {
+    pieces = marked.openings.map(((mark, wait)) => (mark.text, wait))
+      + [(marked.stem.0.text, marked.stem.1)]
+      + marked.closings.map(((mark, wait)) => (mark.text, wait))
+    groups.push((words.size, words.size + marked.openings.size, words.size + pieces.size))
+    for (text, wait) in pieces {
+      start += 250ms * wait
+      words.push(Word(text, start, start + 200ms, if marked.is_guest { "guest" } else { "host" }))
+    }
+  }
+
+  video: Video? = footage.map(some_footage => video_of(some_footage, words))
+  starts = shared_starts(words)
+  for limits in [Limits {}, limits_of(settings)] {
+    var line_of = List<Int>()
+    for caption in break_words(words, cuts_of(cuts), limits, video) {
+      for line in caption.lines { line_of.grow_by(line.words.size, line_of.size) }
+    }
+
+    // A closing mark stays if it fits, and an opening one if it fits along with those.
+    for (first, stem, stop) in groups {
+      var last = stem
+      for at in stem + 1..stop {
+        if fit_on_a_line(words, starts, stem, at, limits) { last = at }
+      }
+
+      expect line_of[last] == line_of[stem]
+      for at in first..stem {
+        if fit_on_a_line(words, starts, at, last, limits) { expect line_of[at] == line_of[stem] }
+      }
+    }
+  }
+}
+
+fn fit_on_a_line(words: [Word], starts: [Duration], first: Int, last: Int, limits: Limits) -> Bool {
+  fits(Line { speaker: "", words: words[first..=last] }, limits)
+    and starts[last] - starts[first] <= limits.max_span
 }
