@@ -1,7 +1,11 @@
 # Notes
 
 ## Open questions
-None.
+- **Is a blank word a mark?** The ticket only names marks, but a blank was already kept with the word
+  before it, and one can stand between a word and its mark. So rule 18 covers blanks too.
+- **Which limits may part a mark from its word?** We take them to be those that say what a line may
+  hold, and not the reading speed or `min_duration`. So keeping a mark can cost a flag, or split a
+  sentence before its last word, if only that word is within `max_span` of the mark.
 
 ## Rules that must always hold
 1. Every word appears exactly once, in order and unchanged.
@@ -37,6 +41,8 @@ None.
     there, unless words need the time: one side of it would be too fast or too brief alone.
 17. A caption is flagged as too late exactly when it comes up more than a second after its first word
     starts, or that word's share begins.
+18. No pause parts a mark that's set apart from its word, if the limits let them share a line. Nor
+    does a cut, or a shortage of time.
 
 ## Other rules
 - A word's *turn* is when it starts, or 1 ms after the turn of the word before it if that's later.
@@ -63,7 +69,11 @@ None.
   "A." counts as the article. Opening marks make no difference, and a capital may have accents. If a
   mark follows the period, it's read like any other period.
 - A word that's blank, or only a closing mark, is kept with the word before it. One that's only an
-  opening mark is kept with the word after it. « and “ are taken to open, and » and ” to close.
+  opening mark is kept with the word after it. « and “ are taken to open, and » and ” to close. A
+  straight quotation mark does neither.
+- If a word's line can't take all of its marks, it keeps the nearest that fit, and closing marks come
+  before opening ones.
+- A long silence before a closing mark favors a caption break just after that mark.
 - A line break inside a caption counts as one character to read, as a space does.
 - A dash isn't weighed in choosing the breaks. It only rules out lines that have no room for it. A
   word that's too wide anyway may get one.

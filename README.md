@@ -76,9 +76,11 @@ the next comes up. `is_too_late` flags one that comes up more than a second afte
 starts, or that word's share begins, with a video or without. It isn't weighed in choosing the breaks.
 Words are never dropped, split or changed.
 
-Punctuation is read in several scripts, and a mark may be a word of its own. Only English gets help
-from its words, such as keeping "the" or "Dr." with what follows. The weights of all the preferences
-are in src/costs.stet.
+Punctuation is read in several scripts. Only English gets help from its words, such as keeping "the"
+or "Dr." with what follows. The weights of all the preferences are in src/costs.stet.
+
+A mark such as "?" or "«" may be a word of its own. It stays on its word's line however long the pause
+between them, unless `line_width`, `max_span` or a change of speaker forces them apart.
 
 The period of "St.", "ST." or initials in any script, such as "J." or "U.S.", doesn't end a sentence
 unless a mark follows it. "I." isn't taken for an initial. So a sentence that really ends this way,

@@ -1,7 +1,8 @@
 // The package's taste. Every preference is a cost on one scale, and the search finds the captions
 // with the lowest total. No rule depends on these numbers, so they can be tuned freely.
 
-import ./phrases { Boundary, boundary_before }
+import ./marks
+import ./phrases { Boundary, boundary_before, is_trailing }
 import ./timeline { Timing }
 import ./transcript { Limits, Word }
 
@@ -47,8 +48,9 @@ pub fn line_cost(width: Size, limits: Limits) -> Cost {
   unused_percent * unused_percent / 16
 }
 
-// What each of the three choices costs at the gap between two words.
-pub data Gap { no_break: Cost, line_break: Cost, caption_break: Cost }
+// What each of the three choices costs at the gap between two words. One that's held by a mark
+// can't be broken at any cost.
+pub data Gap { no_break: Cost, line_break: Cost, caption_break: Cost, is_held: Bool = false }
 
 // A line never runs on past a new speaker, so that row has no use for `no_break`.
 table gap_at(boundary: Boundary) -> Gap {
@@ -68,13 +70,24 @@ const full_pause_ms = 600
 pub fn gaps_after(words: [Word], limits: Limits) -> List<Gap> {
   claim result.size == words.size
 
-  List.filled_by(words.size, at => match words.get(at + 1) {
-    some(next) => gap_with(next.start - words[at].end, boundary_before(words, at + 1), limits)
-    none => Gap { no_break: 0, line_break: 0, caption_break: 0 }
-  })
+  var gaps = List<Gap>(), put_off = 0s
+  for at, is_held in marks.held_gaps(words, limits) {
+    next = words.get(at + 1) else {
+      gaps.push(Gap { no_break: 0, line_break: 0, caption_break: 0 })
+      break
+    }
+
+    pause = next.start - words[at].end
+    gaps.push(Gap { ..gap_with(pause, put_off, boundary_before(words, at + 1), limits), is_held })
+    put_off = if is_held and is_trailing(words, at + 1) { max(put_off, pause) } else { 0s }
+  }
+
+  gaps
 }
 
-fn gap_with(pause: Duration, boundary: Boundary, limits: Limits) -> Gap {
+// `put_off` is the longest silence before any closing marks that this gap follows. A caption can't
+// end in that silence, so this is its first chance to.
+fn gap_with(pause: Duration, put_off: Duration, boundary: Boundary, limits: Limits) -> Gap {
   var gap = gap_at(boundary)
   pause_ms = max(pause.ms(), 0)
 
@@ -92,7 +105,7 @@ fn gap_with(pause: Duration, boundary: Boundary, limits: Limits) -> Gap {
   }
 
   // A caption that's held through a long silence shows words well before they're said.
-  waiting = max(pause_ms - full_pause_ms, 0) * 2
+  waiting = max(max(pause, put_off).ms() - full_pause_ms, 0) * 2
   Gap { ..gap, no_break: gap.no_break + waiting, line_break: gap.line_break + waiting }
 }
 
@@ -105,13 +118,14 @@ fn most_to_split_line(limits: Limits) -> Int {
 pub proof fn pauses_favor_breaks(
   shorter: Duration,
   longer: Duration,
+  put_off: Duration,
   boundary: Boundary,
   limits: Limits,
 ) {
   require shorter <= longer
 
-  spec short = gap_with(shorter, boundary, limits)
-  spec long = gap_with(longer, boundary, limits)
+  spec short = gap_with(shorter, put_off, boundary, limits)
+  spec long = gap_with(longer, put_off, boundary, limits)
   claim long.caption_break - long.line_break <= short.caption_break - short.line_break
   claim long.caption_break - long.no_break <= short.caption_break - short.no_break
 }

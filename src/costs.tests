@@ -52,7 +52,11 @@ test "setting a word's marks apart only adds gaps that hold together" (script: L
 
   var between_words = List<Gap>()
   for at, gap in gaps_after(apart, Limits {}) {
-    if last_pieces.has(at) { between_words.push(gap) } else { expect gap == gap_at(:attached) }
+    if last_pieces.has(at) {
+      between_words.push(gap)
+    } else {
+      expect gap == Gap { ..gap_at(:attached), is_held: gap.is_held }
+    }
   }
 
   expect between_words == gaps_after(whole, Limits {})
@@ -62,7 +66,7 @@ test "after a pause, two sentences cost less as two captions than as one, at any
   for line_width in 1..=60 {
     for space_width in 0..=line_width {
       limits = Limits { line_width, space_width }
-      gap = gap_with(1us, :sentence_end, limits)
+      gap = gap_with(1us, 0s, :sentence_end, limits)
       expect each_caption + gap.caption_break < gap.line_break
       for a in 0..=line_width - space_width {
         for b in 0..=line_width - space_width - a {

@@ -101,7 +101,7 @@ fn try_next_lines(
   claim if count == 0 and not has_dashes { layouts.size >= 2 }
 
   from = first + count
-  if from == words.size { return }
+  if from == words.size or (count > 0 and gaps[from - 1].is_held) { return }
 
   // A dash only takes room. It isn't in the cost, so it moves no break unless it wouldn't fit.
   has_dash = layouts[count].has_dash_at(from, words)

@@ -59,7 +59,7 @@ fn is_new_speaker(words: [Word], at: Size) -> Bool {
 }
 
 // Whether words[at] is only a blank, or marks that are set apart from the word before it.
-fn is_trailing(words: [Word], at: Size) -> Bool {
+pub fn is_trailing(words: [Word], at: Size) -> Bool {
   not is_new_speaker(words, at) and unicode.trim(words[at].text).chars.all(is_trailing_mark)
 }
 

@@ -76,6 +76,8 @@ fn best_choice(
   var best_count = 0, best_total = i128(0), is_next_off_cut = false
   for count in 1..layouts.size {
     stop = first + count
+    if gaps[stop - 1].is_held { continue }
+
     for next in [true, false] {
       rest = choices[stop].get(next) else continue
       off = OffCuts { own: is_off_cut, next }

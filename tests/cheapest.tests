@@ -166,6 +166,7 @@ fn every_layout(
     if line.size > 1 and width > limits.line_width { break }
     if line.any(word => word.speaker != line[0].speaker) { break }
     if line.any(word => word.start - words[first].start > limits.max_span) { break }
+    if gaps[stop - 1].is_held { continue }
 
     cost: Int = costs.line_cost(width, limits) + gaps[from..stop - 1].sum(gap => gap.no_break)
     layouts.push(([from, stop], cost))
@@ -226,6 +227,7 @@ fn cost_of(
     }
 
     if after == :nothing { continue }
+    if gaps[at].is_held { return none }
 
     line = words[line_first..at + 1]
     width = line.sum(word => word.width) + (line.size - 1) * limits.space_width
