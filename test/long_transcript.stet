@@ -69,7 +69,30 @@ fn run(name: Str, words: [Word], cuts: [Duration], limits: Limits, video: Video?
   Console.print("{name}: {words.size} words, {result.size} captions, {flagged} too fast, {took}")
 }
 
+// Wrapping is left to the player, so only the sentences end the captions.
+fn run_wide_lines() {
+  storm = "When the storm reached the island, the lamp had been dark for a week."
+  var words = List<Word>()
+  for text in "{storm} ".repeat(360).words() {
+    words.push(Word(text, 400ms * words.size, 400ms * (words.size + 1)))
+  }
+
+  began = Clock.monotonic()
+  result = captions.break_words(words, [], Limits { line_width: 1_000_000, max_span: 1h })
+  took = Clock.monotonic() - began
+
+  if result.size != 360 or result.any(caption => caption.text() != storm) {
+    panic("wide lines: the captions aren't the sentences")
+  }
+
+  // This is far more than it needs, to allow for a slow machine.
+  if took > 20s { panic("wide lines: half an hour of talk took {took}") }
+  Console.print("wide lines: {words.size} words, {took}")
+}
+
 fn main() {
+  run_wide_lines()
+
   day = talk(240_000)
   cuts = List.filled_by(20_000, n => 4321ms * n)
   run("a day", day, cuts, Limits {})
