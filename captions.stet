@@ -87,6 +87,11 @@ pub fn break_words(
     every caption in result { has_good_lines(caption, limits) }
   }
 
+  // No caption has more than 200 words, whatever the limits.
+  claim if succeeds {
+    every caption in result { words_in(caption).size <= 200 }
+  }
+
   // With dashes on, a caption with several speakers has one on its first line, and on each line
   // whose speaker differs from that of the line above. No other line has one.
   claim if succeeds {

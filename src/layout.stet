@@ -21,7 +21,9 @@ pub fn Layout.has_dash_at(self, from: Size, words: [Word]) -> Bool {
 // where no more words fit, and one word always does.
 pub fn cheapest_layouts(words: [Word], gaps: [Gap], first: Size, limits: Limits) -> List<Layout> {
   require first < words.size, gaps.size == words.size
-  claim result.size >= 2
+
+  // The search weighs each of these, so this is what keeps its time in step with the transcript.
+  claim 2 <= result.size <= 201
   claim are_layouts(result, words, first, limits)
   claim every count, layout in result {
     layout.has_dashes == needs_dashes(words, first, first + count, limits)

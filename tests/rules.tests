@@ -98,7 +98,7 @@ fn expect_rules(words: [Word], cuts: [Duration], limits: Limits) {
 pub fn words_in(caption: Caption) -> List<Word> { caption.lines.flat_map(line => line.words) }
 
 pub fn expect_lines_fit(caption: Caption, limits: Limits) {
-  expect 1 <= caption.lines.size <= limits.max_lines
+  expect 1 <= caption.lines.size <= limits.max_lines and words_in(caption).size <= 200
   is_shared = caption.lines.any(line => line.speaker != caption.lines[0].speaker)
   for at, line in caption.lines {
     expect line.words.size == 1 or (line.words.size > 1 and fits(line, limits))
