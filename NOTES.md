@@ -43,6 +43,7 @@
     starts, or that word's share begins.
 18. No pause parts a mark that's set apart from its word, if the limits let them share a line. Nor
     does a cut, or a shortage of time.
+19. No caption has more than 200 words, whatever the limits. Marks and blanks count as words.
 
 ## Other rules
 - A word's *turn* is when it starts, or 1 ms after the turn of the word before it if that's later.

@@ -53,6 +53,8 @@ that unit. Words come in order of their start times, and may overlap. Cuts come 
 | `has_dashes` | false | Whether dashes show where the speaker changes within a caption |
 | `dash_width` | 2 | The width of a dash and the space after it |
 
+Whatever the limits, a caption holds at most 200 words.
+
 `break_words` fails with a `Problem` that gives a word's index if that word ends before it starts,
 starts before the one ahead of it, holds a line break, is timed over 1,000 years from zero, or takes
 the transcript past 30 GB of text, counting a space after each word. A line break is any of Unicode's
@@ -80,7 +82,7 @@ Punctuation is read in several scripts. Only English gets help from its words, s
 or "Dr." with what follows. The weights of all the preferences are in src/costs.stet.
 
 A mark such as "?" or "«" may be a word of its own. It stays on its word's line however long the pause
-between them, unless `line_width`, `max_span` or a change of speaker forces them apart.
+between them, unless `line_width`, `max_span`, the 200 words or a change of speaker force them apart.
 
 The period of "St.", "ST." or initials in any script, such as "J." or "U.S.", doesn't end a sentence
 unless a mark follows it. "I." isn't taken for an initial. So a sentence that really ends this way,
@@ -88,9 +90,10 @@ as in "plan B.", is missed, and other abbreviations, such as "Mt.", still end on
 
 A day of talk (240,000 words) takes about a second, whether it's timed by the word or by the
 sentence, and with dashes, a video and a file or without. The time grows in step with the
-transcript's length, and with the square of the number of words that one caption can hold. So keep
-either `max_lines` or `max_span` small: with neither limit, 2,000 words take about seven seconds, and
-up to twice that with dashes.
+transcript's length, and with up to the square of the number of words that one caption can hold. At the
+most, which is 200, half an hour of talk (5,000 words) takes about a second, and a day under a minute.
+A small `max_span` keeps it fast whatever the lines are. A small `max_lines` only helps if `line_width`
+is small too.
 
 ### Pauses and cuts
 With no cuts, a pause of any length between two sentences or speakers gets a caption break, unless the

@@ -1,7 +1,7 @@
 // Finds the best line breaks for every caption that could begin at one word.
 
 import ./costs { Gap, most_cost }
-import ./transcript { Limits, Word }
+import ./transcript { Limits, Word, most_words }
 
 // One caption's lines. Line n holds the words from bounds[n] up to bounds[n + 1].
 pub data Layout { bounds: List<Size>, cost: i128, has_dashes: Bool = false }
@@ -115,7 +115,7 @@ fn try_next_lines(
   var width = 0, cost_so_far = layouts[count].cost
   if count > 0 { cost_so_far += gaps[from - 1].line_break }
 
-  for last in from..words.size {
+  for last in from..min(words.size, first + most_words) {
     invariant layouts.size >= old layouts.size and layouts.size > last - first
     invariant layouts[count] == (old layouts)[count]
     invariant every at in from..last { words[at].speaker == words[from].speaker }
@@ -173,10 +173,11 @@ pub spec fn needs_dashes(words: [Word], first: Int, stop: Int, limits: Limits) -
     and any at in first..stop { words[at].speaker != words[first].speaker }
 }
 
-// Whether the words from `first` up to `stop` start soon enough to share a caption.
+// Whether the words from `first` up to `stop` are few enough, and start soon enough, to share a
+// caption.
 pub spec fn is_in_span(words: [Word], first: Int, stop: Int, limits: Limits) -> Bool {
   0 <= first
-    and stop <= words.size
+    and stop <= min(words.size, first + 200)
     and every at in first..stop { words[at].start - words[first].start <= limits.max_span }
 }
 

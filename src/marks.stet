@@ -3,7 +3,7 @@
 
 import ./layout { is_in_span, is_line }
 import ./phrases { is_joined_by_mark, is_trailing }
-import ./transcript { Limits, Word }
+import ./transcript { Limits, Word, most_words }
 
 // Item n says whether word n has to share its line with the word after it.
 pub fn held_gaps(words: [Word], limits: Limits) -> List<Bool> {
@@ -36,7 +36,9 @@ fn most_that_fit(words: [Word], first: Size, stop: Size, limits: Limits) -> (Siz
 
 fn can_share_line(run: [Word], limits: Limits) -> Bool {
   width = run.sum(word => i128(word.width)) + i128(run.size - 1) * limits.space_width
-  width <= limits.line_width and run[run.size - 1].start - run[0].start <= limits.max_span
+  run.size <= most_words
+    and width <= limits.line_width
+    and run[run.size - 1].start - run[0].start <= limits.max_span
 }
 
 // Whether a break just before words[at] would part a word and its marks, though they'd fit on a

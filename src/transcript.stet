@@ -8,6 +8,9 @@ pub const longest_time = 24h * 365_000
 // Any text up to this many bytes can be read within `longest_time`, even at a character a second.
 pub const longest_text = 30_000_000_000
 
+// No caption holds more than this, whatever the limits. It bounds the search's work for each word.
+pub const most_words = 200
+
 // One word of a transcript, with its punctuation. Its width may be in any unit, such as columns or
 // pixels, that the limits also use.
 pub data Word { text: Text, start: Duration, end: Duration, width: Size, speaker: Text = "" }

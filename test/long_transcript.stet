@@ -101,6 +101,9 @@ fn main() {
   run("no limits on lines", day[..50_000], cuts, Limits { max_lines: 1 << 56, line_width: 1 << 56 })
   run("all at once", day[..50_000].map(word => Word(word.text, 0s, 0s)), cuts, Limits {})
 
+  unlimited = Limits { max_lines: 1 << 56, line_width: 1 << 56, max_span: 24h * 365_000 }
+  run("no limits at all", day[..2_000], cuts, unlimited)
+
   ntsc = Video { rate: Rate { frames: 30_000, seconds: 1_001 }, length: 25h }
   run("a day of video", day, cuts, Limits {}, ntsc)
 

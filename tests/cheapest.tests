@@ -160,7 +160,7 @@ fn every_layout(
   words = timeline.words
   limits = timeline.limits
   var layouts = List<(List<Int>, Int)>()
-  for stop in from + 1..=words.size {
+  for stop in from + 1..=min(words.size, first + 200) {
     line = words[from..stop]
     width = line.sum(word => word.width) + (line.size - 1) * limits.space_width
     if line.size > 1 and width > limits.line_width { break }
