@@ -220,6 +220,7 @@ pub fn break_words(
         and comes_up_on_time(caption, timed, first, cuts_in(cuts, video), limits, video)
         and shows_each_word(caption, timed, first, video)
         and flags_lateness(caption, timed, first)
+        and keeps_marks(caption, timed, first, limits)
     }
 
     // The captions so far are apart.
@@ -230,7 +231,10 @@ pub fn break_words(
       every caption in captions { caption.end <= timeline.cues[layouts[n].first()] }
     }
 
-    captions.push(caption_of(layout, timeline, words))
+    made = caption_of(layout, timeline, words)
+    proof leaves_by_same_cuts(made, layout, timeline, cuts_in(cuts, video))
+    prove word_count(captions) == layout.first()
+    captions.push(made)
   }
 
   captions
@@ -264,6 +268,8 @@ fn caption_of(layout: Layout, timeline: Timeline, words: [Word]) -> Caption {
   claim if timeline.limits.has_dashes { shows_who_speaks(result) }
   claim result.is_too_wide or stays_in_width(result, timeline.limits)
   claim fits_span(result, timeline.words, layout.first(), timeline.limits)
+  claim words_in(result).size <= 200
+  claim keeps_marks(result, timeline.words, layout.first(), timeline.limits)
   claim result.start == timeline.cues[layout.first()]
   spec timed = timeline.words
   spec next_start = timeline.cues.get(layout.stop())
@@ -291,6 +297,10 @@ fn caption_of(layout: Layout, timeline: Timeline, words: [Word]) -> Caption {
   for n in 1..bounds.size {
     invariant every line in lines { is_good_line(line, limits) }
     invariant lines.size == n - 1
+    invariant every at in 0..n {
+      lines[..at].flat_map(line => line.words).size == bounds[at] - bounds[0]
+    }
+
     invariant every at, line in lines {
       line.words == words[bounds[at]..bounds[at + 1]]
         and line.has_dash == (layout.has_dashes and begins_speech(words, bounds[0], bounds[at]))
@@ -414,6 +424,25 @@ proof fn leaves_alike(
   }
 }
 
+// The timeline's cuts are sorted, which makes no difference to when a caption leaves.
+proof fn leaves_by_same_cuts(
+  caption: Caption,
+  layout: Layout,
+  timeline: Timeline,
+  cuts: [Duration],
+) {
+  require layout.bounds.size >= 1, have_same_times(timeline.cuts, cuts)
+
+  spec first = layout.first()
+  spec next = timeline.cues.get(layout.stop())
+
+  require leaves_on_time(
+    caption, timeline.words, first, next, timeline.cuts, timeline.limits, timeline.video,
+  )
+
+  claim leaves_on_time(caption, timeline.words, first, next, cuts, timeline.limits, timeline.video)
+}
+
 // The claims above are written in these terms.
 
 pub spec fn words_in(caption: Caption) -> [Word] { caption.lines.flat_map(line => line.words) }
@@ -475,7 +504,7 @@ pub spec fn fits_span(caption: Caption, words: [Word], first: Int, limits: Limit
 }
 
 pub spec fn keeps_marks(caption: Caption, words: [Word], first: Int, limits: Limits) -> Bool {
-  every n in 0..caption.lines.size {
+  every n in 1..=caption.lines.size {
     not tears_marks(words, first + caption.lines[..n].flat_map(line => line.words).size, limits)
   }
 }

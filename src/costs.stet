@@ -1,10 +1,10 @@
 // The package's taste. Every preference is a cost on one scale, and the search finds the captions
 // with the lowest total. No rule depends on these numbers, so they can be tuned freely.
 
-import ./marks
+import ./marks { can_end_line, tears_marks }
 import ./phrases { Boundary, boundary_before, is_trailing }
 import ./timeline { Timing }
-import ./transcript { Limits, Word }
+import ./transcript { Limits, Word, is_transcript }
 
 // What one choice costs. The range is far wider than any weight needs. Totals are kept in an i128,
 // so that no number of them can overflow.
@@ -68,10 +68,17 @@ const full_pause_ms = 600
 
 // Item n is the gap after word n. The last word's is free.
 pub fn gaps_after(words: [Word], limits: Limits) -> List<Gap> {
-  claim result.size == words.size
+  proved require is_transcript(words)
+  claim hold_marks(result, words, limits)
+  claim every at in 0..words.size {
+    can_end_line(result.map(gap => gap.is_held), words, at, limits)
+  }
 
   var gaps = List<Gap>(), put_off = 0s
-  for at, is_held in marks.held_gaps(words, limits) {
+  held = marks.held_gaps(words, limits)
+  for at, is_held in held {
+    invariant gaps.map(gap => gap.is_held) == held[..at]
+
     next = words.get(at + 1) else {
       gaps.push(Gap { no_break: 0, line_break: 0, caption_break: 0 })
       break
@@ -112,6 +119,12 @@ fn gap_with(pause: Duration, put_off: Duration, boundary: Boundary, limits: Limi
 // What it costs to make two captions of one line, at worst, which is when it's only a space.
 fn most_to_split_line(limits: Limits) -> Int {
   each_caption + 2 * line_cost(0, limits) - line_cost(limits.space_width, limits)
+}
+
+// Whether every gap is held where a break would part a word and its marks for no reason.
+pub spec fn hold_marks(gaps: [Gap], words: [Word], limits: Limits) -> Bool {
+  gaps.size == words.size
+    and every at, gap in gaps { gap.is_held or not tears_marks(words, at + 1, limits) }
 }
 
 // At any boundary, a longer pause never makes a caption break dearer next to the other two choices.

@@ -1,6 +1,7 @@
 // Finds the best line breaks for every caption that could begin at one word.
 
-import ./costs { Gap, most_cost }
+import ./costs { Gap, hold_marks, most_cost }
+import ./marks { fits_one_line, tears_marks }
 import ./transcript { Limits, Word, most_words }
 
 // One caption's lines. Line n holds the words from bounds[n] up to bounds[n + 1].
@@ -21,9 +22,11 @@ pub fn Layout.has_dash_at(self, from: Size, words: [Word]) -> Bool {
 // where no more words fit, and one word always does.
 pub fn cheapest_layouts(words: [Word], gaps: [Gap], first: Size, limits: Limits) -> List<Layout> {
   require first < words.size, gaps.size == words.size
+  proved require hold_marks(gaps, words, limits)
 
   // The search weighs each of these, so this is what keeps its time in step with the transcript.
   claim 2 <= result.size <= 201
+  claim has_every_line(result, words, first, limits)
   claim are_layouts(result, words, first, limits)
   claim every count, layout in result {
     layout.has_dashes == needs_dashes(words, first, first + count, limits)
@@ -50,8 +53,8 @@ fn grow_layouts(
   limits: Limits,
   has_dashes: Bool,
 ) -> List<Layout> {
-  proved require first < words.size and gaps.size == words.size
-  claim has_dashes or result.size >= 2
+  proved require first < words.size and hold_marks(gaps, words, limits)
+  claim has_dashes or has_every_line(result, words, first, limits)
   claim are_layouts(result, words, first, limits)
   claim every layout in result { layout.has_dashes == has_dashes }
 
@@ -60,13 +63,14 @@ fn grow_layouts(
     // Each pass may add a line, and leaves every layout allowed.
     invariant are_layouts(layouts, words, first, limits)
     invariant every layout in layouts { layout.has_dashes == has_dashes }
+    invariant has_dashes or line_count == 0 or has_every_line(layouts, words, first, limits)
 
     var has_grown = false
 
     // A new line only changes longer layouts, so going backward gives none two lines in one pass.
     for count in reverse 0..layouts.size {
       invariant has_dashes
-        or layouts.size >= 2
+        or has_every_line(layouts, words, first, limits)
         or (line_count == 0 and count == 1 and layouts[0].bounds.size == 1)
 
       if layouts[count].bounds.size == line_count + 1 {
@@ -91,7 +95,7 @@ fn try_next_lines(
   limits: Limits,
 ) {
   proved require are_layouts(layouts, words, first, limits)
-  proved require gaps.size == words.size and first < words.size
+  proved require hold_marks(gaps, words, limits) and first < words.size
   proved require count < layouts.size and layouts[count].bounds.size <= limits.max_lines
   claim are_layouts(layouts, words, first, limits)
   claim layouts.size >= old layouts.size
@@ -100,7 +104,7 @@ fn try_next_lines(
     every layout in layouts { layout.has_dashes == has_dashes }
   }
 
-  claim if count == 0 and not has_dashes { layouts.size >= 2 }
+  claim if count == 0 and not has_dashes { has_every_line(layouts, words, first, limits) }
 
   from = first + count
   if from == words.size or (count > 0 and gaps[from - 1].is_held) { return }
@@ -149,6 +153,7 @@ fn try_next_lines(
 pub spec fn Layout.is_valid(self, words: [Word], limits: Limits) -> Bool {
   1 <= @bounds.size <= limits.max_lines + 1 and every n in 1..@bounds.size {
     is_line(words, @bounds[n - 1], @bounds[n], limits)
+      and (n == 1 or not tears_marks(words, @bounds[n - 1], limits))
       and if @has_dashes and begins_speech(words, @bounds[0], @bounds[n - 1]) {
         has_room_for_dash(width_of(words[@bounds[n - 1]..@bounds[n]], limits), limits)
       }
@@ -200,4 +205,11 @@ pub spec fn are_layouts(layouts: [Layout], words: [Word], first: Int, limits: Li
         and layout.stop() == first + count
         and 0 <= layout.cost <= 2 * most_cost * count
     }
+}
+
+// Whether the layouts go at least as far as one line could.
+pub spec fn has_every_line(layouts: [Layout], words: [Word], first: Int, limits: Limits) -> Bool {
+  layouts.size >= 2 and every stop in first + layouts.size..=words.size {
+    not fits_one_line(words, first, stop, limits)
+  }
 }

@@ -3,14 +3,25 @@
 
 import ./layout { is_in_span, is_line }
 import ./phrases { is_joined_by_mark, is_trailing }
-import ./transcript { Limits, Word, most_words }
+import ./transcript { Limits, Word, is_transcript, most_words }
 
 // Item n says whether word n has to share its line with the word after it.
 pub fn held_gaps(words: [Word], limits: Limits) -> List<Bool> {
+  proved require is_transcript(words)
   claim result.size == words.size
+  claim every at in 0..words.size { result[at] or not tears_marks(words, at + 1, limits) }
+
+  // Holding never leaves a line with nowhere to end.
+  claim every at in 0..words.size { can_end_line(result, words, at, limits) }
 
   var is_held = List.filled(words.size, false), first = 0
   while first < words.size {
+    invariant first == words.size or not is_joined_by_mark(words, first)
+    invariant every at in first..words.size { not is_held[at] }
+    invariant every at in 0..first { is_held[at] or not tears_marks(words, at + 1, limits) }
+    invariant every at in 0..first { can_end_line(is_held[..first], words, at, limits) }
+    decreases words.size - first
+
     var stop = first + 1
     while stop < words.size and is_joined_by_mark(words, stop) { stop += 1 }
 
@@ -25,6 +36,19 @@ pub fn held_gaps(words: [Word], limits: Limits) -> List<Bool> {
 // Of a word and its marks, returns the range that one line can hold. It grows outward from the
 // word, by the closing marks and then by the opening ones.
 fn most_that_fit(words: [Word], first: Size, stop: Size, limits: Limits) -> (Size, Size) {
+  proved require is_transcript(words) and is_word_with_marks(words, first, stop)
+  claim first <= result.0 < result.1 <= stop and fits_one_line(words, result.0, result.1, limits)
+  claim if fits_one_line(words, first, stop, limits) { result == (first, stop) }
+
+  // If they all fit, so does any part of them, and nothing stops the range short.
+  prove every from in first..stop {
+    every to in from + 2..=stop {
+      if fits_one_line(words, first, stop, limits) { can_share_line(words[from..to], limits) }
+    }
+  } by {
+    part_fits(words, first, stop, from, to, limits)
+  }
+
   var from = stop - 1
   while from > first and is_trailing(words, from) { from -= 1 }
 
@@ -44,6 +68,8 @@ fn can_share_line(run: [Word], limits: Limits) -> Bool {
 // Whether a break just before words[at] would part a word and its marks, though they'd fit on a
 // line.
 pub spec fn tears_marks(words: [Word], at: Int, limits: Limits) -> Bool {
+  opaque
+
   any first in 0..at {
     any stop in at + 1..=words.size {
       is_word_with_marks(words, first, stop) and fits_one_line(words, first, stop, limits)
@@ -61,4 +87,17 @@ pub spec fn is_word_with_marks(words: [Word], first: Int, stop: Int) -> Bool {
 
 pub spec fn fits_one_line(words: [Word], first: Int, stop: Int, limits: Limits) -> Bool {
   is_line(words, first, stop, limits) and is_in_span(words, first, stop, limits)
+}
+
+// Whether a line that begins with words[first] can reach a gap that isn't held.
+pub spec fn can_end_line(is_held: [Bool], words: [Word], first: Int, limits: Limits) -> Bool {
+  any stop in first + 1..=is_held.size {
+    fits_one_line(words, first, stop, limits) and not is_held[stop - 1]
+  }
+}
+
+proof fn part_fits(words: [Word], first: Int, stop: Int, from: Int, to: Int, limits: Limits) {
+  require is_transcript(words), fits_one_line(words, first, stop, limits)
+  require first <= from < to <= stop
+  claim fits_one_line(words, from, to, limits)
 }

@@ -1,7 +1,8 @@
 // Chooses caption breaks and line breaks together, by dynamic programming over the words.
 
-import ./costs { Gap }
-import ./layout { Layout, cheapest_layouts, is_in_span, needs_dashes }
+import ./costs { Gap, hold_marks }
+import ./layout { Layout, are_layouts, cheapest_layouts, is_in_span, needs_dashes }
+import ./marks { tears_marks }
 import ./timeline { OffCuts, Timeline }
 
 // Returns the layouts of the captions that have the lowest total cost, in order.
@@ -15,6 +16,7 @@ pub fn cheapest_captions(timeline: Timeline) -> List<Layout> {
   while first < timeline.words.size {
     // Each caption begins where the one before it stopped, so no word is lost or repeated.
     invariant first <= timeline.words.size and covers(chosen, first)
+    invariant choices[first].get(is_off_cut) is not none
     decreases timeline.words.size - first
 
     choice = choices[first].get(is_off_cut) else never
@@ -44,63 +46,114 @@ fn Choices.is_cheaper_off_cut(self) -> Bool {
 
 // Works back from the end, so that whatever follows a caption has already been solved.
 fn best_choices(timeline: Timeline) -> List<Choices> {
-  claim result.size == timeline.words.size + 1
+  claim are_solved(result, 0, timeline)
 
   gaps = costs.gaps_after(timeline.words, timeline.limits)
   nothing_left = Choice { layout: Layout { bounds: [timeline.words.size], cost: 0 }, total: 0 }
   var choices = List.filled(timeline.words.size, Choices {}) + [Choices { on_cue: nothing_left }]
 
   for first in reverse 0..timeline.words.size {
+    invariant are_solved(choices, first, timeline)
+
     layouts = cheapest_layouts(timeline.words, gaps, first, timeline.limits)
-    choices[first] = Choices {
-      on_cue: best_choice(layouts, choices, gaps, timeline, is_off_cut: false),
-      off_cut: best_choice(layouts, choices, gaps, timeline, is_off_cut: true),
-    }
+    prove any count in 1..layouts.size { not gaps[first + count - 1].is_held }
+    choices[first] = choices_at(first, layouts, choices, gaps, timeline)
   }
 
   choices
 }
 
-// Picks among the layouts that begin at one word. Each is costed with the times that it would end
-// up with, once it and its neighbors have given up any cuts.
-fn best_choice(
+// Picks among the layouts that begin at `first`. Each is costed with the times that it would end up
+// with, once it and its neighbors have given up any cuts.
+fn choices_at(
+  first: Size,
   layouts: [Layout],
   choices: [Choices],
   gaps: [Gap],
   timeline: Timeline,
-  is_off_cut: Bool,
-) -> Choice? {
-  first = layouts[0].first()
-  if is_off_cut and timeline.cues[first] == timeline.turns[first] { return none }
+) -> Choices {
+  proved require are_layouts(layouts, timeline.words, first, timeline.limits)
+  proved require every count, layout in layouts {
+    layout.has_dashes == needs_dashes(timeline.words, first, first + count, timeline.limits)
+  }
 
-  var best_count = 0, best_total = i128(0), is_next_off_cut = false
+  proved require hold_marks(gaps, timeline.words, timeline.limits)
+  proved require first < timeline.words.size and are_solved(choices, first + 1, timeline)
+  proved require any count in 1..layouts.size { not gaps[first + count - 1].is_held }
+  claim are_sound(result, first, choices, timeline) and are_enough(result, first, timeline)
+
+  var best = Choices {}
   for count in 1..layouts.size {
+    invariant are_sound(best, first, choices, timeline)
+    invariant are_enough(best, first, timeline)
+      or every n in 1..count { gaps[first + n - 1].is_held }
+
     stop = first + count
     if gaps[stop - 1].is_held { continue }
 
-    for next in [true, false] {
-      rest = choices[stop].get(next) else continue
-      off = OffCuts { own: is_off_cut, next }
+    for off in [
+      OffCuts { own: true, next: true },
+      OffCuts { own: true },
+      OffCuts { next: true },
+      OffCuts {},
+    ] {
+      rest = choices[stop].get(off.next) else continue
       if not timeline.may_end_up(first, stop, off) { continue }
 
       total = layouts[count].cost
         + costs.caption_cost(timeline.timing(first, stop, off), timeline.limits)
         + gaps[stop - 1].caption_break
         + rest.total
-      if best_count == 0 or total <= best_total {
-        (best_count, best_total, is_next_off_cut) = (count, total, next)
-      }
+      if best.get(off.own) is some(known) and known.total < total { continue }
+
+      choice = Choice { layout: layouts[count], total, is_next_off_cut: off.next }
+      if off.own { best.off_cut = choice } else { best.on_cue = choice }
     }
   }
 
-  if best_count == 0 { return none }
-  Choice { layout: layouts[best_count], total: best_total, is_next_off_cut }
+  best
+}
+
+spec fn are_solved(choices: [Choices], from: Int, timeline: Timeline) -> Bool {
+  size = timeline.words.size
+  0 <= from
+    and choices.size == size + 1
+    and choices[size].on_cue is some(last)
+    and last.total == 0
+    and choices[size].off_cut is none
+    and every at in from..size {
+      are_sound(choices[at], at, choices, timeline) and are_enough(choices[at], at, timeline)
+    }
+}
+
+// Whether a word has a choice for whatever the caption before it may do.
+spec fn are_enough(here: Choices, at: Int, timeline: Timeline) -> Bool {
+  require 0 <= at < timeline.words.size
+
+  (cue, turn) = (timeline.cues[at], timeline.turns[at])
+  (here.on_cue is not none or (cue > turn and here.off_cut is not none))
+    and (here.off_cut is not none or cue >= turn or at == 0)
+}
+
+spec fn are_sound(here: Choices, at: Int, choices: [Choices], timeline: Timeline) -> Bool {
+  (if here.on_cue is some(choice) { is_choice(choice, at, choices, timeline) })
+    and if here.off_cut is some(choice) { is_choice(choice, at, choices, timeline) }
+}
+
+// Whether it's a caption that begins at `first`, and leads to another choice.
+spec fn is_choice(choice: Choice, first: Int, choices: [Choices], timeline: Timeline) -> Bool {
+  is_caption(choice.layout, timeline)
+    and choice.layout.first() == first
+    and choice.layout.stop() < choices.size
+    and choices[choice.layout.stop()].get(choice.is_next_off_cut) is not none
+    and 0 <= choice.total <= 4 * costs.most_cost * (timeline.words.size - first)
 }
 
 pub spec fn is_caption(layout: Layout, timeline: Timeline) -> Bool {
   layout.is_valid(timeline.words, timeline.limits)
     and layout.first() < layout.stop() <= timeline.words.size
     and is_in_span(timeline.words, layout.first(), layout.stop(), timeline.limits)
+    and not tears_marks(timeline.words, layout.stop(), timeline.limits)
     and layout.has_dashes
       == needs_dashes(timeline.words, layout.first(), layout.stop(), timeline.limits)
 }

@@ -187,11 +187,6 @@ pub fn Timeline.make_room(edit self, first: Size, stop: Size) {
   claim @turns == old @turns and @cues[..first] == (old @cues)[..first]
   claim @cues[first] == (old @cues)[first] or @turns[first] == @cues[first] < (old @cues)[first]
 
-  spec reading_time = time_to_read(@characters(first, stop), @limits)
-  prove every room: Duration {
-    is_over_speed(@words[first..stop], room, @limits) == (room < reading_time)
-  }
-
   if @starts_too_late(first, stop) { @take_off_cut(first) }
   if @next_is_too_soon(first, stop, @cues[first]) { @take_off_cut(stop) }
 }
