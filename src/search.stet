@@ -38,6 +38,10 @@ fn Choices.get(self, is_off_cut: Bool) -> read Choice? {
   if is_off_cut { @off_cut } else { @on_cue }
 }
 
+fn Choices.has_cheaper(self, is_off_cut: Bool, total: i128) -> Bool {
+  @get(is_off_cut) is some(choice) and choice.total < total
+}
+
 fn Choices.is_cheaper_off_cut(self) -> Bool {
   off_cut = @off_cut else return false
   on_cue = @on_cue else return true
@@ -62,6 +66,14 @@ fn best_choices(timeline: Timeline) -> List<Choices> {
 
   choices
 }
+
+// Of choices that cost the same, the last is kept, so those that stay on their cuts come last.
+const every_off_cuts = [
+  OffCuts { own: true, next: true },
+  OffCuts { own: true },
+  OffCuts { next: true },
+  OffCuts {},
+]
 
 // Picks among the layouts that begin at `first`. Each is costed with the times that it would end up
 // with, once it and its neighbors have given up any cuts.
@@ -91,20 +103,16 @@ fn choices_at(
     stop = first + count
     if gaps[stop - 1].is_held { continue }
 
-    for off in [
-      OffCuts { own: true, next: true },
-      OffCuts { own: true },
-      OffCuts { next: true },
-      OffCuts {},
-    ] {
+    for off in every_off_cuts {
       rest = choices[stop].get(off.next) else continue
       if not timeline.may_end_up(first, stop, off) { continue }
 
-      total = layouts[count].cost
-        + costs.caption_cost(timeline.timing(first, stop, off), timeline.limits)
-        + gaps[stop - 1].caption_break
-        + rest.total
-      if best.get(off.own) is some(known) and known.total < total { continue }
+      // Timing a caption is the slow part, and most have lost before it's counted.
+      untimed = layouts[count].cost + gaps[stop - 1].caption_break + rest.total
+      if best.has_cheaper(off.own, untimed) { continue }
+
+      total = untimed + costs.caption_cost(timeline.timing(first, stop, off), timeline.limits)
+      if best.has_cheaper(off.own, total) { continue }
 
       choice = Choice { layout: layouts[count], total, is_next_off_cut: off.next }
       if off.own { best.off_cut = choice } else { best.on_cue = choice }
