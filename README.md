@@ -97,7 +97,8 @@ is small too.
 
 ### Pauses and cuts
 With no cuts, a pause of any length between two sentences or speakers gets a caption break, unless the
-words on one side would be too fast or too brief alone.
+words on one side would be too fast or too brief alone. If a small letter comes next, the sentence is
+taken to go on, as after a comma.
 
 A caption comes up on a cut within `snap` of its first word, but gives the cut up if it or the caption
 before needs the time. A cut that's given up weighs just what it does with `snap` at 0. The breaks can
@@ -214,7 +215,9 @@ Words and lines:
 - It never panics, it comes to an end, and it refuses a transcript only for the reasons above.
   Building its arguments can still panic, if a value is out of range, such as `max_lines: 0`.
 - Every word appears exactly once, in order and unchanged.
-- No caption has too many lines, and two speakers never share a line.
+- No caption has too many lines or more than 200 words, and two speakers never share a line.
+- A word and all the marks that are set apart from it share a line, if they fit within `line_width`,
+  `max_span` and the 200 words. Which words count as such marks is only tested.
 - Every line has a word, though it may be a blank one that you gave.
 - Every line fits, counting its dash. The exception is a single word that's wider than a line, and
   its caption is flagged.
@@ -272,6 +275,7 @@ Characters are counted by its `unicode` library, and widths are taken as they're
   cuts. With a video, it's only compared with the slow model.
 - That with no cuts, a caption runs across a pause between two sentences or speakers only if one side
   would be too fast or too brief alone, on generated transcripts.
+- That a word keeps its nearest marks if not all of them fit, on generated transcripts.
 - That a cut which no caption lands on changes nothing from `snap: 0s`, on generated transcripts with
   one cut.
 - That the breaks read well, on examples. Nothing that's proved says that a flag couldn't have been

@@ -1,5 +1,6 @@
 // The package's taste. Every preference is a cost on one scale, and the search finds the captions
-// with the lowest total. No rule depends on these numbers, so they can be tuned freely.
+// with the lowest total. Only the rule on pauses depends on these numbers, and it has a claim and
+// tests of its own, so they can be tuned freely.
 
 import ./marks { can_end_line, tears_marks }
 import ./phrases { Boundary, boundary_before, is_trailing }
