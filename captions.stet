@@ -392,8 +392,6 @@ proof fn has_one_speaker(lines: [Line], bounds: [Size], words: [Word]) {
   if lines.size > 1 {
     has_one_speaker(lines[..lines.size - 1], bounds[..lines.size], words)
   }
-
-  prove words[bounds[lines.size - 1]].speaker == lines[lines.size - 1].speaker
 }
 
 // Sharing time changes neither how wide some words are, nor how much there is to read.

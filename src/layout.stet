@@ -69,10 +69,6 @@ fn grow_layouts(
 
     // A new line only changes longer layouts, so going backward gives none two lines in one pass.
     for count in reverse 0..layouts.size {
-      invariant has_dashes
-        or has_every_line(layouts, words, first, limits)
-        or (line_count == 0 and count == 1 and layouts[0].bounds.size == 1)
-
       if layouts[count].bounds.size == line_count + 1 {
         try_next_lines(edit layouts, count, words, gaps, first, limits)
         has_grown = true

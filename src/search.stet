@@ -60,6 +60,8 @@ fn best_choices(timeline: Timeline) -> List<Choices> {
     invariant are_solved(choices, first, timeline)
 
     layouts = cheapest_layouts(timeline.words, gaps, first, timeline.limits)
+
+    // Words are held together only if they fit on a line, so some caption can always begin here.
     prove any count in 1..layouts.size { not gaps[first + count - 1].is_held }
     choices[first] = choices_at(first, layouts, choices, gaps, timeline)
   }

@@ -16,15 +16,7 @@ proof fn has_limit(timeline: Timeline, first: Int, stop: Int, off: OffCuts) {
     limit is some(time) and video.rate.is_frame_start(time) and time <= video.end_time()
   }
 
-  prove if next_cue is some(cue) { max(start, timeline.turns[stop - 1]) + tick <= cue } by {
-    cases off.own
-    cases off.next
-  }
-
-  prove if timeline.video is some(video) {
-    video.has_frame_at(max(start, timeline.turns[stop - 1]))
-      and if next_cue is some(cue) { video.has_frame_at(cue) }
-  }
+  prove if next_cue is some(cue) { max(start, timeline.turns[stop - 1]) + tick <= cue }
 }
 
 spec fn is_first_cut(first: Duration?, from: Duration, cuts: [Duration]) -> Bool {
