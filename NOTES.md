@@ -38,7 +38,7 @@
     whose speaker differs from that of the line above. No other line has one.
 15. With dashes off, no line has a dash, and their width makes no difference.
 16. With no cuts, a longer pause between two sentences or speakers never takes away the caption break
-    there, unless words need the time: one side of it would be too fast or too brief alone.
+    there, unless words need the time: the break would leave some of them too fast or too brief.
 17. A caption is flagged as too late exactly when it comes up more than a second after its first word
     starts, or that word's share begins.
 18. No pause parts a mark that's set apart from its word, if the limits let them share a line. Nor

@@ -90,15 +90,15 @@ as in "plan B.", is missed, and other abbreviations, such as "Mt.", still end on
 
 A day of talk (240,000 words) takes about a second, whether it's timed by the word or by the
 sentence, and with dashes, a video and a file or without. The time grows in step with the
-transcript's length, and with up to the square of the number of words that one caption can hold. At the
-most, which is 200, half an hour of talk (5,000 words) takes about a second, and a day under a minute.
-A small `max_span` keeps it fast whatever the lines are. A small `max_lines` only helps if `line_width`
-is small too.
+transcript's length, and with up to the square of the number of words that one caption can hold. At
+200 words, half an hour of talk (5,000 words) takes about a second, and a day under a minute. A small
+`max_span` keeps it faster whatever the lines are, unless the words all come at once. A small
+`max_lines` is little help unless `line_width` is small too.
 
 ### Pauses and cuts
-With no cuts, a pause of any length between two sentences or speakers gets a caption break, unless the
-words on one side would be too fast or too brief alone. If a small letter comes next, the sentence is
-taken to go on, as after a comma.
+With no cuts, a pause of any length between two sentences or speakers gets a caption break, unless
+that would leave some words too fast or too brief. If a small letter comes next, the sentence is taken
+to go on, as after a comma.
 
 A caption comes up on a cut within `snap` of its first word, but gives the cut up if it or the caption
 before needs the time. A cut that's given up weighs just what it does with `snap` at 0. The breaks can
@@ -273,8 +273,8 @@ Characters are counted by its `unicode` library, and widths are taken as they're
   words, and with a slow model on scenes of up to 60 words and four lines to a caption. All three
   use the same costs. Those go by the times that captions end up with, once they have given up any
   cuts. With a video, it's only compared with the slow model.
-- That with no cuts, a caption runs across a pause between two sentences or speakers only if one side
-  would be too fast or too brief alone, on generated transcripts.
+- That with no cuts, a caption runs across a pause between two sentences or speakers only if a break
+  there would leave some words too fast or too brief, on generated transcripts.
 - That a word keeps its nearest marks if not all of them fit, on generated transcripts.
 - That a cut which no caption lands on changes nothing from `snap: 0s`, on generated transcripts with
   one cut.

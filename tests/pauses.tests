@@ -1,10 +1,10 @@
 // Checks that a pause between two sentences favors a caption break there.
 
-import captions { Limits, Video, Word, break_words }
+import captions { Limits, Line, Video, Word, break_words }
 import ../src/samples { say }
 import ../src/sharing { share_time }
 import ../src/timeline { Timeline }
-import ./rules { words_in }
+import ./rules { fits, words_in }
 import ./scenes {
   Footage, Said, Settings, begins_sentence, interview, limits_of, long_scene, video_of, words_of,
 }
@@ -60,6 +60,19 @@ test "a wide space is no reason to run across a pause" {
   expect_breaks_at_pauses(words, Limits { space_width: each(0..=42) }, none)
 }
 
+test "a caption runs across a pause if a brief reply needs it, and a dash wouldn't fit after it" {
+  words = [
+    Word("So.", 0s, 400ms, "Ann"),
+    Word("Never.", 800ms, 1600ms, "Ann"),
+    Word("Oh.", 1600ms, 1700ms, "Bo"),
+    Word("Enough", 1700ms, 3s, "Cy"),
+  ]
+
+  limits = Limits { max_lines: 3, line_width: 6, has_dashes: true }
+  expect shown(break_words(words, [], limits))[0] == ("- So.\nNever.\n- Oh.", 0s, 1700ms, [])
+  expect_breaks_at_pauses(words, limits, none)
+}
+
 // This holds of every pause, so making one longer can't take its break away for any other reason.
 fn expect_breaks_at_pauses(said: [Word], limits: Limits, video: Video?) {
   words = share_time(said)
@@ -68,9 +81,23 @@ fn expect_breaks_at_pauses(said: [Word], limits: Limits, video: Video?) {
   var first = 0
   for caption in break_words(said, [], limits, video) {
     stop = first + words_in(caption).size
-    for at in first + 1..stop {
-      if begins_sentence(words, at) and words[at - 1].end < words[at].start {
-        expect is_short_of_time(timeline, first, at) or is_short_of_time(timeline, at, stop)
+    var line_stop = first
+    for line in caption.lines {
+      line_stop += line.words.size
+      for at in max(line_stop - line.words.size, first + 1)..line_stop {
+        if not (begins_sentence(words, at) and words[at - 1].end < words[at].start) { continue }
+
+        // A break here would put a dash on the rest of the line, if another speaker follows. With
+        // no room for one, it takes a break before that speaker too.
+        var bounds: List<Int> = [first, at, stop]
+        rest = Line { speaker: line.speaker, words: words[at..line_stop] }
+        if fits(rest, limits)
+            and not fits(Line { ..rest, has_dash: limits.has_dashes }, limits)
+            and words[at..stop].find_where(word => word.speaker != line.speaker) is some(change) {
+          bounds.insert(2, at + change)
+        }
+
+        expect any n in 1..bounds.size { is_short_of_time(timeline, bounds[n - 1], bounds[n]) }
       }
     }
 
