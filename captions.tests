@@ -1,4 +1,4 @@
-import ./src/samples { say }
+import ./tests/helpers/samples { say }
 
 fn texts(words: [Word], limits: Limits = Limits {}) -> List<Text> {
   break_words(words, [], limits).map(caption => caption.text())

@@ -1,4 +1,4 @@
-import ./samples { say }
+import ../tests/helpers/samples { say }
 
 // The bounds of the lines of the longest caption that can begin at the first word.
 fn longest(words: [Word], limits: Limits) -> List<Size> {

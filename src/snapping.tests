@@ -1,4 +1,4 @@
-import ./samples { say }
+import ../tests/helpers/samples { say }
 
 test "the nearest word moves onto a cut, from either side" {
   expect snapped_starts(say("a b c"), [500ms], 250ms) == [0s, 500ms, 800ms]

@@ -1,4 +1,4 @@
-import ./samples { say }
+import ../tests/helpers/samples { say }
 
 fn shown(
   words: [Word],

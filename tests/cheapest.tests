@@ -5,7 +5,7 @@ import captions { Limits, Video, Word, break_words }
 import ../src/costs
 import ../src/sharing { share_time }
 import ../src/timeline { Timeline }
-import ./scenes {
+import ./helpers/scenes {
   Footage, Said, Settings, cuts_of, limits_of, long_scene, timed_by_sentence, video_of, words_of,
 }
 

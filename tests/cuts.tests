@@ -1,9 +1,9 @@
 // Checks that a cut which a caption has to give up doesn't spoil the breaks.
 
 import captions { Limits, Rate, Video, Word, break_words }
-import ../src/samples { say, storm }
-import ./scenes { begins_sentence, interview }
-import ./showings { shown }
+import ./helpers/samples { say, storm }
+import ./helpers/scenes { begins_sentence, interview }
+import ./helpers/showings { shown }
 
 const pal = Video { rate: Rate { frames: 25 }, length: 600s }
 const whole_storm = "When the storm reached the island,\nthe lamp had been dark for a week."

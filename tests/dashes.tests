@@ -1,10 +1,12 @@
 // Checks the dashes that show where the speaker changes.
 
 import captions { Caption, Limits, Line, Rate, Video, Word, break_words, to_srt, to_webvtt }
-import ../src/samples { say }
-import ./rules { fits }
-import ./scenes { Footage, Said, Settings, cuts_of, limits_of, long_scene, video_of, words_of }
-import ./showings { Flag, shown }
+import ./helpers/model { fits }
+import ./helpers/samples { say }
+import ./helpers/scenes {
+  Footage, Said, Settings, cuts_of, limits_of, long_scene, video_of, words_of,
+}
+import ./helpers/showings { Flag, shown }
 
 const dashes = Limits { has_dashes: true }
 

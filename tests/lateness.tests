@@ -1,8 +1,8 @@
 // Examples of captions that come up long after their words are said.
 
 import captions { Limits, Rate, Video, Word, break_words, to_srt, to_webvtt }
-import ../src/samples { say, storm }
-import ./showings { Flag, flags_of, shown }
+import ./helpers/samples { say, storm }
+import ./helpers/showings { Flag, flags_of, shown }
 
 const slides = Video { rate: Rate { frames: 1 }, length: 600s }
 

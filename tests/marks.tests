@@ -1,10 +1,10 @@
 // Checks that a mark that's set apart stays on its word's line.
 
 import captions { Limits, Line, Video, Word, break_words }
-import ../src/samples { say }
-import ./rules { fits, shared_starts }
-import ./scenes { Footage, Settings, cuts_of, limits_of, video_of }
-import ./showings { shown }
+import ./helpers/model { fits, shared_starts }
+import ./helpers/samples { say }
+import ./helpers/scenes { Footage, Settings, cuts_of, limits_of, video_of }
+import ./helpers/showings { shown }
 
 fn question(mark: Word) -> List<Word> { say("Are you sure about that one") + [mark] }
 

@@ -1,14 +1,14 @@
 // Checks that a pause between two sentences favors a caption break there.
 
 import captions { Limits, Line, Video, Word, break_words }
-import ../src/samples { say }
 import ../src/sharing { share_time }
 import ../src/timeline { Timeline }
-import ./rules { fits, words_in }
-import ./scenes {
+import ./helpers/model { fits, words_in }
+import ./helpers/samples { say }
+import ./helpers/scenes {
   Footage, Said, Settings, begins_sentence, interview, limits_of, long_scene, video_of, words_of,
 }
-import ./showings { shown }
+import ./helpers/showings { shown }
 
 fn whodunit(pause: Duration, speakers: [Text] = ["Ann", "Bo", "Cy"]) -> List<Word> {
   say("Who did it?", speaker: speakers[0])

@@ -1,8 +1,13 @@
 // Checks the rules in NOTES.md on generated transcripts, using only what a caller can see.
 
-import captions { Caption, Limits, Line, Word, break_words }
+import captions { Caption, Limits, Word, break_words }
 import unicode
-import ./scenes { Said, Settings, cuts_of, limits_of, long_scene, timed_by_sentence, words_of }
+import ./helpers/model {
+  expect_in_sync, expect_lines_fit, is_done, is_over_speed, shared_starts, words_in,
+}
+import ./helpers/scenes {
+  Said, Settings, Wild, cuts_of, limits_of, long_scene, timed_by_sentence, wild_words, words_of,
+}
 
 test "the rules hold in a crowded scene" (script: List<Said>, cuts: List<u8>, settings: Settings) {
   expect_rules(words_of(script), cuts_of(cuts), limits_of(settings))
@@ -34,33 +39,12 @@ test "words that start together can all be read, if they last long enough" (
   }
 }
 
-// Generated values lean toward the ends of their ranges, where a sum might overflow.
-pub data Wild { text: Text, start: Duration, end: Duration, width: Size, is_guest: Bool }
-
 test "the rules hold for any widths, times and limits" (
   wild: List<Wild>,
   cuts: List<Duration>,
   limits: Limits,
 ) {
   expect_rules(wild_words(wild), cuts, limits)
-}
-
-pub fn wild_words(wild: [Wild]) -> List<Word> {
-  thousand_years = 24h * 365_000
-  words = wild.map(word => Word {
-    text: without_line_breaks(word.text),
-    start: min(word.start, word.end).clamp(-thousand_years, thousand_years),
-    end: max(word.start, word.end).clamp(-thousand_years, thousand_years),
-    width: word.width,
-    speaker: if word.is_guest { "guest" } else { "" },
-  })
-
-  words.sorted_by(word => word.start)
-}
-
-fn without_line_breaks(text: Str) -> Text {
-  breaks = "\n\u{b}\u{c}\r\u{85}\u{2028}\u{2029}".char_list()
-  unicode.split_where(text, c => breaks.has(c)).join("")
 }
 
 test "the order of the cuts doesn't matter" (script: List<Said>, cuts: List<u8>) {
@@ -95,52 +79,6 @@ fn expect_rules(words: [Word], cuts: [Duration], limits: Limits) {
   }
 }
 
-pub fn words_in(caption: Caption) -> List<Word> { caption.lines.flat_map(line => line.words) }
-
-pub fn expect_lines_fit(caption: Caption, limits: Limits) {
-  expect 1 <= caption.lines.size <= limits.max_lines and words_in(caption).size <= 200
-  is_shared = caption.lines.any(line => line.speaker != caption.lines[0].speaker)
-  for at, line in caption.lines {
-    expect line.words.size == 1 or (line.words.size > 1 and fits(line, limits))
-    expect line.words.all(word => word.speaker == line.speaker)
-
-    is_new_speaker = at == 0 or line.speaker != caption.lines[at - 1].speaker
-    expect line.has_dash == (limits.has_dashes and is_shared and is_new_speaker)
-    expect fits(line, limits) == fits(Line { ..line, has_dash: false }, limits)
-  }
-
-  // The text that's drawn has the lines and words that were counted.
-  expect caption.text("|").split('\n').map(line => Text(line)) == caption.lines.map(line => {
-    (if line.has_dash { "- " } else { "" }) + line.words.map(word => word.text).join("|")
-  })
-
-  expect caption.is_too_wide == words_in(caption).any(word => word.width > limits.line_width)
-}
-
-pub fn fits(line: Line, limits: Limits) -> Bool {
-  width = line.words.sum(word => word.width) + (line.words.size - 1) * limits.space_width
-  width + (if line.has_dash { limits.dash_width } else { 0 }) <= limits.line_width
-}
-
-// When each word counts as starting, once those with the same start have shared out their time.
-pub fn shared_starts(words: [Word]) -> List<Duration> {
-  List.filled_by(words.size, at => {
-    start = words[at].start
-    var until = words[at].end, all_parts = 0, parts_ahead = 0
-    for n, other in words {
-      if other.start > start { until = min(until, other.start) }
-      if other.start != start { continue }
-
-      until = min(until, other.end)
-      parts = unicode.grapheme_count(other.text) + 1
-      all_parts += parts
-      if n < at { parts_ahead += parts }
-    }
-
-    start + 1ms * Int(i128((until - start).micros()) * parts_ahead / all_parts / 1_000)
-  })
-}
-
 // When each word is due on screen: at its start, but a millisecond or more after the word before.
 fn turns_of(starts: [Duration]) -> List<Duration> {
   List.filled_by(starts.size, at => {
@@ -148,27 +86,6 @@ fn turns_of(starts: [Duration]) -> List<Duration> {
     for back in 1..=at { turn = max(turn, starts[at - back] + 1ms * back) }
     turn
   })
-}
-
-// `starts` and `turns` are those of the caption's words.
-pub fn expect_in_sync(
-  caption: Caption,
-  starts: [Duration],
-  turns: [Duration],
-  cuts: [Duration],
-  limits: Limits,
-) {
-  expect starts.all(start => start - starts[0] <= limits.max_span)
-
-  is_on_near_cut = cuts.has(caption.start) and (caption.start - starts[0]).abs() <= limits.snap
-  expect caption.start == turns[0] or is_on_near_cut
-  expect caption.is_too_late == starts.any(start => caption.start > start + 1s)
-
-  // No word is shown only before it's said, or only after.
-  for at, word in words_in(caption) {
-    expect caption.start < word.end or caption.start <= turns[at]
-    expect word.start < caption.end or word.end <= caption.end
-  }
 }
 
 fn expect_best_end(caption: Caption, next_start: Duration?, cuts: [Duration], limits: Limits) {
@@ -184,18 +101,4 @@ fn expect_best_end(caption: Caption, next_start: Duration?, cuts: [Duration], li
   expect cuts.all(cut => cut >= caption.end or not is_done(caption, cut, limits))
   expect not is_done(caption, caption.end - 1us, limits)
     or words_in(caption).any(word => caption.end <= word.end + limits.linger)
-}
-
-// Whether the caption has been said and read by `time`.
-pub fn is_done(caption: Caption, time: Duration, limits: Limits) -> Bool {
-  time - caption.start >= max(limits.min_duration, 1ms)
-    and words_in(caption).all(word => word.end <= time)
-    and not is_over_speed(caption, time, limits)
-}
-
-pub fn is_over_speed(caption: Caption, end: Duration, limits: Limits) -> Bool {
-  said = words_in(caption)
-  spaces = if limits.space_width == 0 { 0 } else { said.size - 1 }
-  characters = said.sum(word => unicode.grapheme_count(word.text)) + spaces
-  i128(characters) * 1_000_000 > i128((end - caption.start).micros()) * limits.characters_per_second
 }

@@ -1,7 +1,7 @@
 // Examples of captions that are timed for a video.
 
 import captions { Limits, Rate, Video, Word, break_words, to_srt, to_webvtt }
-import ./showings { Flag, flags_of }
+import ./helpers/showings { Flag, flags_of }
 
 const pal = Video { rate: Rate { frames: 25 }, length: 60s }
 

@@ -1,12 +1,12 @@
 // Checks captions that are timed for a video against a slow model, which counts in frames.
 
 import captions { Caption, Limits, Problem, Rate, Video, Word, break_words }
-import ./rules {
-  Wild, expect_in_sync, expect_lines_fit, is_done, is_over_speed, shared_starts, wild_words,
-  words_in,
+import ./helpers/model {
+  expect_in_sync, expect_lines_fit, is_done, is_over_speed, shared_starts, words_in,
 }
-import ./scenes {
-  Footage, Said, Settings, cuts_of, limits_of, long_scene, timed_by_sentence, video_of, words_of,
+import ./helpers/scenes {
+  Footage, Said, Settings, Wild, cuts_of, limits_of, long_scene, timed_by_sentence, video_of,
+  wild_words, words_of,
 }
 
 test "the rules hold in a crowded video" (

@@ -1,8 +1,8 @@
 // Checks captions whose lines and span are as good as unlimited.
 
 import captions { Limits, Word, break_words }
-import ../src/samples { say, storm }
-import ./rules { words_in }
+import ./helpers/model { words_in }
+import ./helpers/samples { say, storm }
 
 const wide = Limits { line_width: 1_000_000, max_span: 1h }
 

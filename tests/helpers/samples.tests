@@ -1,6 +1,6 @@
 // Transcripts for the tests.
 
-import ./transcript { Word }
+import ../../src/transcript { Word }
 
 pub const storm = "When the storm reached the island, the lamp had been dark for a week."
 

@@ -3,7 +3,8 @@
 
 import captions { Limits, Rate, Video, Word }
 import random
-import ../src/samples { say, storm }
+import unicode
+import ./samples { say, storm }
 
 pub table Spelling | text: Str {
   empty            | ""
@@ -176,4 +177,25 @@ pub fn timed_by_sentence(words: [Word]) -> List<Word> {
   }
 
   timed
+}
+
+// Generated values lean toward the ends of their ranges, where a sum might overflow.
+pub data Wild { text: Text, start: Duration, end: Duration, width: Size, is_guest: Bool }
+
+pub fn wild_words(wild: [Wild]) -> List<Word> {
+  thousand_years = 24h * 365_000
+  words = wild.map(word => Word {
+    text: without_line_breaks(word.text),
+    start: min(word.start, word.end).clamp(-thousand_years, thousand_years),
+    end: max(word.start, word.end).clamp(-thousand_years, thousand_years),
+    width: word.width,
+    speaker: if word.is_guest { "guest" } else { "" },
+  })
+
+  words.sorted_by(word => word.start)
+}
+
+fn without_line_breaks(text: Str) -> Text {
+  breaks = "\n\u{b}\u{c}\r\u{85}\u{2028}\u{2029}".char_list()
+  unicode.split_where(text, c => breaks.has(c)).join("")
 }
