@@ -1,8 +1,5 @@
-import ./tests/helpers/samples { say }
-
-fn texts(words: [Word], limits: Limits = Limits {}) -> List<Text> {
-  break_words(words, [], limits).map(caption => caption.text())
-}
+import ./tests/helpers/samples { one_line, say }
+import ./tests/helpers/showings { texts, times_and_flags }
 
 test "no words make no captions" { expect break_words([]) == [] }
 
@@ -11,7 +8,7 @@ test "a transcript with a bad word is refused" {
 }
 
 test "the last caption isn't left with a single word" {
-  expect texts(say("aa bb cc dd ee ff"), Limits { line_width: 14, max_lines: 1 })
+  expect texts(break_words(say("aa bb cc dd ee ff"), [], Limits { line_width: 14, max_lines: 1 }))
     == ["aa bb cc", "dd ee ff"]
 }
 
@@ -23,42 +20,25 @@ test "each line says who speaks it" {
 
 test "speech that's too fast is flagged, and keeps its words" {
   words = say("far too many words", pace: 100ms) + say("slow", from: 400ms, pace: 2s, speaker: "Bo")
-  captions = break_words(words, [], Limits { max_lines: 1 })
+  captions = break_words(words, [], one_line)
   expect captions.map(caption => (caption.text(), caption.is_too_fast))
     == [("far too many words", true), ("slow", false)]
 }
 
-type Flag = too_fast | too_brief | too_wide
-
-// Each caption's start, end and flags.
-fn showings(
-  words: [Word],
-  cuts: [Duration] = [],
-  limits: Limits = Limits { max_lines: 1 },
-) -> List<(Duration, Duration, List<Flag>)> {
-  break_words(words, cuts, limits).map(caption => {
-    flags = Flag.all.filter(flag => match flag {
-      :too_fast => caption.is_too_fast
-      :too_brief => caption.is_too_brief
-      :too_wide => caption.is_too_wide
-    })
-
-    (caption.start, caption.end, flags)
-  })
-}
-
 test "a caption that's up for less than the least duration is flagged" {
   words = [Word("I", 0s, 70ms, "Ann"), Word("No.", 70ms, 600ms, "Bo")]
-  expect showings(words) == [(0s, 70ms, [:too_brief]), (70ms, 1100ms, [])]
-  expect showings(words, [], Limits { max_lines: 1, min_duration: 70ms })
+  expect times_and_flags(break_words(words, [], one_line))
+    == [(0s, 70ms, [:too_brief]), (70ms, 1100ms, [])]
+  expect times_and_flags(break_words(words, [], Limits { max_lines: 1, min_duration: 70ms }))
     == [(0s, 70ms, []), (70ms, 1100ms, [])]
-  expect showings(words, [], Limits { max_lines: 1, min_duration: 70ms + 1us })
+  expect times_and_flags(break_words(words, [], Limits { max_lines: 1, min_duration: 70ms + 1us }))
     == [(0s, 70ms, [:too_brief]), (70ms, 1100ms, [])]
 }
 
 test "a caption can be both too fast and too brief" {
   words = [Word("Oh", 1s, 1s, "Ann"), Word("Right.", 1s, 1600ms, "Bo")]
-  expect showings(words) == [(1s, 1001ms, [:too_fast, :too_brief]), (1001ms, 2100ms, [])]
+  expect times_and_flags(break_words(words, [], one_line))
+    == [(1s, 1001ms, [:too_fast, :too_brief]), (1001ms, 2100ms, [])]
 }
 
 test "a word that's wider than a line is flagged, and kept whole" {
@@ -77,14 +57,14 @@ test "words can be joined without spaces" {
 }
 
 test "a line breaks at a comma, though another break would be more even" {
-  expect texts(say("When the rain stopped, we all walked down to the old harbor."))
+  expect texts(break_words(say("When the rain stopped, we all walked down to the old harbor.")))
     == ["When the rain stopped,\nwe all walked down to the old harbor."]
 }
 
 test "a caption ends with its sentence, though more words would fit" {
   words =
     say("The tide was out that day. We walked for miles along the shore and found nothing at all.")
-  expect texts(words) == [
+  expect texts(break_words(words)) == [
     "The tide was out that day.",
     "We walked for miles along the shore\nand found nothing at all.",
   ]
@@ -92,43 +72,45 @@ test "a caption ends with its sentence, though more words would fit" {
 
 test "a sentence still ends a caption if its closing quotation mark is set apart" {
   words = say("« C'est fini. » Nous avons marché longtemps le long de la côte sans rien trouver.")
-  expect texts(words)[0] == "« C'est fini. »"
+  expect texts(break_words(words))[0] == "« C'est fini. »"
 }
 
 test "a sentence still ends a caption if a blank word follows it" {
   rest = say("We walked for miles along the shore and found nothing at all.", from: 2400ms)
   words = say("The tide was out that day.") + [Word("", 2400ms, 2400ms)] + rest
-  expect texts(words)[0] == "The tide was out that day. "
+  expect texts(break_words(words))[0] == "The tide was out that day. "
 }
 
 test "a line doesn't end with an opening mark that's set apart" {
-  expect texts(say("Il répète le mot « liberté » sans fin."), Limits { line_width: 24 })
+  words = say("Il répète le mot « liberté » sans fin.")
+  expect texts(break_words(words, [], Limits { line_width: 24 }))
     == ["Il répète le mot\n« liberté » sans fin."]
 }
 
 test "with no punctuation, the break falls at a pause" {
   words = say("aa bb") + say("cc dd ee ff", from: 1200ms)
-  expect texts(words, Limits { line_width: 14, max_lines: 1 }) == ["aa bb", "cc dd ee ff"]
+  expect texts(break_words(words, [], Limits { line_width: 14, max_lines: 1 }))
+    == ["aa bb", "cc dd ee ff"]
 }
 
 test "with no punctuation, a line breaks at a pause too" {
   words = say("aa bb") + say("cc dd ee ff", from: 1s)
-  expect texts(words, Limits { line_width: 14 }) == ["aa bb\ncc dd ee ff"]
+  expect texts(break_words(words, [], Limits { line_width: 14 })) == ["aa bb\ncc dd ee ff"]
 }
 
 test "a caption isn't held through a long silence" {
-  expect texts(say("and the winner is") + say("nobody", from: 4s))
+  expect texts(break_words(say("and the winner is") + say("nobody", from: 4s)))
     == ["and the winner is", "nobody"]
 }
 
 test "a title stays with its name" {
-  expect texts(say("We asked Dr. Lee to come by"), Limits { line_width: 18 })
+  expect texts(break_words(say("We asked Dr. Lee to come by"), [], Limits { line_width: 18 }))
     == ["We asked Dr. Lee\nto come by"]
 }
 
 test "a title stays with its name after a quotation mark, and in capitals" {
   text = each("She said \"Dr. Lee is here now\" to me.", "WE ASKED DR. LEE TO COME BY THE HOUSE.")
-  expect texts(say(text)) == [text]
+  expect texts(break_words(say(text))) == [text]
 }
 
 test "a caption doesn't end inside a name, at \"St.\" or at initials" {
@@ -137,17 +119,17 @@ test "a caption doesn't end inside a name, at \"St.\" or at initials" {
     "She served in the U.S. Army for years.",
     "That book is by J. K. Rowling herself.",
   )
-  expect texts(say(text)) == [text]
+  expect texts(break_words(say(text))) == [text]
 }
 
 test "a sentence can still end with \"I.\"" {
-  expect texts(say("And so do I. Nobody else does, though."))
+  expect texts(break_words(say("And so do I. Nobody else does, though.")))
     == ["And so do I.", "Nobody else does, though."]
 }
 
 test "speakers who have time get a caption each" {
   words = say("Is there any tea?", speaker: "Ann") + say("Not a drop.", from: 1600ms, speaker: "Bo")
-  expect texts(words) == ["Is there any tea?", "Not a drop."]
+  expect texts(break_words(words)) == ["Is there any tea?", "Not a drop."]
 }
 
 test "fast speech isn't flagged if a silence gives time to read it" {
@@ -158,7 +140,7 @@ test "fast speech isn't flagged if a silence gives time to read it" {
 
 test "a burst of speech shares a caption with slow speech, so that it can be read" {
   rest = say("We will talk later.", from: 1600ms, pace: 500ms)
-  expect texts(say("Absolutely unbelievable.", pace: 800ms) + rest)
+  expect texts(break_words(say("Absolutely unbelievable.", pace: 800ms) + rest))
     == ["Absolutely unbelievable.", "We will talk later."]
 
   captions = break_words(say("Absolutely unbelievable.", from: 600ms, pace: 500ms) + rest)
@@ -168,18 +150,18 @@ test "a burst of speech shares a caption with slow speech, so that it can be rea
 
 test "a quick exchange shares a caption, with a line for each speaker" {
   words = say("Tea?", pace: 300ms, speaker: "Ann") + say("Please.", from: 300ms, speaker: "Bo")
-  expect texts(words) == ["Tea?\nPlease."]
+  expect texts(break_words(words)) == ["Tea?\nPlease."]
 }
 
 test "speech that's too fast throughout still breaks at its sentences" {
   sentence = "Terms and conditions apply to every single offer we make."
-  expect texts(say("{sentence} ".repeat(4), pace: 200ms))
+  expect texts(break_words(say("{sentence} ".repeat(4), pace: 200ms)))
     == List.filled(4, "Terms and conditions apply\nto every single offer we make.")
 }
 
 test "a cut breaks a caption that would otherwise be whole" {
   words = say("We went upstairs, and there it was.")
-  expect texts(words) == ["We went upstairs, and there it was."]
+  expect texts(break_words(words)) == ["We went upstairs, and there it was."]
   expect break_words(words, [1200ms]).map(caption => (caption.text(), caption.start))
     == [("We went upstairs,", 0s), ("and there it was.", 1200ms)]
 }
@@ -243,7 +225,7 @@ test "a sentence whose words all carry its times is shown a part at a time" {
   ]
 
   words = lines.join(" ").words().map(text => Word(text, 0s, 9s))
-  expect showings(words, [], Limits {})
+  expect times_and_flags(break_words(words))
     == [(0s, 2467ms, []), (2467ms, 6387ms, []), (6387ms, 9500ms, [])]
 
   captions = break_words(words)
@@ -262,16 +244,18 @@ fn three_answers(bo_ends: Duration = 3200ms) -> List<Word> {
 }
 
 test "speakers who start together share out their time" {
-  expect showings(three_answers()) == [(0s, 1s, []), (1s, 1800ms, []), (1800ms, 3700ms, [])]
+  expect times_and_flags(break_words(three_answers(), [], one_line))
+    == [(0s, 1s, []), (1s, 1800ms, []), (1800ms, 3700ms, [])]
 }
 
 test "a word moves onto a cut that's close to its share" {
-  expect showings(three_answers(), [1900ms])
+  expect times_and_flags(break_words(three_answers(), [1900ms], one_line))
     == [(0s, 1s, []), (1s, 1900ms, []), (1900ms, 3700ms, [])]
 }
 
 test "the time that's shared ends when the next word starts" {
-  expect showings(three_answers() + [Word("Stop!", 1600ms, 2s, "Di")]) == [
+  words = three_answers() + [Word("Stop!", 1600ms, 2s, "Di")]
+  expect times_and_flags(break_words(words, [], one_line)) == [
     (0s, 500ms, [:too_brief]),
     (500ms, 900ms, [:too_brief]),
     (900ms, 1600ms, [:too_brief]),
@@ -280,13 +264,13 @@ test "the time that's shared ends when the next word starts" {
 }
 
 test "the time that's shared ends when the first of its words does" {
-  expect showings(three_answers(bo_ends: 1s))
+  expect times_and_flags(break_words(three_answers(bo_ends: 1s), [], one_line))
     == [(0s, 312ms, [:too_brief]), (312ms, 562ms, [:too_brief]), (562ms, 3700ms, [])]
 }
 
 test "words that start together don't move any other caption" {
   words = [Word("Oh", 0s, 1s, "Ann"), Word("Ah", 0s, 1s, "Bo"), Word("Well.", 5s, 6s, "Ann")]
-  captions = break_words(words, [], Limits { max_lines: 1 })
+  captions = break_words(words, [], one_line)
   expect captions.map(caption => caption.start) == [0s, 500ms, 5s]
 }
 
@@ -294,7 +278,7 @@ test "a sentence that needs two captions doesn't begin in the one before" {
   words = say(
     "It was dark. I climbed the tower with a can of oil in one hand and a box of wet matches in the other."
   )
-  expect texts(words) == [
+  expect texts(break_words(words)) == [
     "It was dark.",
     "I climbed the tower\nwith a can of oil in one hand",
     "and a box of wet matches in the other.",
@@ -303,12 +287,12 @@ test "a sentence that needs two captions doesn't begin in the one before" {
 
 test "a caption's span goes by its words' shares" {
   words = ["aa", "bb", "cc"].map(text => Word(text, 0s, 3s))
-  expect texts(words, Limits { max_span: 2s }) == ["aa bb cc"]
-  expect texts(words, Limits { max_span: 999ms }) == ["aa", "bb", "cc"]
+  expect texts(break_words(words, [], Limits { max_span: 2s })) == ["aa bb cc"]
+  expect texts(break_words(words, [], Limits { max_span: 999ms })) == ["aa", "bb", "cc"]
 
   // "dd" starts three seconds after "cc" does, but less than one after its share.
   more = [Word("aa", 0s, 3s), Word("Bb.", 0s, 3s), Word("cc", 0s, 3s), Word("dd", 3s, 4s)]
-  expect texts(more, Limits { max_span: 2s }) == ["aa Bb.", "cc dd"]
+  expect texts(break_words(more, [], Limits { max_span: 2s })) == ["aa Bb.", "cc dd"]
 }
 
 test "turns stay a millisecond apart if the shares are shorter than that" {
@@ -319,5 +303,5 @@ test "turns stay a millisecond apart if the shares are shorter than that" {
     Word("Stop!", 4ms, 1s, "Di"),
   ]
 
-  expect showings(words).map(showing => showing.0) == [0s, 3ms, 4ms, 5ms]
+  expect break_words(words, [], one_line).map(caption => caption.start) == [0s, 3ms, 4ms, 5ms]
 }

@@ -1,3 +1,5 @@
+import ../tests/helpers/scenes { Closing, Opening }
+
 // What a caption costs if it takes two seconds to read.
 fn cost_if_shown_for(shown: Duration) -> Int {
   timing = Timing { start: 0s, end: shown, characters: 34, reading_time: 2s, cuts_crossed: 0 }
@@ -15,26 +17,6 @@ table Stem | text: Str {
   opener   | "and"
   title    | "Dr"
   initials | "U.S"
-}
-
-table Opening | text: Str {
-  guillemet   | "«"
-  quote       | "“"
-  corner      | "「"
-  round       | "("
-  question    | "¿"
-}
-
-table Closing | text: Str {
-  guillemet   | "»"
-  quote       | "”"
-  corner      | "」"
-  round       | ")"
-  period      | "."
-  question    | "?"
-  comma       | ","
-  empty       | ""
-  space       | " "
 }
 
 data Marked { openings: List<Opening>, stem: Stem, closings: List<Closing>, is_guest: Bool }

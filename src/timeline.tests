@@ -1,6 +1,6 @@
 import ../tests/helpers/samples { say }
 
-fn shown(
+fn start_and_end(
   words: [Word],
   first: Size,
   stop: Size,
@@ -11,38 +11,41 @@ fn shown(
 }
 
 test "a caption is up from its first word to its last" {
-  expect shown(say("a b c d"), 1, 3) == (400ms, 1200ms)
+  expect start_and_end(say("a b c d"), 1, 3) == (400ms, 1200ms)
 }
 
 test "a caption lingers in a silence, until the next one at the latest" {
-  expect shown(say("a b c") + say("d", from: 9s), 0, 3) == (0s, 1700ms)
-  expect shown(say("a b c") + say("d", from: 1300ms), 0, 3) == (0s, 1300ms)
+  expect start_and_end(say("a b c") + say("d", from: 9s), 0, 3) == (0s, 1700ms)
+  expect start_and_end(say("a b c") + say("d", from: 1300ms), 0, 3) == (0s, 1300ms)
 }
 
 test "a brief word stays for the least duration" {
-  expect shown(say("No!", pace: 100ms), 0, 1) == (0s, 800ms)
+  expect start_and_end(say("No!", pace: 100ms), 0, 1) == (0s, 800ms)
 }
 
 test "fast speech takes as much of a silence as it needs to be read" {
   words = say("123456789 123456789 1234567890", pace: 100ms) + say("next", from: 9s)
-  expect shown(words, 0, 3, Limits { characters_per_second: 10 }) == (0s, 3s)
+  expect start_and_end(words, 0, 3, Limits { characters_per_second: 10 }) == (0s, 3s)
 }
 
 test "even an empty word that takes no time is shown" {
-  expect shown([Word("", 0s, 0s)], 0, 1, Limits { min_duration: 0s, linger: 0s }) == (0s, 1ms)
+  expect start_and_end([Word("", 0s, 0s)], 0, 1, Limits { min_duration: 0s, linger: 0s })
+    == (0s, 1ms)
 }
 
 test "a caption gives way to a speaker who interrupts" {
-  expect shown([Word("so", 0s, 2s, "Ann"), Word("no", 1s, 3s, "Bo")], 0, 1) == (0s, 1s)
+  expect start_and_end([Word("so", 0s, 2s, "Ann"), Word("no", 1s, 3s, "Bo")], 0, 1) == (0s, 1s)
 }
 
 test "a caption waits for a long word that ends after its last one" {
-  expect shown([Word("so", 0s, 5s), Word("no", 1s, 2s), Word("go", 5s, 6s)], 0, 2) == (0s, 5s)
+  expect start_and_end([Word("so", 0s, 5s), Word("no", 1s, 2s), Word("go", 5s, 6s)], 0, 2)
+    == (0s, 5s)
 }
 
 test "words that start together come up a tick apart" {
   words = say("a b c", from: 1s, pace: 0s)
-  expect shown(words, 0, 1) == (1s, 1001ms) and shown(words, 1, 2) == (1001ms, 1002ms)
+  expect start_and_end(words, 0, 1) == (1s, 1001ms)
+    and start_and_end(words, 1, 2) == (1001ms, 1002ms)
 }
 
 // Whether a text is too fast for ten characters a second, if the next caption comes at `next`.

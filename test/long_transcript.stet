@@ -3,6 +3,7 @@
 
 import captions { Limits, Rate, Video, Word }
 import random
+import ../tests/helpers/sentence_times { timed_by_sentence }
 
 const spellings: List<Text> = [
   "the", "and", "harbor", "we", "saw", "well,", "nothing", "of", "it.", "Boats",
@@ -20,21 +21,6 @@ fn talk(word_count: Size) -> List<Word> {
   }
 
   words
-}
-
-// Gives each word the times of its whole sentence.
-fn timed_by_sentence(words: [Word]) -> List<Word> {
-  var timed = List<Word>()
-  for at, last in words {
-    if not last.text.ends_with(".") and at + 1 < words.size { continue }
-
-    sentence = words[timed.size..=at]
-    for word in sentence {
-      timed.push(Word { ..word, start: sentence[0].start, end: last.end })
-    }
-  }
-
-  timed
 }
 
 fn run(name: Str, words: [Word], cuts: [Duration], limits: Limits, video: Video? = none) {

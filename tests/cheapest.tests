@@ -6,8 +6,9 @@ import ../src/costs
 import ../src/sharing { share_time }
 import ../src/timeline { Timeline }
 import ./helpers/scenes {
-  Footage, Said, Settings, cuts_of, limits_of, long_scene, timed_by_sentence, video_of, words_of,
+  Footage, Said, Settings, cuts_of, limits_of, long_scene, video_of, words_of,
 }
+import ./helpers/sentence_times { timed_by_sentence }
 
 type After = nothing | line_break | caption_break
 type Script = List<Said> where it.size <= 7

@@ -1,42 +1,25 @@
 // Checks the dashes that show where the speaker changes.
 
-import captions { Caption, Limits, Line, Rate, Video, Word, break_words, to_srt, to_webvtt }
+import captions { Caption, Limits, Line, Video, Word, break_words, to_srt, to_webvtt }
 import ./helpers/model { fits }
-import ./helpers/samples { say }
+import ./helpers/samples { pal, quick_answers, say }
 import ./helpers/scenes {
   Footage, Said, Settings, cuts_of, limits_of, long_scene, video_of, words_of,
 }
-import ./helpers/showings { Flag, shown }
+import ./helpers/showings { showings, texts }
 
 const dashes = Limits { has_dashes: true }
 
-// Each caption's text, start, end and flags.
-fn showings(
-  words: [Word],
-  limits: Limits = dashes,
-) -> List<(Text, Duration, Duration, List<Flag>)> {
-  shown(break_words(words, [], limits))
-}
-
-fn answers() -> List<Word> {
-  [
-    Word("Yes.", 0s, 400ms, "Ann"),
-    Word("No.", 400ms, 800ms, "Bo"),
-    Word("Welcome.", 5s, 5500ms, "Cy"),
-  ]
-}
-
 test "a caption with two speakers gets dashes, if they're asked for" {
-  pal = Video { rate: Rate { frames: 25 }, length: 60s }
-  timed = break_words(answers(), [], dashes, pal)
+  timed = break_words(quick_answers(), [], dashes, pal)
   expect to_srt(timed)
     == "1\n00:00:00,000 --> 00:00:01,320\n- Yes.\n- No.\n\n2\n00:00:05,000 --> 00:00:06,000\nWelcome.\n\n"
   expect not timed.any(c => c.is_too_fast or c.is_too_brief or c.is_too_wide or c.is_too_close)
-  expect break_words(answers(), video: pal)[0].text() == "Yes.\nNo."
+  expect break_words(quick_answers(), video: pal)[0].text() == "Yes.\nNo."
 }
 
 test "a change of speaker between captions gets no dash" {
-  expect showings(answers(), Limits { ..dashes, max_lines: 1 })
+  expect showings(break_words(quick_answers(), [], Limits { ..dashes, max_lines: 1 }))
     == [("Yes.", 0s, 400ms, [:too_brief]), ("No.", 400ms, 1300ms, []), ("Welcome.", 5s, 6s, [])]
 }
 
@@ -47,7 +30,7 @@ test "a speaker who comes back gets another dash" {
     Word("Yes!", 400ms, 600ms, "Ann"),
   ]
 
-  expect showings(words, Limits { ..dashes, max_lines: 3 })
+  expect showings(break_words(words, [], Limits { ..dashes, max_lines: 3 }))
     == [("- Yes.\n- No.\n- Yes!", 0s, 1100ms, [])]
 }
 
@@ -56,15 +39,16 @@ test "a speaker's second line gets no dash" {
     + say("We climbed the tower together, and there it was waiting.", from: 100ms, speaker: "Ann")
   limits = Limits { ..dashes, max_lines: 3 }
   lines: List<Text> = ["- Well?", "- We climbed the tower together,", "and there it was waiting."]
-  expect showings(words, limits) == [(lines.join("\n"), 0s, 4600ms, [])]
+  expect showings(break_words(words, [], limits)) == [(lines.join("\n"), 0s, 4600ms, [])]
   expect break_words(words, [], limits)[0].lines.map(line => line.text()) == lines
 }
 
 test "a dash takes no time to read" {
   words = [Word("Yes.", 0s, 100ms, "Ann"), Word("No.", 100ms, 200ms, "Bo")]
   slow = Limits { characters_per_second: 8, linger: 0s }
-  expect showings(words, Limits { ..slow, has_dashes: true }) == [("- Yes.\n- No.", 0s, 1s, [])]
-  expect showings(words, slow) == [("Yes.\nNo.", 0s, 1s, [])]
+  expect showings(break_words(words, [], Limits { ..slow, has_dashes: true }))
+    == [("- Yes.\n- No.", 0s, 1s, [])]
+  expect showings(break_words(words, [], slow)) == [("Yes.\nNo.", 0s, 1s, [])]
 }
 
 test "a line that begins with a hyphen gets a dash too" {
@@ -75,7 +59,7 @@ test "a line that begins with a hyphen gets a dash too" {
   ]
 
   timed = break_words(words, [], dashes)
-  expect showings(words) == [("- R&D?\n- -5 now.", 0s, 1300ms, [])]
+  expect showings(break_words(words, [], dashes)) == [("- R&D?\n- -5 now.", 0s, 1300ms, [])]
   expect to_webvtt(timed) == "WEBVTT\n\n00:00:00.000 --> 00:00:01.300\n- R&amp;D?\n- -5 now.\n\n"
   expect timed[0].text(space: "") == "- R&D?\n- -5now."
 }
@@ -88,20 +72,20 @@ test "a blank line gets a dash too" {
 test "the breaks move if a line has no room for its dash" {
   words = say("Have you thought about closing?", pace: 200ms, speaker: "Ann")
     + say("Every day.", from: 1s, pace: 200ms, speaker: "Bo")
-  expect showings(words, Limits { ..dashes, line_width: 33 }).map(showing => showing.0)
+  expect texts(break_words(words, [], Limits { ..dashes, line_width: 33 }))
     == ["- Have you thought about closing?\n- Every day."]
-  expect showings(words, Limits { ..dashes, line_width: 32 }).map(showing => showing.0)
+  expect texts(break_words(words, [], Limits { ..dashes, line_width: 32 }))
     == ["Have you thought about closing?", "Every day."]
 }
 
 test "a word that only fits without a dash doesn't share a caption" {
-  expect showings(answers()[..2], Limits { ..dashes, line_width: 5 })
+  expect showings(break_words(quick_answers()[..2], [], Limits { ..dashes, line_width: 5 }))
     == [("Yes.", 0s, 400ms, [:too_brief]), ("No.", 400ms, 1300ms, [])]
 }
 
 test "a word that's too wide anyway gets its dash, and is flagged" {
   words = [Word("Absolutely.", 0s, 200ms, "Ann"), Word("No.", 200ms, 500ms, "Bo")]
-  expect showings(words, Limits { ..dashes, line_width: 5 })
+  expect showings(break_words(words, [], Limits { ..dashes, line_width: 5 }))
     == [("- Absolutely.\n- No.", 0s, 1s, [:too_wide])]
 }
 

@@ -2,7 +2,7 @@
 
 import captions { Limits, Rate, Video, Word, break_words, to_srt, to_webvtt }
 import ./helpers/samples { say, storm }
-import ./helpers/showings { Flag, flags_of, shown }
+import ./helpers/showings { Flag, flags_of, showings }
 
 const slides = Video { rate: Rate { frames: 1 }, length: 600s }
 
@@ -28,7 +28,7 @@ test "a caption that's late by exactly a second isn't flagged" {
   ]
 
   video = Video { ..slides, length: 60s, gap: 0 }
-  expect shown(break_words(words, [], Limits { max_lines: 1 }, video)) == [
+  expect showings(break_words(words, [], Limits { max_lines: 1 }, video)) == [
     ("Yes.", 0s, 1s, []),
     ("No.", 1s, 2s, []),
     ("Why?", 2s, 3s, []),
@@ -38,14 +38,14 @@ test "a caption that's late by exactly a second isn't flagged" {
 
 test "with no video, a caption can be late by waiting for a cut" {
   (words, limits) = ([Word("Hello.", 0s, 3s)], Limits { snap: 2s })
-  expect shown(break_words(words, [1s], limits)) == [("Hello.", 1s, 3500ms, [])]
-  expect shown(break_words(words, [1s + 1us], limits))
+  expect showings(break_words(words, [1s], limits)) == [("Hello.", 1s, 3500ms, [])]
+  expect showings(break_words(words, [1s + 1us], limits))
     == [("Hello.", 1s + 1us, 3500ms, [:too_late])]
 }
 
 test "a word that shares its time isn't late for its share" {
   words = [Word("Yes.", 0s, 9s, "Ann"), Word("No.", 0s, 9s, "Bo")]
-  expect shown(break_words(words)) == [("Yes.", 0s, 5s, []), ("No.", 5s, 9500ms, [])]
+  expect showings(break_words(words)) == [("Yes.", 0s, 5s, []), ("No.", 5s, 9500ms, [])]
 }
 
 test "the flag isn't written to files" {

@@ -3,72 +3,57 @@
 import captions { Limits, Line, Video, Word, break_words }
 import ./helpers/model { fits, shared_starts }
 import ./helpers/samples { say }
-import ./helpers/scenes { Footage, Settings, cuts_of, limits_of, video_of }
-import ./helpers/showings { shown }
+import ./helpers/scenes { Closing, Footage, Opening, Settings, cuts_of, limits_of, video_of }
+import ./helpers/showings { showings, texts }
 
 fn question(mark: Word) -> List<Word> { say("Are you sure about that one") + [mark] }
 
-fn texts(words: [Word], limits: Limits = Limits {}) -> List<Text> {
-  break_words(words, [], limits).map(caption => caption.text())
-}
-
 test "a closing mark that's timed with the next word stays with its own" {
-  expect shown(break_words(question(Word("?", 3600ms, 3600ms)) + say("Yes I am.", from: 3600ms)))
+  expect showings(break_words(question(Word("?", 3600ms, 3600ms)) + say("Yes I am.", from: 3600ms)))
     == [("Are you sure about that one ?", 0s, 3601ms, []), ("Yes I am.", 3601ms, 5300ms, [])]
 }
 
 test "a late closing mark isn't a caption by itself" {
-  expect shown(break_words(question(Word("?", 3900ms, 3980ms)) + say("Yes I am.", from: 6s)))
+  expect showings(break_words(question(Word("?", 3900ms, 3980ms)) + say("Yes I am.", from: 6s)))
     == [("Are you sure about that one ?", 0s, 4480ms, []), ("Yes I am.", 6s, 7700ms, [])]
 }
 
 test "an early opening mark isn't a caption by itself" {
-  expect shown(break_words([Word("«", 0s, 0s)] + say("Bonjour tout le monde.", from: 1500ms)))
+  expect showings(break_words([Word("«", 0s, 0s)] + say("Bonjour tout le monde.", from: 1500ms)))
     == [("« Bonjour tout le monde.", 0s, 3600ms, [])]
 }
 
 test "the span can force a mark from its word" {
-  expect shown(break_words(question(Word("?", 9s, 9080ms))))
+  expect showings(break_words(question(Word("?", 9s, 9080ms))))
     == [("Are you sure about that one", 0s, 2900ms, []), ("?", 9s, 9800ms, [])]
 }
 
 test "a sentence is split, if only its last word is within the span of its mark" {
-  expect texts(question(Word("?", 8s, 8s))) == ["Are you sure about that", "one ?"]
+  expect texts(break_words(question(Word("?", 8s, 8s)))) == ["Are you sure about that", "one ?"]
 }
 
 test "the width or a new speaker can force a mark from its word" {
   words = [Word("one", 0s, 1s, "Ann"), Word("?", 3s, 4s, "Ann")]
-  expect texts(words, Limits { line_width: 5 }) == ["one ?"]
-  expect texts(words, Limits { line_width: 4 }) == ["one", "?"]
-  expect texts([words[0], Word("?", 3s, 4s, "Bo")]) == ["one", "?"]
+  expect texts(break_words(words, [], Limits { line_width: 5 })) == ["one ?"]
+  expect texts(break_words(words, [], Limits { line_width: 4 })) == ["one", "?"]
+  expect texts(break_words([words[0], Word("?", 3s, 4s, "Bo")])) == ["one", "?"]
 }
 
 test "a mark that's out of reach doesn't take a nearer one with it" {
-  expect texts([Word("Oui", 0s, 1s), Word("?", 5s, 5s), Word("»", 7s, 7s)]) == ["Oui ?", "»"]
-  expect texts([Word("(", 0s, 0s), Word("«", 2s, 2s), Word("Oui", 7s, 8s)]) == ["(", "« Oui"]
+  expect texts(break_words([Word("Oui", 0s, 1s), Word("?", 5s, 5s), Word("»", 7s, 7s)]))
+    == ["Oui ?", "»"]
+  expect texts(break_words([Word("(", 0s, 0s), Word("«", 2s, 2s), Word("Oui", 7s, 8s)]))
+    == ["(", "« Oui"]
 }
 
 test "a caption isn't held through a long silence for having a mark after it" {
   words = say("and the winner is") + [Word(",", 4s, 4s)] + say("nobody", from: 4s)
-  expect texts(words) == ["and the winner is ,", "nobody"]
+  expect texts(break_words(words)) == ["and the winner is ,", "nobody"]
 }
 
 test "a long pause can still part a title from its name" {
-  expect texts(say("We asked Dr.") + say("Lee to come by.", from: 4s))
+  expect texts(break_words(say("We asked Dr.") + say("Lee to come by.", from: 4s)))
     == ["We asked Dr.", "Lee to come by."]
-}
-
-table Opening | text: Str {
-  guillemet   | "«"
-  round       | "("
-  question    | "¿"
-}
-
-table Closing | text: Str {
-  guillemet   | "»"
-  question    | "?"
-  comma       | ","
-  blank       | ""
 }
 
 table Stem | text: Str {

@@ -8,7 +8,7 @@ import ./helpers/samples { say }
 import ./helpers/scenes {
   Footage, Said, Settings, begins_sentence, interview, limits_of, long_scene, video_of, words_of,
 }
-import ./helpers/showings { shown }
+import ./helpers/showings { showings, texts }
 
 fn whodunit(pause: Duration, speakers: [Text] = ["Ann", "Bo", "Cy"]) -> List<Word> {
   say("Who did it?", speaker: speakers[0])
@@ -17,7 +17,7 @@ fn whodunit(pause: Duration, speakers: [Text] = ["Ann", "Bo", "Cy"]) -> List<Wor
 }
 
 test "an answer that follows a pause doesn't come up with its question" {
-  expect shown(break_words(whodunit(600ms))) == [
+  expect showings(break_words(whodunit(600ms))) == [
     ("Who did it?", 0s, 1700ms, []),
     ("The butler did.", 1800ms, 3s, []),
     ("I knew it.", 3s, 4700ms, []),
@@ -27,7 +27,7 @@ test "an answer that follows a pause doesn't come up with its question" {
 test "sentences that have time get a caption each, after any pause" {
   speakers: List<Text> = each(["Ann", "Bo", "Cy"], ["Ann", "Ann", "Ann"])
   for pause_ms in 0..=2_000 by 10 {
-    expect break_words(whodunit(1ms * pause_ms, speakers)).map(caption => caption.text())
+    expect texts(break_words(whodunit(1ms * pause_ms, speakers)))
       == ["Who did it?", "The butler did.", "I knew it."]
   }
 }
@@ -36,7 +36,7 @@ test "an answer that would be too brief alone still shares a caption across a pa
   words = say("Who did it?", speaker: "Ann")
     + [Word("Me.", 1800ms, 2s, "Bo")]
     + say("I knew it all along, from the very first day that you came here.", 2s, speaker: "Cy")
-  expect shown(break_words(words))[0] == ("Who did it?\nMe.", 0s, 2s, [])
+  expect showings(break_words(words))[0] == ("Who did it?\nMe.", 0s, 2s, [])
 }
 
 test "in an interview, a caption runs across a pause only if words need the time" (
@@ -69,7 +69,7 @@ test "a caption runs across a pause if a brief reply needs it, and a dash wouldn
   ]
 
   limits = Limits { max_lines: 3, line_width: 6, has_dashes: true }
-  expect shown(break_words(words, [], limits))[0] == ("- So.\nNever.\n- Oh.", 0s, 1700ms, [])
+  expect showings(break_words(words, [], limits))[0] == ("- So.\nNever.\n- Oh.", 0s, 1700ms, [])
   expect_breaks_at_pauses(words, limits, none)
 }
 

@@ -6,8 +6,9 @@ import ./helpers/model {
   expect_in_sync, expect_lines_fit, is_done, is_over_speed, shared_starts, words_in,
 }
 import ./helpers/scenes {
-  Said, Settings, Wild, cuts_of, limits_of, long_scene, timed_by_sentence, wild_words, words_of,
+  Said, Settings, Wild, cuts_of, limits_of, long_scene, wild_words, words_of,
 }
+import ./helpers/sentence_times { timed_by_sentence }
 
 test "the rules hold in a crowded scene" (script: List<Said>, cuts: List<u8>, settings: Settings) {
   expect_rules(words_of(script), cuts_of(cuts), limits_of(settings))

@@ -5,9 +5,9 @@ import ./helpers/model {
   expect_in_sync, expect_lines_fit, is_done, is_over_speed, shared_starts, words_in,
 }
 import ./helpers/scenes {
-  Footage, Said, Settings, Wild, cuts_of, limits_of, long_scene, timed_by_sentence, video_of,
-  wild_words, words_of,
+  Footage, Said, Settings, Wild, cuts_of, limits_of, long_scene, video_of, wild_words, words_of,
 }
+import ./helpers/sentence_times { timed_by_sentence }
 
 test "the rules hold in a crowded video" (
   script: List<Said>,

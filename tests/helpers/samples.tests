@@ -1,6 +1,12 @@
-// Transcripts for the tests.
+// Transcripts, limits and videos that the examples share.
 
-import ../../src/transcript { Word }
+import captions { Limits, Rate, Video, Word }
+
+pub const pal = Video { rate: Rate { frames: 25 }, length: 60s }
+pub const ntsc = Video { rate: Rate { frames: 30_000, seconds: 1_001 }, length: 60s }
+
+// With one line to a caption, two speakers can't share one.
+pub const one_line = Limits { max_lines: 1 }
 
 pub const storm = "When the storm reached the island, the lamp had been dark for a week."
 
@@ -18,4 +24,13 @@ pub fn say(
   }
 
   words
+}
+
+// Ann and Bo answer too quickly for a caption each.
+pub fn quick_answers() -> List<Word> {
+  [
+    Word("Yes.", 0s, 400ms, "Ann"),
+    Word("No.", 400ms, 800ms, "Bo"),
+    Word("Welcome.", 5s, 5500ms, "Cy"),
+  ]
 }

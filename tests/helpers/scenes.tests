@@ -16,6 +16,27 @@ pub table Spelling | text: Str {
   long             | "extraordinary"
 }
 
+// Marks that may be set apart as words of their own.
+pub table Opening | text: Str {
+  guillemet       | "«"
+  quote           | "“"
+  corner          | "「"
+  round           | "("
+  question        | "¿"
+}
+
+pub table Closing | text: Str {
+  guillemet       | "»"
+  quote           | "”"
+  corner          | "」"
+  round           | ")"
+  period          | "."
+  question        | "?"
+  comma           | ","
+  empty           | ""
+  space           | " "
+}
+
 type Steps = Int where 0 <= it <= 12
 type Few = Int where 1 <= it <= 3
 
@@ -162,21 +183,6 @@ pub fn begins_sentence(words: [Word], at: Size) -> Bool {
 
   words[at - 1].text.chars.last() is some('.' | '?')
     and words[at].text.chars.first() is some('A'..='Z')
-}
-
-// Gives each word the times of its whole sentence.
-pub fn timed_by_sentence(words: [Word]) -> List<Word> {
-  var timed = List<Word>()
-  for at, last in words {
-    if not last.text.ends_with(".") and at + 1 < words.size { continue }
-
-    sentence = words[timed.size..=at]
-    for word in sentence {
-      timed.push(Word { ..word, start: sentence[0].start, end: last.end })
-    }
-  }
-
-  timed
 }
 
 // Generated values lean toward the ends of their ranges, where a sum might overflow.

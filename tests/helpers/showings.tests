@@ -5,8 +5,14 @@ import captions { Caption }
 pub type Flag = too_fast | too_brief | too_wide | too_close | too_late
 
 // Each caption's text, start, end and flags.
-pub fn shown(captions: [Caption]) -> List<(Text, Duration, Duration, List<Flag>)> {
+pub fn showings(captions: [Caption]) -> List<(Text, Duration, Duration, List<Flag>)> {
   captions.map(caption => (caption.text(), caption.start, caption.end, flags_of(caption)))
+}
+
+pub fn texts(captions: [Caption]) -> List<Text> { captions.map(caption => caption.text()) }
+
+pub fn times_and_flags(captions: [Caption]) -> List<(Duration, Duration, List<Flag>)> {
+  captions.map(caption => (caption.start, caption.end, flags_of(caption)))
 }
 
 pub fn flags_of(caption: Caption) -> List<Flag> {
