@@ -70,39 +70,6 @@ test "a caption ends with its sentence, though more words would fit" {
   ]
 }
 
-test "a sentence still ends a caption if its closing quotation mark is set apart" {
-  words = say("« C'est fini. » Nous avons marché longtemps le long de la côte sans rien trouver.")
-  expect texts(break_words(words))[0] == "« C'est fini. »"
-}
-
-test "a sentence still ends a caption if a blank word follows it" {
-  rest = say("We walked for miles along the shore and found nothing at all.", from: 2400ms)
-  words = say("The tide was out that day.") + [Word("", 2400ms, 2400ms)] + rest
-  expect texts(break_words(words))[0] == "The tide was out that day. "
-}
-
-test "a line doesn't end with an opening mark that's set apart" {
-  words = say("Il répète le mot « liberté » sans fin.")
-  expect texts(break_words(words, [], Limits { line_width: 24 }))
-    == ["Il répète le mot\n« liberté » sans fin."]
-}
-
-test "with no punctuation, the break falls at a pause" {
-  words = say("aa bb") + say("cc dd ee ff", from: 1200ms)
-  expect texts(break_words(words, [], Limits { line_width: 14, max_lines: 1 }))
-    == ["aa bb", "cc dd ee ff"]
-}
-
-test "with no punctuation, a line breaks at a pause too" {
-  words = say("aa bb") + say("cc dd ee ff", from: 1s)
-  expect texts(break_words(words, [], Limits { line_width: 14 })) == ["aa bb\ncc dd ee ff"]
-}
-
-test "a caption isn't held through a long silence" {
-  expect texts(break_words(say("and the winner is") + say("nobody", from: 4s)))
-    == ["and the winner is", "nobody"]
-}
-
 test "a title stays with its name" {
   expect texts(break_words(say("We asked Dr. Lee to come by"), [], Limits { line_width: 18 }))
     == ["We asked Dr. Lee\nto come by"]
@@ -157,64 +124,6 @@ test "speech that's too fast throughout still breaks at its sentences" {
   sentence = "Terms and conditions apply to every single offer we make."
   expect texts(break_words(say("{sentence} ".repeat(4), pace: 200ms)))
     == List.filled(4, "Terms and conditions apply\nto every single offer we make.")
-}
-
-test "a cut breaks a caption that would otherwise be whole" {
-  words = say("We went upstairs, and there it was.")
-  expect texts(break_words(words)) == ["We went upstairs, and there it was."]
-  expect break_words(words, [1200ms]).map(caption => (caption.text(), caption.start))
-    == [("We went upstairs,", 0s), ("and there it was.", 1200ms)]
-}
-
-test "a cut doesn't strand one word of a phrase" {
-  expect break_words(say("We went up the stairs."), [400ms]).size == 1
-}
-
-test "captions change exactly on a cut that's close to their break" {
-  cut = each(1100ms, 1300ms)
-  captions = break_words(say("We went upstairs, and there it was."), [cut])
-  expect captions.map(caption => (caption.start, caption.end)) == [(0s, cut), (cut, 3300ms)]
-}
-
-test "a caption doesn't wait for a cut that comes after its word" {
-  captions = break_words([Word("No!", 1s, 1150ms)], [1240ms])
-  expect captions.map(caption => (caption.start, caption.end)) == [(1s, 1800ms)]
-}
-
-// Bo answers at `next`. With one line to a caption, he can't share Ann's.
-fn first_caption(
-  ann: [Word],
-  next: Duration,
-  cuts: [Duration],
-  max_lines: Positive = 1,
-) -> (Duration, Duration, Bool) {
-  reply = "Well, you never asked, did you, in all the years that we lived in that house."
-  bo = say(reply, from: next, pace: 350ms, speaker: "Bo")
-  caption = break_words(ann + bo, cuts, Limits { max_lines })[0]
-  (caption.start, caption.end, caption.is_too_fast)
-}
-
-test "a cut doesn't take the time that a caption needs to be read" {
-  ann = say("Nobody ever told me anything.", pace: 300ms, speaker: "Ann")
-  expect first_caption(ann, 1800ms, [each(240ms, 1600ms)]) == (0s, 1800ms, false)
-}
-
-test "a cut doesn't take a caption below the least duration" {
-  ann = say("No.", speaker: "Ann")
-  expect first_caption(ann, 850ms, [each(200ms, 600ms)]) == (0s, 850ms, false)
-}
-
-test "a caption that's short of time takes in more words, if it can then keep its cut" {
-  ann = say("Nobody ever told me anything.", pace: 300ms, speaker: "Ann")
-  expect first_caption(ann, 1800ms, [240ms], max_lines: 2) == (240ms, 3900ms, false)
-  expect first_caption(say("No.", speaker: "Ann"), 850ms, [200ms], max_lines: 2)
-    == (200ms, 2950ms, false)
-}
-
-test "a caption that's short of time keeps its other cut, if giving up the first is enough" {
-  ann = say("Nobody ever told me anything.", pace: 300ms, speaker: "Ann")
-  expect first_caption(ann, 2s, [200ms, 1800ms]) == (0s, 1800ms, false)
-  expect first_caption(ann, 2s, [94ms, 1800ms]) == (94ms, 1800ms, false)
 }
 
 test "a sentence whose words all carry its times is shown a part at a time" {

@@ -1,9 +1,67 @@
-// Checks that a cut which a caption has to give up doesn't spoil the breaks.
+// Checks that captions change on cuts, and give up those that take time which they need.
 
-import captions { Limits, Video, Word, break_words }
+import captions { Limits, Positive, Video, Word, break_words }
 import ./helpers/samples { pal, say, storm }
-import ./helpers/scenes { begins_sentence, interview }
-import ./helpers/showings { showings }
+import ./helpers/scenes { Said, begins_sentence, cuts_of, interview, words_of }
+import ./helpers/showings { showings, texts }
+
+test "a cut breaks a caption that would otherwise be whole" {
+  words = say("We went upstairs, and there it was.")
+  expect texts(break_words(words)) == ["We went upstairs, and there it was."]
+  expect break_words(words, [1200ms]).map(caption => (caption.text(), caption.start))
+    == [("We went upstairs,", 0s), ("and there it was.", 1200ms)]
+}
+
+test "a cut doesn't strand one word of a phrase" {
+  expect break_words(say("We went up the stairs."), [400ms]).size == 1
+}
+
+test "captions change exactly on a cut that's close to their break" {
+  cut = each(1100ms, 1300ms)
+  captions = break_words(say("We went upstairs, and there it was."), [cut])
+  expect captions.map(caption => (caption.start, caption.end)) == [(0s, cut), (cut, 3300ms)]
+}
+
+test "a caption doesn't wait for a cut that comes after its word" {
+  captions = break_words([Word("No!", 1s, 1150ms)], [1240ms])
+  expect captions.map(caption => (caption.start, caption.end)) == [(1s, 1800ms)]
+}
+
+// Bo answers at `next`. With one line to a caption, he can't share Ann's.
+fn first_caption(
+  ann: [Word],
+  next: Duration,
+  cuts: [Duration],
+  max_lines: Positive = 1,
+) -> (Duration, Duration, Bool) {
+  reply = "Well, you never asked, did you, in all the years that we lived in that house."
+  bo = say(reply, from: next, pace: 350ms, speaker: "Bo")
+  caption = break_words(ann + bo, cuts, Limits { max_lines })[0]
+  (caption.start, caption.end, caption.is_too_fast)
+}
+
+test "a cut doesn't take the time that a caption needs to be read" {
+  ann = say("Nobody ever told me anything.", pace: 300ms, speaker: "Ann")
+  expect first_caption(ann, 1800ms, [each(240ms, 1600ms)]) == (0s, 1800ms, false)
+}
+
+test "a cut doesn't take a caption below the least duration" {
+  ann = say("No.", speaker: "Ann")
+  expect first_caption(ann, 850ms, [each(200ms, 600ms)]) == (0s, 850ms, false)
+}
+
+test "a caption that's short of time takes in more words, if it can then keep its cut" {
+  ann = say("Nobody ever told me anything.", pace: 300ms, speaker: "Ann")
+  expect first_caption(ann, 1800ms, [240ms], max_lines: 2) == (240ms, 3900ms, false)
+  expect first_caption(say("No.", speaker: "Ann"), 850ms, [200ms], max_lines: 2)
+    == (200ms, 2950ms, false)
+}
+
+test "a caption that's short of time keeps its other cut, if giving up the first is enough" {
+  ann = say("Nobody ever told me anything.", pace: 300ms, speaker: "Ann")
+  expect first_caption(ann, 2s, [200ms, 1800ms]) == (0s, 1800ms, false)
+  expect first_caption(ann, 2s, [94ms, 1800ms]) == (94ms, 1800ms, false)
+}
 
 const whole_storm = "When the storm reached the island,\nthe lamp had been dark for a week."
 
@@ -51,4 +109,9 @@ test "a cut that no caption lands on leaves the captions as they are with no sna
       expect snapped == break_words(words, [cut], Limits { snap: 0s }, video)
     }
   }
+}
+
+test "the order of the cuts doesn't matter" (script: List<Said>, cuts: List<u8>) {
+  words = words_of(script)
+  expect break_words(words, cuts_of(cuts)) == break_words(words, cuts_of(cuts.reversed() + cuts))
 }

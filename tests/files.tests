@@ -1,6 +1,8 @@
 // Checks the text of caption files.
 
 import captions { Caption, Line, Word, break_words, to_srt, to_webvtt }
+import ./helpers/samples { one_line, pal, quick_answers, slides, storms }
+import ./helpers/showings { times_and_flags }
 
 // A caption as a caller might build it. Each line is a list of its words.
 fn caption(
@@ -36,11 +38,34 @@ test "a WebVTT file has a header, and no numbers" {
   expect to_webvtt([]) == "WEBVTT\n\n"
 }
 
+test "a late caption is written like any other" {
+  late = break_words(storms(10), video: slides)
+  var unflagged = copy late
+  for edit caption in unflagged { caption.is_too_late = false }
+  expect to_srt(late) == to_srt(unflagged) and to_webvtt(late) == to_webvtt(unflagged)
+}
+
 test "only WebVTT has escapes" {
   marked = [caption([["R&D", "-->", "<b>"]])]
   expect to_webvtt(marked).lines()[3] == "R&amp;D --&gt; &lt;b&gt;"
   expect to_webvtt(marked, space: "&").lines()[3] == "R&amp;D&amp;--&gt;&amp;&lt;b&gt;"
   expect to_srt(marked).lines()[2] == "R&D --> <b>"
+}
+
+test "a video's captions are written to files" {
+  timed = break_words(quick_answers(), video: pal)
+  expect to_srt(timed)
+    == "1\n00:00:00,000 --> 00:00:01,320\nYes.\nNo.\n\n2\n00:00:05,000 --> 00:00:06,000\nWelcome.\n\n"
+  expect to_webvtt(timed)
+    == "WEBVTT\n\n00:00:00.000 --> 00:00:01.320\nYes.\nNo.\n\n00:00:05.000 --> 00:00:06.000\nWelcome.\n\n"
+}
+
+test "words that look like markup are captioned like any others" {
+  words = [Word("R&D", 0s, 400ms), Word("-->", 400ms, 800ms), Word("<b>", 800ms, 1200ms)]
+  timed = break_words(words, [], one_line, pal)
+  expect times_and_flags(timed) == [(0s, 1720ms, [])]
+  expect to_webvtt(timed) == "WEBVTT\n\n00:00:00.000 --> 00:00:01.720\nR&amp;D --&gt; &lt;b&gt;\n\n"
+  expect to_srt(timed) == "1\n00:00:00,000 --> 00:00:01,720\nR&D --> <b>\n\n"
 }
 
 test "times are rounded down, and hours take the digits that they need" {

@@ -1,22 +1,18 @@
 // Examples of captions that come up long after their words are said.
 
-import captions { Limits, Rate, Video, Word, break_words, to_srt, to_webvtt }
-import ./helpers/samples { say, storm }
+import captions { Limits, Rate, Video, Word, break_words }
+import ./helpers/samples { one_line, slides, storms }
 import ./helpers/showings { Flag, flags_of, showings }
 
-const slides = Video { rate: Rate { frames: 1 }, length: 600s }
-
-fn ten_storms() -> List<Word> { say("{storm} ".repeat(10)) }
-
 test "captions that fall behind in a slow video are flagged" {
-  captions = break_words(ten_storms(), video: slides)
+  captions = break_words(storms(10), video: slides)
   expect captions.map(caption => caption.start) == List.filled_by(10, n => 14s * n)
   expect captions.map(caption => caption.is_too_late) == List.filled_by(10, n => n > 0)
 }
 
 test "the same talk isn't late at a usual frame rate, or with no video" {
   video: Video? = each(Video { ..slides, rate: Rate { frames: 25 } }, none)
-  expect break_words(ten_storms(), video: video).map(flags_of) == List.filled(10, List<Flag>())
+  expect break_words(storms(10), video: video).map(flags_of) == List.filled(10, List<Flag>())
 }
 
 test "a caption that's late by exactly a second isn't flagged" {
@@ -28,7 +24,7 @@ test "a caption that's late by exactly a second isn't flagged" {
   ]
 
   video = Video { ..slides, length: 60s, gap: 0 }
-  expect showings(break_words(words, [], Limits { max_lines: 1 }, video)) == [
+  expect showings(break_words(words, [], one_line, video)) == [
     ("Yes.", 0s, 1s, []),
     ("No.", 1s, 2s, []),
     ("Why?", 2s, 3s, []),
@@ -46,11 +42,4 @@ test "with no video, a caption can be late by waiting for a cut" {
 test "a word that shares its time isn't late for its share" {
   words = [Word("Yes.", 0s, 9s, "Ann"), Word("No.", 0s, 9s, "Bo")]
   expect showings(break_words(words)) == [("Yes.", 0s, 5s, []), ("No.", 5s, 9500ms, [])]
-}
-
-test "the flag isn't written to files" {
-  late = break_words(ten_storms(), video: slides)
-  var unflagged = copy late
-  for edit caption in unflagged { caption.is_too_late = false }
-  expect to_srt(late) == to_srt(unflagged) and to_webvtt(late) == to_webvtt(unflagged)
 }

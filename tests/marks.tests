@@ -6,6 +6,23 @@ import ./helpers/samples { say }
 import ./helpers/scenes { Closing, Footage, Opening, Settings, cuts_of, limits_of, video_of }
 import ./helpers/showings { showings, texts }
 
+test "a sentence still ends a caption if its closing quotation mark is set apart" {
+  words = say("« C'est fini. » Nous avons marché longtemps le long de la côte sans rien trouver.")
+  expect texts(break_words(words))[0] == "« C'est fini. »"
+}
+
+test "a sentence still ends a caption if a blank word follows it" {
+  rest = say("We walked for miles along the shore and found nothing at all.", from: 2400ms)
+  words = say("The tide was out that day.") + [Word("", 2400ms, 2400ms)] + rest
+  expect texts(break_words(words))[0] == "The tide was out that day. "
+}
+
+test "a line doesn't end with an opening mark that's set apart" {
+  words = say("Il répète le mot « liberté » sans fin.")
+  expect texts(break_words(words, [], Limits { line_width: 24 }))
+    == ["Il répète le mot\n« liberté » sans fin."]
+}
+
 fn question(mark: Word) -> List<Word> { say("Are you sure about that one") + [mark] }
 
 test "a closing mark that's timed with the next word stays with its own" {

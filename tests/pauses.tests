@@ -1,4 +1,4 @@
-// Checks that a pause between two sentences favors a caption break there.
+// Checks that a pause favors a break, above all between two sentences.
 
 import captions { Limits, Line, Video, Word, break_words }
 import ../src/sharing { share_time }
@@ -9,6 +9,22 @@ import ./helpers/scenes {
   Footage, Said, Settings, begins_sentence, interview, limits_of, long_scene, video_of, words_of,
 }
 import ./helpers/showings { showings, texts }
+
+test "with no punctuation, the break falls at a pause" {
+  words = say("aa bb") + say("cc dd ee ff", from: 1200ms)
+  expect texts(break_words(words, [], Limits { line_width: 14, max_lines: 1 }))
+    == ["aa bb", "cc dd ee ff"]
+}
+
+test "with no punctuation, a line breaks at a pause too" {
+  words = say("aa bb") + say("cc dd ee ff", from: 1s)
+  expect texts(break_words(words, [], Limits { line_width: 14 })) == ["aa bb\ncc dd ee ff"]
+}
+
+test "a caption isn't held through a long silence" {
+  expect texts(break_words(say("and the winner is") + say("nobody", from: 4s)))
+    == ["and the winner is", "nobody"]
+}
 
 fn whodunit(pause: Duration, speakers: [Text] = ["Ann", "Bo", "Cy"]) -> List<Word> {
   say("Who did it?", speaker: speakers[0])

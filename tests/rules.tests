@@ -48,11 +48,6 @@ test "the rules hold for any widths, times and limits" (
   expect_rules(wild_words(wild), cuts, limits)
 }
 
-test "the order of the cuts doesn't matter" (script: List<Said>, cuts: List<u8>) {
-  words = words_of(script)
-  expect break_words(words, cuts_of(cuts)) == break_words(words, cuts_of(cuts.reversed() + cuts))
-}
-
 fn expect_rules(words: [Word], cuts: [Duration], limits: Limits) {
   result = break_words(words, cuts, limits)
   expect result.flat_map(caption => words_in(caption)) == words

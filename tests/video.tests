@@ -1,6 +1,6 @@
 // Examples of captions that are timed for a video.
 
-import captions { Caption, Rate, Video, Word, break_words, to_srt, to_webvtt }
+import captions { Caption, Rate, Video, Word, break_words }
 import ./helpers/samples { ntsc, one_line, pal, quick_answers }
 import ./helpers/showings { Flag, times_and_flags }
 
@@ -158,21 +158,4 @@ test "a caption that's done leaves on a cut, even before its last word's turn" {
   slow = Video { ..pal, rate: Rate { frames: 1 }, hold: 5s }
   expect times_and_flags(one_liners(words, [], slow))[0] == (0s, 3s, [:too_close])
   expect times_and_flags(one_liners(words, [2s], slow))[0] == (0s, 2s, [:too_close])
-}
-
-test "a video's captions are written to files" {
-  timed = break_words(quick_answers(), video: pal)
-  expect to_srt(timed)
-    == "1\n00:00:00,000 --> 00:00:01,320\nYes.\nNo.\n\n2\n00:00:05,000 --> 00:00:06,000\nWelcome.\n\n"
-  expect to_webvtt(timed)
-    == "WEBVTT\n\n00:00:00.000 --> 00:00:01.320\nYes.\nNo.\n\n00:00:05.000 --> 00:00:06.000\nWelcome.\n\n"
-}
-
-test "words that look like markup are captioned like any others" {
-  words = [Word("R&D", 0s, 400ms), Word("-->", 400ms, 800ms), Word("<b>", 800ms, 1200ms)]
-  expect times_and_flags(one_liners(words)) == [(0s, 1720ms, [])]
-
-  timed = break_words(words, [], one_line, pal)
-  expect to_webvtt(timed) == "WEBVTT\n\n00:00:00.000 --> 00:00:01.720\nR&amp;D --&gt; &lt;b&gt;\n\n"
-  expect to_srt(timed) == "1\n00:00:00,000 --> 00:00:01,720\nR&D --> <b>\n\n"
 }

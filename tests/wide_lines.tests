@@ -2,7 +2,7 @@
 
 import captions { Limits, Word, break_words }
 import ./helpers/model { words_in }
-import ./helpers/samples { say, storm }
+import ./helpers/samples { say, storm, storms }
 import ./helpers/showings { texts }
 
 const wide = Limits { line_width: 1_000_000, max_span: 1h }
@@ -12,7 +12,7 @@ fn word_counts(words: [Word], limits: Limits = wide) -> List<Int> {
 }
 
 test "each sentence is a caption" {
-  expect texts(break_words(say("{storm} ".repeat(20)), [], wide)) == List.filled(20, Text(storm))
+  expect texts(break_words(storms(20), [], wide)) == List.filled(20, Text(storm))
 }
 
 test "a caption holds 200 words, and no more" {

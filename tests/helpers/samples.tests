@@ -4,6 +4,7 @@ import captions { Limits, Rate, Video, Word }
 
 pub const pal = Video { rate: Rate { frames: 25 }, length: 60s }
 pub const ntsc = Video { rate: Rate { frames: 30_000, seconds: 1_001 }, length: 60s }
+pub const slides = Video { rate: Rate { frames: 1 }, length: 600s }
 
 // With one line to a caption, two speakers can't share one.
 pub const one_line = Limits { max_lines: 1 }
@@ -25,6 +26,8 @@ pub fn say(
 
   words
 }
+
+pub fn storms(count: Size) -> List<Word> { say("{storm} ".repeat(count)) }
 
 // Ann and Bo answer too quickly for a caption each.
 pub fn quick_answers() -> List<Word> {
