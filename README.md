@@ -293,3 +293,11 @@ Characters are counted by its `unicode` library, and widths are taken as they're
   own.
 - The rest of the `text()` methods, and the widths that `Word(…)` measures.
 - Its speed.
+
+## Where the tests are
+| Where | What it holds |
+|-|-|
+| captions.tests, src/*.tests | The tests of the module that each is beside |
+| tests/ | The tests of the whole package, with a file for each subject, such as cuts or marks |
+| tests/helpers/ | The samples, generated scenes and slow model that those share |
+| test/ | A script that runs the largest inputs. Stet looks for scripts only in a folder of this name |

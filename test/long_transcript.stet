@@ -1,5 +1,8 @@
 // Captions a day of made-up talk, and then transcripts whose times or limits are far from usual.
 // Those that have a video are also written as files.
+//
+// These inputs are too large for the tests in tests/. This is a program, which
+// `stet test --scripts` builds and runs because it's in test/.
 
 import captions { Limits, Rate, Video, Word }
 import random

@@ -2,9 +2,9 @@
 
 import captions { Limits, Line, Video, Word, break_words }
 import ./helpers/model { fits, shared_starts }
-import ./helpers/samples { say }
+import ./helpers/samples { say, wide_lines }
 import ./helpers/scenes { Closing, Footage, Opening, Settings, cuts_of, limits_of, video_of }
-import ./helpers/showings { showings, texts }
+import ./helpers/showings { showings, texts, word_counts }
 
 test "a sentence still ends a caption if its closing quotation mark is set apart" {
   words = say("« C'est fini. » Nous avons marché longtemps le long de la côte sans rien trouver.")
@@ -54,6 +54,10 @@ test "the width or a new speaker can force a mark from its word" {
   expect texts(break_words(words, [], Limits { line_width: 5 })) == ["one ?"]
   expect texts(break_words(words, [], Limits { line_width: 4 })) == ["one", "?"]
   expect texts(break_words([words[0], Word("?", 3s, 4s, "Bo")])) == ["one", "?"]
+}
+
+test "the limit of 200 words can force a mark from its word" {
+  expect word_counts(break_words(say("la" + " ?".repeat(200)), [], wide_lines)) == [200, 1]
 }
 
 test "a mark that's out of reach doesn't take a nearer one with it" {

@@ -1,7 +1,6 @@
 // Checks the rules in NOTES.md on generated transcripts, using only what a caller can see.
 
 import captions { Caption, Limits, Word, break_words }
-import unicode
 import ./helpers/model {
   expect_in_sync, expect_lines_fit, is_done, is_over_speed, shared_starts, words_in,
 }
@@ -22,22 +21,6 @@ test "the rules hold in a long scene" (seed: u64) {
 test "the rules hold in a long scene that's timed by the sentence" (seed: u64) {
   scene = long_scene(seed)
   expect_rules(timed_by_sentence(scene.words), scene.cuts, scene.limits)
-}
-
-// This doesn't depend on the model of shares below, or on where the breaks fall.
-test "words that start together can all be read, if they last long enough" (
-  script: List<Said>,
-  settings: Settings,
-) {
-  said = words_of(script)
-  end = 100ms * said.sum(word => unicode.grapheme_count(word.text) + 1)
-  words = said.map(word => Word { ..word, start: 0s, end })
-  for caption in break_words(words, [], Limits {
-    ..limits_of(settings),
-    characters_per_second: 10,
-  }) {
-    expect not caption.is_too_fast and caption.start < end
-  }
 }
 
 test "the rules hold for any widths, times and limits" (

@@ -9,6 +9,9 @@ pub const slides = Video { rate: Rate { frames: 1 }, length: 600s }
 // With one line to a caption, two speakers can't share one.
 pub const one_line = Limits { max_lines: 1 }
 
+// Wrapping is left to the player, and the span is as good as unlimited.
+pub const wide_lines = Limits { line_width: 1_000_000, max_span: 1h }
+
 pub const storm = "When the storm reached the island, the lamp had been dark for a week."
 
 // Times a text's words one after another, with no pauses.

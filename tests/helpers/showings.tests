@@ -24,3 +24,7 @@ pub fn flags_of(caption: Caption) -> List<Flag> {
     :too_late => caption.is_too_late
   })
 }
+
+pub fn word_counts(captions: [Caption]) -> List<Int> {
+  captions.map(caption => caption.lines.sum(line => line.words.size))
+}
