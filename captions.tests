@@ -1,6 +1,7 @@
 // The simplest calls of `break_words`. The rest are in tests/, with a file for each subject.
 
 import ./tests/helpers/samples { say }
+import ./tests/helpers/showings { showings }
 
 test "no words make no captions" { expect break_words([]) == [] }
 
@@ -17,4 +18,13 @@ test "each line says who speaks it" {
 test "words can be joined without spaces" {
   expect break_words(say("字幕 です"), [], Limits { space_width: 0 })[0].text(space: "")
     == "字幕です"
+}
+
+test "a space at the front of a word is kept, and takes time to read" {
+  limits = Limits { characters_per_second: 10, linger: 0s }
+  spaced = [Word(" We", 0s, 100ms), Word(" went.", 100ms, 200ms)]
+  expect showings(break_words(spaced, [], limits)) == [(" We  went.", 0s, 1s, [])]
+
+  trimmed = spaced.map(word => Word(word.text.trim(), word.start, word.end))
+  expect showings(break_words(trimmed, [], limits)) == [("We went.", 0s, 800ms, [])]
 }

@@ -3,7 +3,7 @@
 
 import captions { Limits, break_words }
 import ./helpers/samples { say, storm, storms, wide_lines }
-import ./helpers/showings { texts, word_counts }
+import ./helpers/showings { showings, texts, word_counts }
 
 test "the last caption isn't left with a single word" {
   expect texts(break_words(say("aa bb cc dd ee ff"), [], Limits { line_width: 14, max_lines: 1 }))
@@ -43,6 +43,16 @@ test "a title stays with its name" {
 test "a title stays with its name after a quotation mark, and in capitals" {
   text = each("She said \"Dr. Lee is here now\" to me.", "WE ASKED DR. LEE TO COME BY THE HOUSE.")
   expect texts(break_words(say(text))) == [text]
+}
+
+test "\"MS.\" is taken for a title before a number of two digits, but not of one" {
+  expect showings(break_words(say("She was diagnosed with MS. 20 years later she still walks.")))
+    == [("She was diagnosed\nwith MS. 20 years later she still walks.", 0s, 4900ms, [])]
+  expect showings(break_words(say("She was diagnosed with MS. 5 years later she still walks.")))
+    == [
+      ("She was diagnosed with MS.", 0s, 2s, []),
+      ("5 years later she still walks.", 2s, 4900ms, []),
+    ]
 }
 
 test "a caption doesn't end inside a name, at \"St.\" or at initials" {

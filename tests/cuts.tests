@@ -1,6 +1,6 @@
 // Checks that captions change on cuts, and give up those that take time which they need.
 
-import captions { Limits, Positive, Video, Word, break_words }
+import captions { Limits, Positive, Video, Word, break_words, to_srt, to_webvtt }
 import ./helpers/samples { pal, say, storm }
 import ./helpers/scenes { Said, begins_sentence, cuts_of, interview, words_of }
 import ./helpers/showings { showings, texts }
@@ -25,6 +25,19 @@ test "captions change exactly on a cut that's close to their break" {
 test "a caption doesn't wait for a cut that comes after its word" {
   captions = break_words([Word("No!", 1s, 1150ms)], [1240ms])
   expect captions.map(caption => (caption.start, caption.end)) == [(1s, 1800ms)]
+}
+
+test "a cut before zero makes a caption that no file takes, unless there's a video" {
+  words = say("Hello there.", from: 100ms)
+  early = break_words(words, [-100ms])
+  expect showings(early) == [("Hello there.", -100ms, 1400ms, [])]
+  expect to_srt(early) fails :negative_time(0)
+  expect to_webvtt(early) fails :negative_time(0)
+
+  framed = break_words(words, [-100ms], video: pal)
+  expect showings(framed) == [("Hello there.", 80ms, 1400ms, [])]
+  expect to_srt(framed) == "1\n00:00:00,080 --> 00:00:01,400\nHello there.\n\n"
+  expect to_webvtt(framed) == "WEBVTT\n\n00:00:00.080 --> 00:00:01.400\nHello there.\n\n"
 }
 
 // Bo answers at `next`. With one line to a caption, he can't share Ann's.

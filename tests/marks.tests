@@ -2,7 +2,7 @@
 
 import captions { Limits, Line, Video, Word, break_words }
 import ./helpers/model { fits, shared_starts }
-import ./helpers/samples { say, wide_lines }
+import ./helpers/samples { pal, say, wide_lines }
 import ./helpers/scenes { Closing, Footage, Opening, Settings, cuts_of, limits_of, video_of }
 import ./helpers/showings { showings, texts, word_counts }
 
@@ -75,6 +75,26 @@ test "a caption isn't held through a long silence for having a mark after it" {
 test "a long pause can still part a title from its name" {
   expect texts(break_words(say("We asked Dr.") + say("Lee to come by.", from: 4s)))
     == ["We asked Dr.", "Lee to come by."]
+}
+
+test "a blank word that fills a silence keeps its caption up" {
+  words = [Word("Hello.", 0s, 400ms), Word("", 400ms, 60s), Word("Bye.", 60s, 60_400ms)]
+  expect showings(break_words(words)) == [("Hello. ", 0s, 60s, []), ("Bye.", 60s, 60_900ms, [])]
+}
+
+test "a mark at the very end of a video is refused, like any other word" {
+  apart = say("Good night", from: 59_200ms) + [Word(".", 60s, 60s)]
+  expect break_words(apart, video: pal) fails :after_video(2)
+  expect showings(break_words(say("Good night.", from: 59_200ms), video: pal))
+    == [("Good night.", 59_200ms, 60s, [])]
+}
+
+test "a mark with no speaker is taken for another person's" {
+  words = say("Are you sure about that", speaker: "Ann")
+    + [Word("?", 2s, 2s)]
+    + say("Yes I am.", from: 2s, speaker: "Bo")
+  expect showings(break_words(words, [], Limits { has_dashes: true }))
+    == [("- Are you sure about that\n- ?", 0s, 2001ms, []), ("Yes I am.", 2001ms, 3700ms, [])]
 }
 
 table Stem | text: Str {

@@ -4,23 +4,41 @@ import captions { Limits, Word, break_words }
 import unicode
 import ./helpers/samples { one_line }
 import ./helpers/scenes { Said, Settings, limits_of, words_of }
-import ./helpers/showings { texts, times_and_flags }
+import ./helpers/showings { showings, texts, times_and_flags }
+
+const river_clauses: List<Text> = [
+  "When the river rose in the night,",
+  "the whole village climbed the hill behind the church,",
+  "and nobody came down until morning.",
+]
+
+// Every word has the times of the whole sentence.
+fn river(speaker: Str = "") -> List<Word> {
+  river_clauses.join(" ").words().map(text => Word(text, 0s, 9s, speaker))
+}
 
 test "a sentence whose words all carry its times is shown a part at a time" {
-  lines: List<Text> = [
-    "When the river rose in the night,",
-    "the whole village climbed the hill behind the church,",
-    "and nobody came down until morning.",
-  ]
-
-  words = lines.join(" ").words().map(text => Word(text, 0s, 9s))
+  words = river()
   expect times_and_flags(break_words(words))
     == [(0s, 2467ms, []), (2467ms, 6387ms, []), (6387ms, 9500ms, [])]
 
   captions = break_words(words)
-  expect captions.map(caption => caption.text().replace("\n", " ")) == lines
+  expect captions.map(caption => caption.text().replace("\n", " ")) == river_clauses
   expect captions.map(caption => caption.lines.size) == [1, 2, 1]
   expect captions.flat_map(caption => caption.lines.flat_map(line => line.words)) == words
+}
+
+test "an interjection squeezes a sentence that's timed as a whole" {
+  expect showings(break_words(river("Ann") + [Word("Mm.", 500ms, 700ms, "Bo")])) == [
+    ("When the river rose in the night,", 0s, 137ms, [:too_fast, :too_brief]),
+    (
+      "the whole village climbed\nthe hill behind the church,",
+      137ms,
+      354ms,
+      [:too_fast, :too_brief],
+    ),
+    ("and nobody came down until morning.\nMm.", 354ms, 9500ms, []),
+  ]
 }
 
 // Their shares are 5, 4 and 7 parts of 16.
