@@ -9,10 +9,10 @@ import ./src/layout { Layout, begins_speech, needs_dashes }
 import ./src/marks { tears_marks }
 import ./src/search
 import ./src/sharing { differ_only_in_starts, share_time }
-import ./src/snapping { fits_video, is_cut_for, turn_in }
+import ./src/snapping { fits_video, is_cut_for, turn_at }
 import ./src/timeline {
   Timeline, cuts_in, have_same_times, is_free_to_go, is_over_speed, is_right_end, is_within_gap,
-  limit_of, loses_nothing, spans_its_words,
+  give_way_time_after, loses_nothing, spans_its_words,
 }
 import ./src/transcript
 import ./src/video as videos
@@ -127,8 +127,8 @@ pub fn break_words(
   claim if succeeds { are_apart(result) }
 
   // With a video, each starts and ends on a frame within it, and lasts at least one.
-  claim if succeeds and video is some(shown) {
-    every caption in result { is_on_frames(caption, shown) }
+  claim if succeeds and video is some(the_video) {
+    every caption in result { is_on_frames(caption, the_video) }
   }
 
   // They're at least `gap` frames apart, except exactly those that are flagged as too close.
@@ -192,7 +192,7 @@ pub fn break_words(
   transcript.check_words(words)
 
   timed = share_time(words)
-  if video is some(shown) { snapping.check_turns(timed, shown) }
+  if video is some(the_video) { snapping.check_turns(timed, the_video) }
 
   var timeline = Timeline(timed, cuts, limits, video)
   layouts = search.cheapest_captions(timeline)
@@ -274,7 +274,7 @@ fn caption_of(layout: Layout, timeline: Timeline, words: [Word]) -> Caption {
   spec timed = timeline.words
   spec next_start = timeline.cues.get(layout.stop())
   spec video = timeline.video
-  claim if video is some(shown) { is_on_frames(result, shown) }
+  claim if video is some(the_video) { is_on_frames(result, the_video) }
   claim result.is_too_close == is_within_gap(result.end, next_start, video)
   claim is_well_timed(result, timed, layout.first(), next_start, timeline.limits, video)
   claim leaves_on_time(
@@ -320,17 +320,17 @@ fn caption_of(layout: Layout, timeline: Timeline, words: [Word]) -> Caption {
 
   proof spans_its_words(timeline, layout.first(), layout.stop(), timing.end)
 
-  // A caption that's short of time runs to its limit, so `leaves_room` applies to all of it.
+  // A caption that's short of time stays until it has to give way, so `leaves_room` applies to it.
   proof loses_nothing(timeline, layout.first(), layout.stop(), timing.end)
 
   spec said = words[layout.first()..layout.stop()]
-  spec limit = timeline.limit(timing.start, layout.stop(), next_start)
+  spec gone_by = timeline.give_way_time(timing.start, layout.stop(), next_start)
   proof leaves_alike(
     timed[layout.first()..layout.stop()],
     said,
     timing.start,
     timing.end,
-    limit,
+    gone_by,
     timeline.cuts,
     limits,
     video,
@@ -345,7 +345,7 @@ fn caption_of(layout: Layout, timeline: Timeline, words: [Word]) -> Caption {
     }
   }
 
-  prove timeline.turns[layout.stop() - 1] == turn_in(timed, layout.stop() - 1, video)
+  prove timeline.turns[layout.stop() - 1] == turn_at(timed, layout.stop() - 1, video)
 
   Caption {
     start: timing.start,
@@ -408,14 +408,14 @@ proof fn leaves_alike(
   words: [Word],
   start: Duration,
   end: Duration,
-  limit: Duration?,
+  gone_by: Duration?,
   cuts: [Duration],
   limits: Limits,
   video: Video?,
 ) {
   require differ_only_in_starts(timed, words),
-    is_right_end(timed, start, end, limit, cuts, limits, video)
-  claim is_right_end(words, start, end, limit, cuts, limits, video)
+    is_right_end(timed, start, end, gone_by, cuts, limits, video)
+  claim is_right_end(words, start, end, gone_by, cuts, limits, video)
 
   prove every time: Duration {
     is_free_to_go(timed, start, time, limits) == is_free_to_go(words, start, time, limits)
@@ -528,7 +528,7 @@ pub spec fn comes_up_on_time(
   video: Video?,
 ) -> Bool {
   0 <= first < words.size
-    and (caption.start == turn_in(words, first, video)
+    and (caption.start == turn_at(words, first, video)
       or (cuts.has(caption.start) and is_cut_for(words[first], caption.start, limits.snap)))
 }
 
@@ -544,10 +544,10 @@ pub spec fn flags_lateness(caption: Caption, words: [Word], first: Int) -> Bool 
 pub spec fn shows_each_word(caption: Caption, words: [Word], first: Int, video: Video?) -> Bool {
   stop = first + words_in(caption).size
   0 <= first and stop <= words.size and every at in first..stop {
-    if turn_in(words, at, video) < words[at].end {
+    if turn_at(words, at, video) < words[at].end {
       caption.start < words[at].end and words[at].start < caption.end
     } else {
-      caption.start <= turn_in(words, at, video) and words[at].start <= caption.end
+      caption.start <= turn_at(words, at, video) and words[at].start <= caption.end
     }
   }
 }
@@ -568,10 +568,10 @@ pub spec fn has_its_time(
       or caption.end - caption.start < limits.min_duration
       or caption.is_too_close {
     0 <= first < stop <= words.size
-      and caption.start <= turn_in(words, first, video)
-      and (stop == words.size or (next_start is some(next) and next >= turn_in(words, stop, video)))
+      and caption.start <= turn_at(words, first, video)
+      and (stop == words.size or (next_start is some(next) and next >= turn_at(words, stop, video)))
       and if video is none {
-        stop < words.size and caption.end >= turn_in(words, stop, video)
+        stop < words.size and caption.end >= turn_at(words, stop, video)
       }
   }
 }
@@ -587,8 +587,8 @@ pub spec fn gives_way_at(
 ) -> Duration? {
   require 0 <= first < first + words_in(caption).size <= words.size
 
-  last_turn = turn_in(words, first + words_in(caption).size - 1, video)
-  limit_of(max(caption.start, last_turn), next_start, video)
+  last_turn = turn_at(words, first + words_in(caption).size - 1, video)
+  give_way_time_after(max(caption.start, last_turn), next_start, video)
 }
 
 pub spec fn is_well_timed(
@@ -601,11 +601,11 @@ pub spec fn is_well_timed(
 ) -> Bool {
   said = words_in(caption)
   0 <= first < first + said.size <= words.size and {
-    limit = gives_way_at(caption, words, first, next_start, video)
-    gives_way = caption.end == limit
+    gone_by = gives_way_at(caption, words, first, next_start, video)
+    gives_way = caption.end == gone_by
     caption.start + 1ms <= caption.end
       and (if next_start is some(next) { caption.end <= next })
-      and (if limit is some(time) { caption.end <= time })
+      and (if gone_by is some(time) { caption.end <= time })
       and (gives_way or every word in said { word.end <= caption.end })
       and caption.is_too_fast == is_over_speed(said, caption.end - caption.start, limits)
       and caption.is_too_brief == (caption.end - caption.start < limits.min_duration)
@@ -624,7 +624,7 @@ pub spec fn leaves_on_time(
 ) -> Bool {
   said = words_in(caption)
   0 <= first < first + said.size <= words.size and {
-    limit = gives_way_at(caption, words, first, next_start, video)
-    is_right_end(said, caption.start, caption.end, limit, cuts, limits, video)
+    gone_by = gives_way_at(caption, words, first, next_start, video)
+    is_right_end(said, caption.start, caption.end, gone_by, cuts, limits, video)
   }
 }

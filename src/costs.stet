@@ -35,12 +35,12 @@ pub fn caption_cost(timing: Timing, limits: Limits) -> Cost {
   cost
 }
 
-fn percent_short(shown: Duration, wanted: Duration) -> Int {
-  proved require shown > 0s
+fn percent_short(duration: Duration, wanted: Duration) -> Int {
+  proved require duration > 0s
   claim 0 <= result <= 100
 
-  if shown >= wanted { return 0 }
-  Int(i128((wanted - shown).micros()) * 100 / i128(wanted.micros()))
+  if duration >= wanted { return 0 }
+  Int(i128((wanted - duration).micros()) * 100 / i128(wanted.micros()))
 }
 
 // Squaring the unused width makes even lines cheaper than a long one and a short one.

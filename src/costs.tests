@@ -1,8 +1,8 @@
 import ../tests/helpers/scenes { Closing, Opening }
 
 // What a caption costs if it takes two seconds to read.
-fn cost_if_shown_for(shown: Duration) -> Int {
-  timing = Timing { start: 0s, end: shown, characters: 34, reading_time: 2s, cuts_crossed: 0 }
+fn cost_if_shown_for(duration: Duration) -> Int {
+  timing = Timing { start: 0s, end: duration, characters: 34, reading_time: 2s, cuts_crossed: 0 }
   caption_cost(timing, Limits {})
 }
 

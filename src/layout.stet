@@ -24,7 +24,8 @@ pub fn cheapest_layouts(words: [Word], gaps: [Gap], first: Size, limits: Limits)
   require first < words.size, gaps.size == words.size
   proved require hold_marks(gaps, words, limits)
 
-  // The search weighs each of these, so this is what keeps its time in step with the transcript.
+  // There's a layout for each count of words, from 0 to at most 200. The search weighs each, so
+  // this bound keeps its time in step with the transcript.
   claim 2 <= result.size <= 201
   claim has_every_line(result, words, first, limits)
   claim are_layouts(result, words, first, limits)

@@ -100,11 +100,13 @@ fn boundary_by_words(word: Str, next: Str) -> Boundary {
   if openers.has(next.lower_ascii()) { :before_opener } else { :mid_phrase }
 }
 
-// "MS." can end a sentence, so a title in capitals counts only if the name is in capitals too.
-fn is_title(spelling: Str, name: Str) -> Bool {
+// "MS." can end a sentence, so a title in capitals counts only if the next word could be a name in
+// capitals: it has no small letter from a to z, and isn't one ASCII character, as "I" is. A number
+// passes that test too, so "MS." is a title before "20", though not before "5".
+fn is_title(spelling: Str, next: Str) -> Bool {
   title = titles.first_where(each => each.equals_no_case_ascii(spelling)) else return false
   spelling == title
-    or (spelling == title.upper_ascii() and name.size > 1 and name == name.upper_ascii())
+    or (spelling == title.upper_ascii() and next.size > 1 and next == next.upper_ascii())
 }
 
 // Whether a period after `stem` makes "St." or initials, which are more often in a name than at the

@@ -14,7 +14,7 @@ pub fn check_turns(words: [Word], video: Video) fails Problem {
   claim succeeds == fits_video(words, video)
 
   frame_count = video.frame_count()
-  for at, turn in turn_frames(words, video.rate) {
+  for at, turn in all_turn_frames(words, video.rate) {
     if words[at].start < 0s { fail :before_video(at) }
     if turn >= frame_count { fail :after_video(at) }
   }
@@ -31,7 +31,7 @@ pub fn snapped_starts(
   proved require is_transcript(words) and fits_video(words, video)
   claim are_cues(result, words, cuts, snap, video)
 
-  turns = turns_of(words, video)
+  turns = all_turns(words, video)
   var starts = copy turns
   for cut in cuts {
     invariant are_cues(starts, words, cuts, snap, video)
@@ -42,26 +42,28 @@ pub fn snapped_starts(
   starts
 }
 
-pub fn turns_of(words: [Word], video: Video?) -> List<Duration> {
+// Returns each word's turn, which is when its caption would come up if there were no cuts.
+pub fn all_turns(words: [Word], video: Video?) -> List<Duration> {
   proved require is_transcript(words) and fits_video(words, video)
-  claim result.size == words.size and every at, turn in result { turn == turn_in(words, at, video) }
+  claim result.size == words.size and every at, turn in result { turn == turn_at(words, at, video) }
   claim every turn in result {
     turn.micros() <= 2 * longest_time.micros() + words.size * tick.micros()
   }
 
   claim are_in_step(result, result)
-  claim if video is some(shown) {
-    every turn in result { shown.has_frame_at(turn) }
+  claim if video is some(the_video) {
+    every turn in result { the_video.has_frame_at(turn) }
   }
 
-  rate = video?.rate else return turn_times(words)
-  turn_frames(words, rate).map(frame => rate.start_of(frame))
+  rate = video?.rate else return all_turns_without_video(words)
+  all_turn_frames(words, rate).map(frame => rate.start_of(frame))
 }
 
 // A word's turn comes when it starts, but at least a tick after the turn of the word before it.
-fn turn_times(words: [Word]) -> List<Duration> {
+fn all_turns_without_video(words: [Word]) -> List<Duration> {
   proved require is_transcript(words)
-  claim result.size == words.size and every at, turn in result { turn == turn_of(words, at) }
+  claim result.size == words.size
+    and every at, turn in result { turn == turn_without_video(words, at) }
   claim every turn in result {
     turn.micros() <= longest_time.micros() + words.size * tick.micros()
   }
@@ -76,8 +78,9 @@ fn turn_times(words: [Word]) -> List<Duration> {
   turns
 }
 
-// With a video, it's the frame in which the word starts, but at least a frame after that turn.
-fn turn_frames(words: [Word], rate: Rate) -> List<Frame> {
+// With a video, a word's turn is the frame in which it starts, but at least a frame after the turn
+// of the word before it.
+fn all_turn_frames(words: [Word], rate: Rate) -> List<Frame> {
   claim result.size == words.size
   claim every at, turn in result { turn == turn_frame(words, at, rate) }
   claim every later in 0..result.size {
@@ -138,7 +141,10 @@ fn has_room(times: [Duration], at: Size, cut: Duration) -> Bool {
   (at == 0 or times[at - 1] + tick <= cut) and (at + 1 == times.size or cut + tick <= times[at + 1])
 }
 
-pub spec fn turn_of(words: [Word], at: Int) -> Duration {
+// The claims define one word's turn with the next three functions. The code's `all_` functions are
+// proved to agree with them.
+
+pub spec fn turn_without_video(words: [Word], at: Int) -> Duration {
   require 0 <= at < words.size
   claim result >= words[at].start
 
@@ -151,7 +157,11 @@ pub spec fn turn_of(words: [Word], at: Int) -> Duration {
     result == words[at].start
   }
 
-  if at == 0 { words[0].start } else { max(words[at].start, turn_of(words, at - 1) + 1ms) }
+  if at == 0 {
+    words[0].start
+  } else {
+    max(words[at].start, turn_without_video(words, at - 1) + 1ms)
+  }
 }
 
 pub spec fn turn_frame(words: [Word], at: Int, rate: Rate) -> Int {
@@ -163,22 +173,22 @@ pub spec fn turn_frame(words: [Word], at: Int, rate: Rate) -> Int {
 }
 
 // A word's turn, with a video or without.
-pub spec fn turn_in(words: [Word], at: Int, video: Video?) -> Duration {
+pub spec fn turn_at(words: [Word], at: Int, video: Video?) -> Duration {
   opaque
 
   require 0 <= at < words.size
-  claim if video is none { result == turn_of(words, at) }
+  claim if video is none { result == turn_without_video(words, at) }
 
-  rate = video?.rate else return turn_of(words, at)
+  rate = video?.rate else return turn_without_video(words, at)
   rate.time_of(turn_frame(words, at, rate))
 }
 
 // Whether no word starts before the video, and each has its turn before the video's end.
 pub spec fn fits_video(words: [Word], video: Video?) -> Bool {
-  if video is some(shown) {
+  if video is some(the_video) {
     every at in 0..words.size {
       words[at].start >= 0s
-        and turn_frame(words, at, shown.rate) < shown.rate.frame_near(shown.length)
+        and turn_frame(words, at, the_video.rate) < the_video.rate.frame_near(the_video.length)
     }
   }
 }
@@ -189,8 +199,8 @@ pub spec fn is_cut_for(word: Word, cut: Duration, snap: Duration) -> Bool {
 
 // A word starts before the frame of its turn is over, so it's never shown only before it's said.
 pub proof fn starts_by_its_turn(words: [Word], at: Int, video: Video?, time: Duration) {
-  require 0 <= at < words.size, turn_in(words, at, video) < time
-  require if video is some(shown) { shown.rate.is_frame_start(time) }
+  require 0 <= at < words.size, turn_at(words, at, video) < time
+  require if video is some(the_video) { the_video.rate.is_frame_start(time) }
   claim words[at].start < time
 }
 
@@ -202,7 +212,7 @@ pub spec fn are_cues(
   snap: Duration,
   video: Video?,
 ) -> Bool {
-  turns = range_list(0, words.size).map(at => turn_in(words, at, video))
+  turns = range_list(0, words.size).map(at => turn_at(words, at, video))
   cues.size == words.size
     and are_in_step(cues, cues)
     and are_in_step(cues, turns)
@@ -231,5 +241,5 @@ pub proof fn turn_is_a_cue(
   video: Video?,
 ) {
   require are_cues(cues, words, cuts, snap, video), 0 <= at < cues.size
-  claim are_cues(cues.with_item_at(at, turn_in(words, at, video)), words, cuts, snap, video)
+  claim are_cues(cues.with_item_at(at, turn_at(words, at, video)), words, cuts, snap, video)
 }

@@ -4,8 +4,8 @@ part timeline_proofs
 
 import unicode
 import ./snapping {
-  are_cues, fits_video, snapped_starts, tick, turn_in, turn_is_a_cue, is_cut_for,
-  starts_by_its_turn, turns_of,
+  are_cues, fits_video, snapped_starts, tick, turn_at, turn_is_a_cue, is_cut_for,
+  starts_by_its_turn, all_turns,
 }
 import ./transcript { Interval, Limits, Word, is_transcript, longest_text, longest_time, text_size }
 import ./video { Video, gap_is_kept }
@@ -24,7 +24,7 @@ pub type Timeline {
   claim is_transcript(@words)
   claim @cues.size == @words.size and are_cues(@cues, @words, @cuts, @limits.snap, @video)
   claim @turns.size == @words.size
-    and every at, turn in @turns { turn == turn_in(@words, at, @video) }
+    and every at, turn in @turns { turn == turn_at(@words, at, @video) }
   claim @cuts.is_sorted()
   claim fits_video(@words, @video)
   claim are_frames(@cuts, @video) and are_frames(@turns, @video) and are_frames(@cues, @video)
@@ -61,8 +61,8 @@ pub fn Timeline.new(
   claim result.words == words and result.limits == limits and result.video == video
   claim have_same_times(result.cuts, cuts_in(cuts, video))
 
-  var sorted_cuts = if video is some(shown) {
-    shown.frame_cuts(cuts).sorted()
+  var sorted_cuts = if video is some(the_video) {
+    the_video.frame_cuts(cuts).sorted()
   } else {
     cuts.sorted()
   }
@@ -74,7 +74,7 @@ pub fn Timeline.new(
     limits,
     video,
     cues: snapped_starts(words, sorted_cuts, limits.snap, video),
-    turns: turns_of(words, video),
+    turns: all_turns(words, video),
     cuts: sorted_cuts,
     word_characters: words.map(word => Size(unicode.grapheme_count(word.text))),
   }
@@ -85,19 +85,22 @@ pub fn Timeline.new(
 pub fn Timeline.timing(self, first: Size, stop: Size, off: OffCuts = OffCuts {}) -> Timing {
   require first < stop <= @cues.size
   spec next_cue = @starts(off.next).get(stop)
-  spec limit = @limit(@starts(off.own)[first], stop, next_cue)
+  spec gone_by = @give_way_time(@starts(off.own)[first], stop, next_cue)
   claim result.is_valid()
   claim result.start == @starts(off.own)[first] and result.start + tick <= result.end
   claim if next_cue is some(cue) { result.end <= cue }
-  claim if limit is some(time) { result.end <= time and @turns[stop - 1] < time }
-  claim result.end == limit or every word in @words[first..stop] { word.end <= result.end }
-  claim if result.is_too_fast() or result.duration() < @limits.min_duration { result.end == limit }
+  claim if gone_by is some(time) { result.end <= time and @turns[stop - 1] < time }
+  claim result.end == gone_by or every word in @words[first..stop] { word.end <= result.end }
+  claim if result.is_too_fast() or result.duration() < @limits.min_duration {
+    result.end == gone_by
+  }
+
   claim result.is_too_fast() == is_over_speed(@words[first..stop], result.duration(), @limits)
   claim if @video is some(video) {
     video.rate.is_frame_start(result.end) and result.end <= video.end_time()
   }
 
-  claim is_right_end(@words[first..stop], result.start, result.end, limit, @cuts, @limits, @video)
+  claim is_right_end(@words[first..stop], result.start, result.end, gone_by, @cuts, @limits, @video)
 
   start = @starts(off.own)[first]
   speech_end = latest_end(@words[first..stop])
@@ -117,7 +120,7 @@ pub fn Timeline.timing(self, first: Size, stop: Size, off: OffCuts = OffCuts {})
 
   // A cut ends the lingering, but not the speech or the time that it takes to read.
   gives_way = @gives_way_at(start, stop, @starts(off.next).get(stop))
-  proof has_limit(self, first, stop, off)
+  proof gives_way_late_enough(self, first, stop, off)
   next_cut = @cuts.get(@cuts_before(max(read_by, speech_end)))
   prove is_first_cut(next_cut, max(read_by, speech_end), @cuts)
   end = leaves_at(lingered, gives_way, next_cut, @video)
@@ -143,16 +146,16 @@ fn Timeline.starts(self, is_off_cut: Bool) -> [Duration] {
 }
 
 // When a caption leaves, if it has been said and read and has lingered by `lingered`.
-fn leaves_at(lingered: Duration, limit: Duration?, cut: Duration?, video: Video?) -> Duration {
-  proved require if video is not none { 0s <= lingered <= 8 * longest_time and limit is not none }
-  claim is_leaving_time(result, lingered, sooner(limit, cut), video)
+fn leaves_at(lingered: Duration, gone_by: Duration?, cut: Duration?, video: Video?) -> Duration {
+  proved require if video is not none { 0s <= lingered <= 8 * longest_time and gone_by is not none }
+  claim is_leaving_time(result, lingered, sooner(gone_by, cut), video)
 
-  deadline = sooner(limit, cut) else return lingered
+  deadline = sooner(gone_by, cut) else return lingered
   if deadline <= lingered { return deadline }
 
-  shown = video else return lingered
-  end = shown.rate.round_up(lingered)
-  if deadline - end < shown.hold { deadline } else { end }
+  the_video = video else return lingered
+  end = the_video.rate.round_up(lingered)
+  if deadline - end < the_video.hold { deadline } else { end }
 }
 
 fn sooner(a: Duration?, b: Duration?) -> Duration? {
@@ -162,7 +165,7 @@ fn sooner(a: Duration?, b: Duration?) -> Duration? {
 // When a caption that came up at `start` has to be gone, done or not, if the next comes at `next`.
 fn Timeline.gives_way_at(self, start: Duration, stop: Size, next: Duration?) -> Duration? {
   require 0 < stop <= @cues.size
-  claim result == @limit(start, stop, next)
+  claim result == @give_way_time(start, stop, next)
 
   video = @video else return next
   next_start = next else return video.end()
@@ -236,7 +239,7 @@ fn Timeline.is_cramped(self, first: Size, stop: Size, start: Duration) -> Bool {
 
   needed = max(time_to_read(@characters(first, stop), @limits), @limits.min_duration)
   next = @cues.get(stop).map(cue => min(cue, @turns[stop]))
-  @gives_way_at(start, stop, next) is some(limit) and limit < start + needed
+  @gives_way_at(start, stop, next) is some(gone_by) and gone_by < start + needed
 }
 
 // Whether the gap would have to give way, if the next caption came up at starts[stop].
@@ -248,21 +251,21 @@ fn Timeline.has_no_gap(self, start: Duration, stop: Size, starts: [Duration]) ->
   video.is_too_close(video.gap_start(max(start, @turns[stop - 1]), next), next)
 }
 
-pub spec fn Timeline.limit(self, start: Duration, stop: Int, next: Duration?) -> Duration? {
+pub spec fn Timeline.give_way_time(self, start: Duration, stop: Int, next: Duration?) -> Duration? {
   require 0 < stop <= @cues.size
 
-  limit_of(max(start, @turns[stop - 1]), next, @video)
+  give_way_time_after(max(start, @turns[stop - 1]), next, @video)
 }
 
 // Whether a caption of these words has the time that it needs, or at least loses none to a cut.
 pub spec fn Timeline.leaves_room(self, first: Int, stop: Int) -> Bool {
   0 <= first < stop <= @cues.size and {
     next: Duration? = if stop < @cues.size { min(@cues[stop], @turns[stop]) } else { none }
-    if @limit(@cues[first], stop, next) is some(limit) {
-      room = limit - @cues[first]
+    if @give_way_time(@cues[first], stop, next) is some(gone_by) {
+      room = gone_by - @cues[first]
       has_room = room >= @limits.min_duration
         and not is_over_speed(@words[first..stop], room, @limits)
-        and not is_within_gap(limit, next, @video)
+        and not is_within_gap(gone_by, next, @video)
       has_room
         or (@cues[first] <= @turns[first] and (stop == @cues.size or @cues[stop] >= @turns[stop]))
     }
@@ -310,58 +313,81 @@ proof fn text_bounds_characters(said: [Word]) {
 }
 
 // The latest that a caption may stay. The gap leaves it the frame that begins at `kept`.
-pub spec fn limit_of(kept: Duration, next_start: Duration?, video: Video?) -> Duration? {
-  shown = video else return next_start
-  if next_start is some(next) { shown.gap_time(kept, next) } else { shown.end_time() }
+pub spec fn give_way_time_after(kept: Duration, next_start: Duration?, video: Video?) -> Duration? {
+  the_video = video else return next_start
+  if next_start is some(next) { the_video.gap_time(kept, next) } else { the_video.end_time() }
 }
 
 pub spec fn is_within_gap(end: Duration, next_start: Duration?, video: Video?) -> Bool {
-  video is some(shown) and next_start is some(next) and shown.is_within_gap(end, next)
+  video is some(the_video) and next_start is some(next) and the_video.is_within_gap(end, next)
 }
 
 // The cuts that count.
 pub spec fn cuts_in(cuts: [Duration], video: Video?) -> [Duration] {
-  if video is some(shown) { shown.cut_times(cuts) } else { cuts }
+  if video is some(the_video) { the_video.cut_times(cuts) } else { cuts }
 }
 
 spec fn are_frames(times: [Duration], video: Video?) -> Bool {
-  if video is some(shown) {
-    every time in times { shown.has_frame_at(time) }
+  if video is some(the_video) {
+    every time in times { the_video.has_frame_at(time) }
   }
 }
 
-// Whether `end` is the right time for a caption of these words to leave, if it may stay to `limit`.
+// Whether `end` is the right time for a caption of these words to leave. It has to give way at
+// `gone_by`, if there is such a time.
 pub spec fn is_right_end(
   said: [Word],
   start: Duration,
   end: Duration,
-  limit: Duration?,
+  gone_by: Duration?,
   cuts: [Duration],
   limits: Limits,
   video: Video?,
 ) -> Bool {
   opaque
 
-  if video is some(shown) {
-    limit is some(time) and is_best_frame(said, start, end, time, cuts, limits, shown)
+  if video is some(the_video) {
+    gone_by is some(time)
+      and is_right_end_with_video(said, start, end, time, cuts, limits, the_video)
   } else {
-    is_best_end(said, start, end, limit, cuts, limits)
+    is_right_end_without_video(said, start, end, gone_by, cuts, limits)
   }
 }
 
-// With a video, it leaves on its deadline, or on the first frame by which it has lingered, if
-// that's at least `hold` before any deadline.
-pub spec fn is_best_frame(
+// With no video, a caption leaves as soon as it's done and has lingered, or reached a cut.
+pub spec fn is_right_end_without_video(
   said: [Word],
   start: Duration,
   end: Duration,
-  limit: Duration,
+  gone_by: Duration?,
+  cuts: [Duration],
+  limits: Limits,
+) -> Bool {
+  has_lingered = every word in said { word.end + limits.linger <= end }
+  is_too_early =
+    end != gone_by and not (is_done(said, start, end, limits) and (has_lingered or cuts.has(end)))
+
+  stays_past_cut = any cut in cuts { cut < end and is_done(said, start, cut, limits) }
+  stays_too_long = is_done(said, start, end - 1us, limits)
+    and every word in said { word.end + limits.linger < end }
+
+  not is_too_early and not stays_past_cut and not stays_too_long
+}
+
+// With a video, a caption leaves on its deadline, or on the first frame by which it has lingered,
+// if that's at least `hold` before any deadline.
+pub spec fn is_right_end_with_video(
+  said: [Word],
+  start: Duration,
+  end: Duration,
+  gone_by: Duration,
   cuts: [Duration],
   limits: Limits,
   video: Video,
 ) -> Bool {
-  is_deadline = end == limit or (cuts.has(end) and is_done(said, start, end, limits))
-  has_deadline_soon = limit - end < video.hold or any cut in cuts { end <= cut < end + video.hold }
+  is_deadline = end == gone_by or (cuts.has(end) and is_done(said, start, end, limits))
+  has_deadline_soon = gone_by - end < video.hold
+    or any cut in cuts { end <= cut < end + video.hold }
   is_too_early =
     not is_deadline and (has_deadline_soon or not is_free_to_go(said, start, end, limits))
 
@@ -376,28 +402,9 @@ pub spec fn is_best_frame(
   not is_too_early and not stays_past_cut and not stays_too_long
 }
 
+// Whether a caption that came up at `start` is done by `time`, and has lingered too.
 pub spec fn is_free_to_go(said: [Word], start: Duration, time: Duration, limits: Limits) -> Bool {
   is_done(said, start, time, limits) and every word in said { word.end + limits.linger <= time }
-}
-
-// Without one, it leaves as soon as it's done and has lingered, or reached a cut.
-pub spec fn is_best_end(
-  said: [Word],
-  start: Duration,
-  end: Duration,
-  next_start: Duration?,
-  cuts: [Duration],
-  limits: Limits,
-) -> Bool {
-  has_lingered = every word in said { word.end + limits.linger <= end }
-  is_too_early = end != next_start
-    and not (is_done(said, start, end, limits) and (has_lingered or cuts.has(end)))
-
-  stays_past_cut = any cut in cuts { cut < end and is_done(said, start, cut, limits) }
-  stays_too_long = is_done(said, start, end - 1us, limits)
-    and every word in said { word.end + limits.linger < end }
-
-  not is_too_early and not stays_past_cut and not stays_too_long
 }
 
 // Whether a caption that came up at `start` has been said and read by `time`.
@@ -416,6 +423,6 @@ pub spec fn characters_in(said: [Word], limits: Limits) -> Int {
     + if limits.space_width > 0 { said.size - 1 } else { 0 }
 }
 
-pub spec fn is_over_speed(said: [Word], shown: Duration, limits: Limits) -> Bool {
-  characters_in(said, limits) * 1_000_000 > limits.characters_per_second * shown.micros()
+pub spec fn is_over_speed(said: [Word], duration: Duration, limits: Limits) -> Bool {
+  characters_in(said, limits) * 1_000_000 > limits.characters_per_second * duration.micros()
 }

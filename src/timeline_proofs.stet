@@ -2,18 +2,18 @@
 
 part of timeline
 
-// A caption's limit leaves it the frame or the tick of its cue and its last turn.
-proof fn has_limit(timeline: Timeline, first: Int, stop: Int, off: OffCuts) {
+// A caption never has to give way during the tick or the frame of its start, or of its last turn.
+proof fn gives_way_late_enough(timeline: Timeline, first: Int, stop: Int, off: OffCuts) {
   require 0 <= first < stop <= timeline.cues.size
 
   spec start = timeline.starts(off.own)[first]
   spec next_cue = timeline.starts(off.next).get(stop)
-  spec limit = timeline.limit(start, stop, next_cue)
-  claim if next_cue is some(cue) { limit is some(time) and time <= cue }
-  claim if limit is some(time) { start + tick <= time and timeline.turns[stop - 1] < time }
+  spec gone_by = timeline.give_way_time(start, stop, next_cue)
+  claim if next_cue is some(cue) { gone_by is some(time) and time <= cue }
+  claim if gone_by is some(time) { start + tick <= time and timeline.turns[stop - 1] < time }
 
   claim if timeline.video is some(video) {
-    limit is some(time) and video.rate.is_frame_start(time) and time <= video.end_time()
+    gone_by is some(time) and video.rate.is_frame_start(time) and time <= video.end_time()
   }
 
   prove if next_cue is some(cue) { max(start, timeline.turns[stop - 1]) + tick <= cue }
@@ -30,15 +30,15 @@ spec fn is_leaving_time(
   deadline: Duration?,
   video: Video?,
 ) -> Bool {
-  shown = video else return end == min(lingered, deadline else lingered)
+  the_video = video else return end == min(lingered, deadline else lingered)
   latest = deadline else return false
   (end == latest
-      or (shown.rate.is_frame_start(end)
+      or (the_video.rate.is_frame_start(end)
         and lingered <= end < latest
-        and latest - end >= shown.hold))
+        and latest - end >= the_video.hold))
     and every time: Duration {
-      if shown.rate.is_frame_start(time) and lingered <= time < end {
-        end == latest and end - time < shown.hold
+      if the_video.rate.is_frame_start(time) and lingered <= time < end {
+        end == latest and end - time < the_video.hold
       }
     }
 }
@@ -49,7 +49,7 @@ proof fn leaves_rightly(
   done: Duration,
   lingered: Duration,
   end: Duration,
-  limit: Duration?,
+  gone_by: Duration?,
   cut: Duration?,
   cuts: [Duration],
   limits: Limits,
@@ -62,9 +62,9 @@ proof fn leaves_rightly(
 
   require every word in said { word.end <= longest_time }
   require -longest_time <= done <= lingered <= 32 * longest_time, is_first_cut(cut, done, cuts)
-  require is_leaving_time(end, lingered, sooner(limit, cut), video)
-  require if video is not none { limit is not none and 0s <= end }
-  claim is_right_end(said, start, end, limit, cuts, limits, video)
+  require is_leaving_time(end, lingered, sooner(gone_by, cut), video)
+  require if video is not none { gone_by is not none and 0s <= end }
+  claim is_right_end(said, start, end, gone_by, cuts, limits, video)
 }
 
 // A caption that leaves room, and is flagged all the same, has lost no time to a cut.
@@ -72,15 +72,15 @@ pub proof fn loses_nothing(timeline: Timeline, first: Int, stop: Int, end: Durat
   require timeline.leaves_room(first, stop)
 
   spec next_cue = timeline.cues.get(stop)
-  spec limit = timeline.limit(timeline.cues[first], stop, next_cue)
-  spec shown = end - timeline.cues[first]
+  spec gone_by = timeline.give_way_time(timeline.cues[first], stop, next_cue)
+  spec duration = end - timeline.cues[first]
 
-  require if limit is some(time) { end <= time }
+  require if gone_by is some(time) { end <= time }
 
   claim if is_within_gap(end, next_cue, timeline.video)
-      or (end == limit
-        and (shown < timeline.limits.min_duration
-          or is_over_speed(timeline.words[first..stop], shown, timeline.limits))) {
+      or (end == gone_by
+        and (duration < timeline.limits.min_duration
+          or is_over_speed(timeline.words[first..stop], duration, timeline.limits))) {
     timeline.cues[first] <= timeline.turns[first]
       and (stop == timeline.cues.size or timeline.cues[stop] >= timeline.turns[stop])
   }
@@ -99,14 +99,14 @@ pub proof fn spans_its_words(timeline: Timeline, first: Int, stop: Int, end: Dur
   require if timeline.video is some(video) { video.rate.is_frame_start(end) }
 
   spec start = timeline.cues[first]
-  claim start == turn_in(timeline.words, first, timeline.video)
+  claim start == turn_at(timeline.words, first, timeline.video)
     or (timeline.cuts.has(start) and is_cut_for(timeline.words[first], start, timeline.limits.snap))
   claim every at in first..stop {
     word = timeline.words[at]
-    if turn_in(timeline.words, at, timeline.video) < word.end {
+    if turn_at(timeline.words, at, timeline.video) < word.end {
       start < word.end and word.start < end
     } else {
-      start <= turn_in(timeline.words, at, timeline.video) and word.start <= end
+      start <= turn_at(timeline.words, at, timeline.video) and word.start <= end
     }
   }
 

@@ -36,7 +36,7 @@ fn expect_rules(words: [Word], cuts: [Duration], limits: Limits) {
   expect result.flat_map(caption => words_in(caption)) == words
 
   starts = shared_starts(words)
-  turns = turns_of(starts)
+  turns = model_turns(starts)
   var words_before = 0
   for at, caption in result {
     next_start = result.get(at + 1)?.start
@@ -59,7 +59,7 @@ fn expect_rules(words: [Word], cuts: [Duration], limits: Limits) {
 }
 
 // When each word is due on screen: at its start, but a millisecond or more after the word before.
-fn turns_of(starts: [Duration]) -> List<Duration> {
+fn model_turns(starts: [Duration]) -> List<Duration> {
   List.filled_by(starts.size, at => {
     var turn = starts[at]
     for back in 1..=at { turn = max(turn, starts[at - back] + 1ms * back) }

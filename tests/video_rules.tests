@@ -54,7 +54,7 @@ test "the rules hold for any times, limits and video" (
 
 fn expect_rules_or_refusal(words: [Word], cuts: [Duration], limits: Limits, video: Video) {
   video_end = nearest_frame(video.length, video.rate)
-  turns = turn_frames(shared_starts(words), video.rate)
+  turns = model_turn_frames(shared_starts(words), video.rate)
   if words.find_where(word => word.start < 0s) is some(early) {
     expect refusal(words, cuts, limits, video) == :before_video(early)
   } else if turns.find_where(turn => turn >= video_end) is some(late) {
@@ -78,7 +78,7 @@ fn expect_rules(words: [Word], given_cuts: [Duration], limits: Limits, video: Vi
   cuts = given_cuts.map(cut => nearest_frame(cut, rate)).filter(cut => 0 <= cut < video_end)
   cut_times = cuts.map(cut => time_of(cut, rate))
   starts = shared_starts(words)
-  turns = turn_frames(starts, rate)
+  turns = model_turn_frames(starts, rate)
   turn_times = turns.map(turn => time_of(turn, rate))
 
   var first = 0
@@ -133,7 +133,7 @@ fn leaving_frame(
   if time_of(deadline, rate) - time_of(end, rate) < video.hold { deadline } else { end }
 }
 
-fn turn_frames(starts: [Duration], rate: Rate) -> List<Int> {
+fn model_turn_frames(starts: [Duration], rate: Rate) -> List<Int> {
   frames = starts.map(start => frame_of(start, rate))
   List.filled_by(frames.size, at => {
     var turn = frames[at]
