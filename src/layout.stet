@@ -1,7 +1,8 @@
 // Finds the best line breaks for every caption that could begin at one word.
 
 import ./costs { Gap, hold_marks, most_cost }
-import ./marks { fits_one_line, tears_marks }
+import ./fitting { fits_one_line, is_in_span, is_line, width_of }
+import ./marks { tears_marks }
 import ./transcript { Limits, Word, most_words }
 
 // One caption's lines. Line n holds the words from bounds[n] up to bounds[n + 1].
@@ -173,24 +174,6 @@ pub spec fn needs_dashes(words: [Word], first: Int, stop: Int, limits: Limits) -
     and 0 <= first
     and stop <= words.size
     and any at in first..stop { words[at].speaker != words[first].speaker }
-}
-
-// Whether the words from `first` up to `stop` are few enough, and start soon enough, to share a
-// caption.
-pub spec fn is_in_span(words: [Word], first: Int, stop: Int, limits: Limits) -> Bool {
-  0 <= first
-    and stop <= min(words.size, first + 200)
-    and every at in first..stop { words[at].start - words[first].start <= limits.max_span }
-}
-
-pub spec fn is_line(words: [Word], from: Int, stop: Int, limits: Limits) -> Bool {
-  0 <= from < stop <= words.size
-    and (stop == from + 1 or width_of(words[from..stop], limits) <= limits.line_width)
-    and every at in from..stop { words[at].speaker == words[from].speaker }
-}
-
-pub spec fn width_of(line: [Word], limits: Limits) -> Int {
-  line.sum(word => word.width) + (line.size - 1) * limits.space_width
 }
 
 pub spec fn are_layouts(layouts: [Layout], words: [Word], first: Int, limits: Limits) -> Bool {

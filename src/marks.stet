@@ -1,7 +1,7 @@
 // Keeps a mark that's set apart on its word's line. It's a rule and not a cost, since no pause, cut
 // or shortage of time should outweigh it.
 
-import ./layout { is_in_span, is_line }
+import ./fitting { fits_one_line }
 import ./phrases { is_joined_by_mark, is_trailing }
 import ./transcript { Limits, Word, is_transcript, most_words }
 
@@ -83,10 +83,6 @@ pub spec fn is_word_with_marks(words: [Word], first: Int, stop: Int) -> Bool {
     and not is_joined_by_mark(words, first)
     and (every at in first + 1..stop { is_joined_by_mark(words, at) })
     and (stop == words.size or not is_joined_by_mark(words, stop))
-}
-
-pub spec fn fits_one_line(words: [Word], first: Int, stop: Int, limits: Limits) -> Bool {
-  is_line(words, first, stop, limits) and is_in_span(words, first, stop, limits)
 }
 
 // Whether a line that begins with words[first] can reach a gap that isn't held.

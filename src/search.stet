@@ -1,7 +1,8 @@
 // Chooses caption breaks and line breaks together, by dynamic programming over the words.
 
 import ./costs { Gap, hold_marks }
-import ./layout { Layout, are_layouts, cheapest_layouts, is_in_span, needs_dashes }
+import ./fitting { is_in_span }
+import ./layout { Layout, are_layouts, cheapest_layouts, needs_dashes }
 import ./marks { tears_marks }
 import ./timeline { OffCuts, Timeline }
 
