@@ -1,11 +1,11 @@
 // The package's taste. Every preference is a cost on one scale, and the search finds the captions
-// with the lowest total. Only the rule on pauses depends on these numbers, and it has a claim and
-// tests of its own, so they can be tuned freely.
+// with the lowest total. No cost allows or forbids a break. The one rule that depends on these
+// numbers is that a pause favors a caption break, and its claim and tests will say if tuning them
+// breaks it.
 
-import ./marks { can_end_line, tears_marks }
-import ./phrases { Boundary, boundary_before, is_trailing }
+import ./phrases { Boundary }
 import ./timeline { Timing }
-import ./transcript { Limits, Word, is_transcript }
+import ./transcript { Limits }
 
 // What one choice costs. The range is far wider than any weight needs. Totals are kept in an i128,
 // so that no number of them can overflow.
@@ -49,97 +49,88 @@ pub fn line_cost(width: Size, limits: Limits) -> Cost {
   unused_percent * unused_percent / 16
 }
 
-// What each of the three choices costs at the gap between two words. One that's held by a mark
-// can't be broken at any cost.
-pub data Gap { no_break: Cost, line_break: Cost, caption_break: Cost, is_held: Bool = false }
+// What each of the three choices costs between two words.
+pub data BreakCosts { no_break: Cost, line_break: Cost, caption_break: Cost }
 
 // A line never runs on past a new speaker, so that row has no use for `no_break`.
-table gap_at(boundary: Boundary) -> Gap {
-  :attached      => Gap { no_break: 0, line_break: 3_000, caption_break: 6_000 }
-  :after_lead_in => Gap { no_break: 0, line_break: 900, caption_break: 2_200 }
-  :mid_phrase    => Gap { no_break: 0, line_break: 500, caption_break: 1_500 }
-  :before_opener => Gap { no_break: 0, line_break: 300, caption_break: 900 }
-  :clause_end    => Gap { no_break: 50, line_break: 100, caption_break: 300 }
-  :sentence_end  => Gap { no_break: 1_000, line_break: 700, caption_break: 0 }
-  :new_speaker   => Gap { no_break: 0, line_break: 1_200, caption_break: 0 }
+//
+// `:attached` is mostly for a title and its name. A mark that fits on its word's line can't be
+// parted from it at any cost, so that row only prices the breaks among marks that don't all fit.
+table usual_costs(boundary: Boundary) -> BreakCosts {
+  :attached      => BreakCosts { no_break: 0, line_break: 3_000, caption_break: 6_000 }
+  :after_lead_in => BreakCosts { no_break: 0, line_break: 900, caption_break: 2_200 }
+  :mid_phrase    => BreakCosts { no_break: 0, line_break: 500, caption_break: 1_500 }
+  :before_opener => BreakCosts { no_break: 0, line_break: 300, caption_break: 900 }
+  :clause_end    => BreakCosts { no_break: 50, line_break: 100, caption_break: 300 }
+  :sentence_end  => BreakCosts { no_break: 1_000, line_break: 700, caption_break: 0 }
+  :new_speaker   => BreakCosts { no_break: 0, line_break: 1_200, caption_break: 0 }
 }
 
 // A pause of this length makes a break as good as the end of a sentence does.
 const full_pause_ms = 600
 
-// Item n is the gap after word n. The last word's is free.
-pub fn gaps_after(words: [Word], limits: Limits) -> List<Gap> {
-  proved require is_transcript(words)
-  claim hold_marks(result, words, limits)
-  claim every at in 0..words.size {
-    can_end_line(result.map(gap => gap.is_held), words, at, limits)
+// `pause` is the time between the two words. `wait` is the silence that a caption would sit through
+// to have them both, which is at least as long.
+pub fn break_costs(
+  boundary: Boundary,
+  pause: Duration,
+  wait: Duration,
+  limits: Limits,
+) -> BreakCosts {
+  paused = costs_after_pause(boundary, pause, limits)
+  waiting = waiting_cost(wait)
+  BreakCosts {
+    ..paused,
+    no_break: paused.no_break + waiting,
+    line_break: paused.line_break + waiting,
   }
-
-  var gaps = List<Gap>(), put_off = 0s
-  held = marks.held_gaps(words, limits)
-  for at, is_held in held {
-    invariant gaps.map(gap => gap.is_held) == held[..at]
-
-    next = words.get(at + 1) else {
-      gaps.push(Gap { no_break: 0, line_break: 0, caption_break: 0 })
-      break
-    }
-
-    pause = next.start - words[at].end
-    gaps.push(Gap { ..gap_with(pause, put_off, boundary_before(words, at + 1), limits), is_held })
-    put_off = if is_held and is_trailing(words, at + 1) { max(put_off, pause) } else { 0s }
-  }
-
-  gaps
 }
 
-// `put_off` is the longest silence before any closing marks that this gap follows. A caption can't
-// end in that silence, so this is its first chance to.
-fn gap_with(pause: Duration, put_off: Duration, boundary: Boundary, limits: Limits) -> Gap {
-  var gap = gap_at(boundary)
-  pause_ms = max(pause.ms(), 0)
+fn costs_after_pause(boundary: Boundary, pause: Duration, limits: Limits) -> BreakCosts {
+  usual = usual_costs(boundary)
+  if pause <= 0s { return usual }
 
-  // After a sentence or a speaker, a caption break is free already. A cheaper line break would only
+  // After a speaker or a sentence, a caption break is free already. A cheaper line break would only
   // take its place.
-  if boundary is not :sentence_end | :new_speaker {
-    short_of_full = max(full_pause_ms - pause_ms, 0)
-    gap.line_break = gap.line_break * short_of_full / full_pause_ms
-    gap.caption_break = gap.caption_break * short_of_full / full_pause_ms
+  match boundary {
+    :new_speaker => usual
+    // A very wide space fills out a line, which is no reason to run on past a pause.
+    :sentence_end => BreakCosts {
+      ..usual,
+      no_break: max(usual.no_break, most_to_split_line(limits) + 1),
+    }
+    else => BreakCosts {
+      ..usual,
+      line_break: discounted(usual.line_break, pause),
+      caption_break: discounted(usual.caption_break, pause),
+    }
   }
-
-  // A very wide space fills out a line, which is no reason to run on past a pause.
-  if boundary is :sentence_end and pause > 0s {
-    gap.no_break = max(gap.no_break, most_to_split_line(limits) + 1)
-  }
-
-  // A caption that's held through a long silence shows words well before they're said.
-  waiting = max(max(pause, put_off).ms() - full_pause_ms, 0) * 2
-  Gap { ..gap, no_break: gap.no_break + waiting, line_break: gap.line_break + waiting }
 }
+
+fn discounted(cost: Cost, pause: Duration) -> Cost {
+  cost * max(full_pause_ms - pause.ms(), 0) / full_pause_ms
+}
+
+// A caption that stays up through a long silence shows words well before they're said.
+fn waiting_cost(wait: Duration) -> Cost { max(wait.ms() - full_pause_ms, 0) * 2 }
 
 // What it costs to make two captions of one line, at worst, which is when it's only a space.
 fn most_to_split_line(limits: Limits) -> Int {
   each_caption + 2 * line_cost(0, limits) - line_cost(limits.space_width, limits)
 }
 
-// Whether every gap is held where a break would part a word and its marks for no reason.
-pub spec fn hold_marks(gaps: [Gap], words: [Word], limits: Limits) -> Bool {
-  gaps.size == words.size
-    and every at, gap in gaps { gap.is_held or not tears_marks(words, at + 1, limits) }
-}
-
 // At any boundary, a longer pause never makes a caption break dearer next to the other two choices.
 pub proof fn pauses_favor_breaks(
   shorter: Duration,
   longer: Duration,
-  put_off: Duration,
+  earlier_wait: Duration,
   boundary: Boundary,
   limits: Limits,
 ) {
   require shorter <= longer
 
-  spec short = gap_with(shorter, put_off, boundary, limits)
-  spec long = gap_with(longer, put_off, boundary, limits)
+  spec short = break_costs(boundary, shorter, max(earlier_wait, shorter), limits)
+  spec long = break_costs(boundary, longer, max(earlier_wait, longer), limits)
   claim long.caption_break - long.line_break <= short.caption_break - short.line_break
   claim long.caption_break - long.no_break <= short.caption_break - short.no_break
 }

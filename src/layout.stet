@@ -1,7 +1,8 @@
 // Finds the best line breaks for every caption that could begin at one word.
 
-import ./costs { Gap, hold_marks, most_cost }
+import ./costs { most_cost }
 import ./fitting { fits_one_line, is_in_span, is_line, width_of }
+import ./junctions { Junction, protect_marks }
 import ./marks { tears_marks }
 import ./transcript { Limits, Word, most_words }
 
@@ -21,9 +22,14 @@ pub fn Layout.has_dash_at(self, from: Size, words: [Word]) -> Bool {
 
 // Item n of the result is the cheapest layout of the n words that begin at `first`. The list stops
 // where no more words fit, and one word always does.
-pub fn cheapest_layouts(words: [Word], gaps: [Gap], first: Size, limits: Limits) -> List<Layout> {
-  require first < words.size, gaps.size == words.size
-  proved require hold_marks(gaps, words, limits)
+pub fn cheapest_layouts(
+  words: [Word],
+  junctions: [Junction],
+  first: Size,
+  limits: Limits,
+) -> List<Layout> {
+  require first < words.size, junctions.size == words.size
+  proved require protect_marks(junctions, words, limits)
 
   // There's a layout for each count of words, from 0 to at most 200. The search weighs each, so
   // this bound keeps its time in step with the transcript.
@@ -34,13 +40,13 @@ pub fn cheapest_layouts(words: [Word], gaps: [Gap], first: Size, limits: Limits)
     layout.has_dashes == needs_dashes(words, first, first + count, limits)
   }
 
-  var layouts = grow_layouts(words, gaps, first, limits, has_dashes: false)
+  var layouts = grow_layouts(words, junctions, first, limits, has_dashes: false)
   if not limits.has_dashes { return layouts }
 
   // A second speaker puts a dash on the first line too, so the layouts that reach one start over.
   in_reach = words[first..first + layouts.size - 1]
   change = in_reach.find_where(word => word.speaker != words[first].speaker) else return layouts
-  dashed = grow_layouts(words, gaps, first, limits, has_dashes: true)
+  dashed = grow_layouts(words, junctions, first, limits, has_dashes: true)
   layouts.truncate(change + 1)
   if dashed.size > layouts.size { layouts.extend(dashed[change + 1..]) }
   layouts
@@ -50,12 +56,12 @@ pub fn cheapest_layouts(words: [Word], gaps: [Gap], first: Size, limits: Limits)
 // word might not fit.
 fn grow_layouts(
   words: [Word],
-  gaps: [Gap],
+  junctions: [Junction],
   first: Size,
   limits: Limits,
   has_dashes: Bool,
 ) -> List<Layout> {
-  proved require first < words.size and hold_marks(gaps, words, limits)
+  proved require first < words.size and protect_marks(junctions, words, limits)
   claim has_dashes or has_every_line(result, words, first, limits)
   claim are_layouts(result, words, first, limits)
   claim every layout in result { layout.has_dashes == has_dashes }
@@ -72,7 +78,7 @@ fn grow_layouts(
     // A new line only changes longer layouts, so going backward gives none two lines in one pass.
     for count in reverse 0..layouts.size {
       if layouts[count].bounds.size == line_count + 1 {
-        try_next_lines(edit layouts, count, words, gaps, first, limits)
+        try_next_lines(edit layouts, count, words, junctions, first, limits)
         has_grown = true
       }
     }
@@ -88,12 +94,12 @@ fn try_next_lines(
   edit layouts: List<Layout>,
   count: Size,
   words: [Word],
-  gaps: [Gap],
+  junctions: [Junction],
   first: Size,
   limits: Limits,
 ) {
   proved require are_layouts(layouts, words, first, limits)
-  proved require hold_marks(gaps, words, limits) and first < words.size
+  proved require protect_marks(junctions, words, limits) and first < words.size
   proved require count < layouts.size and layouts[count].bounds.size <= limits.max_lines
   claim are_layouts(layouts, words, first, limits)
   claim layouts.size >= old layouts.size
@@ -105,7 +111,7 @@ fn try_next_lines(
   claim if count == 0 and not has_dashes { has_every_line(layouts, words, first, limits) }
 
   from = first + count
-  if from == words.size or (count > 0 and gaps[from - 1].is_held) { return }
+  if from == words.size or (count > 0 and not junctions[from - 1].can_break) { return }
 
   // A dash only takes room. It isn't in the cost, so it moves no break unless it wouldn't fit.
   has_dash = layouts[count].has_dash_at(from, words)
@@ -115,7 +121,7 @@ fn try_next_lines(
   if room < words[from].width <= limits.line_width { return }
 
   var width = 0, cost_so_far = layouts[count].cost
-  if count > 0 { cost_so_far += gaps[from - 1].line_break }
+  if count > 0 { cost_so_far += junctions[from - 1].costs.line_break }
 
   for last in from..min(words.size, first + most_words) {
     invariant layouts.size >= old layouts.size and layouts.size > last - first
@@ -123,7 +129,7 @@ fn try_next_lines(
     invariant every at in from..last { words[at].speaker == words[from].speaker }
     invariant if last > from { width == width_of(words[from..last], limits) }
 
-    // Each word adds at most two costs: one for the gap before it, and one for its line.
+    // Each word adds at most two costs: one for the junction before it, and one for its line.
     invariant 0 <= cost_so_far <= most_cost * max(2 * (last - first), 2 * count + 1)
 
     word = words[last]
@@ -135,7 +141,7 @@ fn try_next_lines(
     } else {
       width += limits.space_width + word.width
       if width > room or word.speaker != words[from].speaker { break }
-      cost_so_far += gaps[last - 1].no_break
+      cost_so_far += junctions[last - 1].costs.no_break
     }
 
     cost = cost_so_far + costs.line_cost(width, limits)

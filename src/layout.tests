@@ -1,8 +1,9 @@
 import ../tests/helpers/samples { say }
+import ./junctions { junctions_after }
 
 // The bounds of the lines of the longest caption that can begin at the first word.
 fn longest(words: [Word], limits: Limits) -> List<Size> {
-  layouts = cheapest_layouts(words, costs.gaps_after(words, limits), 0, limits)
+  layouts = cheapest_layouts(words, junctions_after(words, limits), 0, limits)
   layouts[layouts.size - 1].bounds
 }
 
@@ -47,7 +48,7 @@ test "a caption's words start within its span" {
 test "there's a layout for each number of words, from any word" {
   words = say("aa bb cc")
   limits = Limits { line_width: 2 }
-  layouts = cheapest_layouts(words, costs.gaps_after(words, limits), 1, limits)
+  layouts = cheapest_layouts(words, junctions_after(words, limits), 1, limits)
   expect layouts.map(layout => layout.bounds) == [[1], [1, 2], [1, 2, 3]]
 }
 

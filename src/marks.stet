@@ -5,32 +5,32 @@ import ./fitting { fits_one_line }
 import ./phrases { is_joined_by_mark, is_trailing }
 import ./transcript { Limits, Word, is_transcript, most_words }
 
-// Item n says whether word n has to share its line with the word after it.
-pub fn held_gaps(words: [Word], limits: Limits) -> List<Bool> {
+// Item n says whether a line may end after word n.
+pub fn allowed_breaks(words: [Word], limits: Limits) -> List<Bool> {
   proved require is_transcript(words)
   claim result.size == words.size
-  claim every at in 0..words.size { result[at] or not tears_marks(words, at + 1, limits) }
+  claim every at in 0..words.size { not (result[at] and tears_marks(words, at + 1, limits)) }
 
-  // Holding never leaves a line with nowhere to end.
+  // The rule never leaves a line with nowhere to end.
   claim every at in 0..words.size { can_end_line(result, words, at, limits) }
 
-  var is_held = List.filled(words.size, false), first = 0
+  var can_break = List.filled(words.size, true), first = 0
   while first < words.size {
     invariant first == words.size or not is_joined_by_mark(words, first)
-    invariant every at in first..words.size { not is_held[at] }
-    invariant every at in 0..first { is_held[at] or not tears_marks(words, at + 1, limits) }
-    invariant every at in 0..first { can_end_line(is_held[..first], words, at, limits) }
+    invariant every at in first..words.size { can_break[at] }
+    invariant every at in 0..first { not (can_break[at] and tears_marks(words, at + 1, limits)) }
+    invariant every at in 0..first { can_end_line(can_break[..first], words, at, limits) }
     decreases words.size - first
 
     var stop = first + 1
     while stop < words.size and is_joined_by_mark(words, stop) { stop += 1 }
 
     (from, to) = most_that_fit(words, first, stop, limits)
-    for at in from..to - 1 { is_held[at] = true }
+    for at in from..to - 1 { can_break[at] = false }
     first = stop
   }
 
-  is_held
+  can_break
 }
 
 // Of a word and its marks, returns the range that one line can hold. It grows outward from the
@@ -85,10 +85,10 @@ pub spec fn is_word_with_marks(words: [Word], first: Int, stop: Int) -> Bool {
     and (stop == words.size or not is_joined_by_mark(words, stop))
 }
 
-// Whether a line that begins with words[first] can reach a gap that isn't held.
-pub spec fn can_end_line(is_held: [Bool], words: [Word], first: Int, limits: Limits) -> Bool {
-  any stop in first + 1..=is_held.size {
-    fits_one_line(words, first, stop, limits) and not is_held[stop - 1]
+// Whether a line that begins with words[first] can reach a place where it may end.
+pub spec fn can_end_line(can_break: [Bool], words: [Word], first: Int, limits: Limits) -> Bool {
+  any stop in first + 1..=can_break.size {
+    fits_one_line(words, first, stop, limits) and can_break[stop - 1]
   }
 }
 

@@ -5,7 +5,8 @@ import ./transcript { Word }
 
 // The cases go from the worst place for a break to the best.
 pub type Boundary =
-  // The two belong together, as a title and a name do, or a word and a mark that's set apart.
+  // The two belong together, as a title and a name do, or a word and a mark that's set apart. That
+  // only makes it a poor place for a break. It's marks.stet that forbids one.
   | attached
   | after_lead_in
   | mid_phrase

@@ -1,7 +1,8 @@
 // Chooses caption breaks and line breaks together, by dynamic programming over the words.
 
-import ./costs { Gap, hold_marks }
+import ./costs
 import ./fitting { is_in_span }
+import ./junctions { Junction, junctions_after, protect_marks }
 import ./layout { Layout, are_layouts, cheapest_layouts, needs_dashes }
 import ./marks { tears_marks }
 import ./timeline { OffCuts, Timeline }
@@ -53,18 +54,18 @@ fn Choices.is_cheaper_off_cut(self) -> Bool {
 fn best_choices(timeline: Timeline) -> List<Choices> {
   claim are_solved(result, 0, timeline)
 
-  gaps = costs.gaps_after(timeline.words, timeline.limits)
+  junctions = junctions_after(timeline.words, timeline.limits)
   nothing_left = Choice { layout: Layout { bounds: [timeline.words.size], cost: 0 }, total: 0 }
   var choices = List.filled(timeline.words.size, Choices {}) + [Choices { on_cue: nothing_left }]
 
   for first in reverse 0..timeline.words.size {
     invariant are_solved(choices, first, timeline)
 
-    layouts = cheapest_layouts(timeline.words, gaps, first, timeline.limits)
+    layouts = cheapest_layouts(timeline.words, junctions, first, timeline.limits)
 
     // Words are held together only if they fit on a line, so some caption can always begin here.
-    prove any count in 1..layouts.size { not gaps[first + count - 1].is_held }
-    choices[first] = choices_at(first, layouts, choices, gaps, timeline)
+    prove any count in 1..layouts.size { junctions[first + count - 1].can_break }
+    choices[first] = choices_at(first, layouts, choices, junctions, timeline)
   }
 
   choices
@@ -84,7 +85,7 @@ fn choices_at(
   first: Size,
   layouts: [Layout],
   choices: [Choices],
-  gaps: [Gap],
+  junctions: [Junction],
   timeline: Timeline,
 ) -> Choices {
   proved require are_layouts(layouts, timeline.words, first, timeline.limits)
@@ -92,26 +93,26 @@ fn choices_at(
     layout.has_dashes == needs_dashes(timeline.words, first, first + count, timeline.limits)
   }
 
-  proved require hold_marks(gaps, timeline.words, timeline.limits)
+  proved require protect_marks(junctions, timeline.words, timeline.limits)
   proved require first < timeline.words.size and are_solved(choices, first + 1, timeline)
-  proved require any count in 1..layouts.size { not gaps[first + count - 1].is_held }
+  proved require any count in 1..layouts.size { junctions[first + count - 1].can_break }
   claim are_sound(result, first, choices, timeline) and are_enough(result, first, timeline)
 
   var best = Choices {}
   for count in 1..layouts.size {
     invariant are_sound(best, first, choices, timeline)
     invariant are_enough(best, first, timeline)
-      or every n in 1..count { gaps[first + n - 1].is_held }
+      or every n in 1..count { not junctions[first + n - 1].can_break }
 
     stop = first + count
-    if gaps[stop - 1].is_held { continue }
+    if not junctions[stop - 1].can_break { continue }
 
     for off in every_off_cuts {
       rest = choices[stop].get(off.next) else continue
       if not timeline.may_end_up(first, stop, off) { continue }
 
       // Timing a caption is the slow part, and most have lost before it's counted.
-      untimed = layouts[count].cost + gaps[stop - 1].caption_break + rest.total
+      untimed = layouts[count].cost + junctions[stop - 1].costs.caption_break + rest.total
       if best.has_cheaper(off.own, untimed) { continue }
 
       total = untimed + costs.caption_cost(timeline.timing(first, stop, off), timeline.limits)

@@ -3,6 +3,7 @@
 
 import captions { Limits, Video, Word, break_words }
 import ../src/costs
+import ../src/junctions { Junction, junctions_after }
 import ../src/sharing { share_time }
 import ../src/timeline { Timeline }
 import ./helpers/scenes {
@@ -22,15 +23,16 @@ test "no other breaks cost less" (script: Script, cut_steps: List<u8>, settings:
   words = share_time(said)
   cuts = cuts_of(cut_steps)
   limits = limits_of(settings)
-  gaps = costs.gaps_after(words, limits)
+  junctions = junctions_after(words, limits)
   timeline = Timeline(words, cuts, limits)
   chosen = chosen_way(said, cuts, limits)
 
-  least = every_way(words.size).filter_map(way => cost_of(way, words, gaps, timeline, limits)).min()
-  expect least is not none and cost_of(chosen, words, gaps, timeline, limits) == least
+  least =
+    every_way(words.size).filter_map(way => cost_of(way, words, junctions, timeline, limits)).min()
+  expect least is not none and cost_of(chosen, words, junctions, timeline, limits) == least
 
   // The tests below rely on the model.
-  expect least_cost(gaps, timeline) == least
+  expect least_cost(junctions, timeline) == least
 }
 
 test "no other breaks cost less in a crowded scene" (
@@ -70,10 +72,10 @@ test "the long scenes have full captions, and captions of four lines" {
 
 fn expect_cheapest(said: [Word], cuts: [Duration], limits: Limits, video: Video? = none) {
   words = share_time(said)
-  gaps = costs.gaps_after(words, limits)
+  junctions = junctions_after(words, limits)
   timeline = Timeline(words, cuts, limits, video)
-  expect cost_of(chosen_way(said, cuts, limits, video), words, gaps, timeline, limits)
-    == least_cost(gaps, timeline)
+  expect cost_of(chosen_way(said, cuts, limits, video), words, junctions, timeline, limits)
+    == least_cost(junctions, timeline)
 }
 
 // What the package puts after each word.
@@ -102,20 +104,20 @@ data Partial { timeline: Timeline, first: Int, total: Int }
 
 // The model. It tries every allowed caption, in every layout, after every caption that could come
 // before it, and lets each give up its cuts.
-fn least_cost(gaps: [costs.Gap], timeline: Timeline) -> Int {
+fn least_cost(junctions: [Junction], timeline: Timeline) -> Int {
   size = timeline.words.size
   var partials = List.filled(size + 1, Map<(Int, Duration), Partial>())
   partials[0][(0, 0s)] = Partial { timeline, first: 0, total: 0 }
   for first in 0..size {
     so_far = partials[first].values()
-    for stop, lines_cost in cheapest_lines(first, gaps, timeline) {
+    for stop, lines_cost in cheapest_lines(first, junctions, timeline) {
       for before in so_far {
         var settled = copy before.timeline
         settled.make_room(first, stop)
         total = before.total
           + time_cost(settled, before.first, first)
           + lines_cost
-          + gaps[stop - 1].caption_break
+          + junctions[stop - 1].costs.caption_break
 
         key = (first, settled.cues[first])
         if partials[stop].get(key) is some(known) and known.total <= total { continue }
@@ -137,9 +139,9 @@ fn time_cost(timeline: Timeline, first: Int, stop: Int) -> Int {
 }
 
 // For each place where a caption that begins at `first` could stop, the least that its lines cost.
-fn cheapest_lines(first: Int, gaps: [costs.Gap], timeline: Timeline) -> Map<Int, Int> {
+fn cheapest_lines(first: Int, junctions: [Junction], timeline: Timeline) -> Map<Int, Int> {
   var least = Map<Int, Int>()
-  for (bounds, cost) in every_layout(first, first, 1, gaps, timeline) {
+  for (bounds, cost) in every_layout(first, first, 1, junctions, timeline) {
     if not dashes_fit(bounds, timeline.words, timeline.limits) { continue }
 
     stop = bounds[bounds.size - 1]
@@ -155,7 +157,7 @@ fn every_layout(
   first: Int,
   from: Int,
   line_number: Int,
-  gaps: [costs.Gap],
+  junctions: [Junction],
   timeline: Timeline,
 ) -> List<(List<Int>, Int)> {
   words = timeline.words
@@ -167,14 +169,15 @@ fn every_layout(
     if line.size > 1 and width > limits.line_width { break }
     if line.any(word => word.speaker != line[0].speaker) { break }
     if line.any(word => word.start - words[first].start > limits.max_span) { break }
-    if gaps[stop - 1].is_held { continue }
+    if not junctions[stop - 1].can_break { continue }
 
-    cost: Int = costs.line_cost(width, limits) + gaps[from..stop - 1].sum(gap => gap.no_break)
+    cost: Int = costs.line_cost(width, limits)
+      + junctions[from..stop - 1].sum(junction => junction.costs.no_break)
     layouts.push(([from, stop], cost))
     if line_number == limits.max_lines { continue }
 
-    for (bounds, rest) in every_layout(first, stop, line_number + 1, gaps, timeline) {
-      layouts.push(([from] + bounds, cost + gaps[stop - 1].line_break + rest))
+    for (bounds, rest) in every_layout(first, stop, line_number + 1, junctions, timeline) {
+      layouts.push(([from] + bounds, cost + junctions[stop - 1].costs.line_break + rest))
     }
   }
 
@@ -213,7 +216,7 @@ fn every_way(word_count: Size) -> List<List<After>> {
 fn cost_of(
   way: [After],
   words: [Word],
-  gaps: [costs.Gap],
+  junctions: [Junction],
   timeline: Timeline,
   limits: Limits,
 ) -> Int? {
@@ -222,13 +225,13 @@ fn cost_of(
   for at, after in way {
     if words[at].start - words[caption_first].start > limits.max_span { return none }
     total += match after {
-      :nothing => gaps[at].no_break
-      :line_break => gaps[at].line_break
-      :caption_break => gaps[at].caption_break
+      :nothing => junctions[at].costs.no_break
+      :line_break => junctions[at].costs.line_break
+      :caption_break => junctions[at].costs.caption_break
     }
 
     if after == :nothing { continue }
-    if gaps[at].is_held { return none }
+    if not junctions[at].can_break { return none }
 
     line = words[line_first..at + 1]
     width = line.sum(word => word.width) + (line.size - 1) * limits.space_width

@@ -67,7 +67,7 @@ test "a mark that's out of reach doesn't take a nearer one with it" {
     == ["(", "« Oui"]
 }
 
-test "a caption isn't held through a long silence for having a mark after it" {
+test "a caption doesn't stay up through a long silence for having a mark after it" {
   words = say("and the winner is") + [Word(",", 4s, 4s)] + say("nobody", from: 4s)
   expect texts(break_words(words)) == ["and the winner is ,", "nobody"]
 }

@@ -21,7 +21,7 @@ test "with no punctuation, a line breaks at a pause too" {
   expect texts(break_words(words, [], Limits { line_width: 14 })) == ["aa bb\ncc dd ee ff"]
 }
 
-test "a caption isn't held through a long silence" {
+test "a caption doesn't stay up through a long silence" {
   expect texts(break_words(say("and the winner is") + say("nobody", from: 4s)))
     == ["and the winner is", "nobody"]
 }
