@@ -5,14 +5,15 @@ pub module
 part src/files
 
 import unicode
+import ./src/giving_up { loses_nothing }
 import ./src/layout { Layout, begins_speech, needs_dashes }
 import ./src/marks { tears_marks }
-import ./src/search
+import ./src/search { Plan }
 import ./src/sharing { differ_only_in_starts, share_time }
 import ./src/snapping { fits_video, is_cut_for, turn_at }
 import ./src/timeline {
   Timeline, cuts_in, have_same_times, is_free_to_go, is_over_speed, is_right_end, is_within_gap,
-  give_way_time_after, loses_nothing, spans_its_words,
+  give_way_time_after, spans_its_words,
 }
 import ./src/transcript
 import ./src/video as videos
@@ -194,19 +195,19 @@ pub fn break_words(
   timed = share_time(words)
   if video is some(the_video) { snapping.check_turns(timed, the_video) }
 
-  var timeline = Timeline(timed, cuts, limits, video)
-  layouts = search.cheapest_captions(timeline)
-  make_room(edit timeline, layouts)
+  timeline = Timeline(timed, cuts, limits, video)
+  plans = search.cheapest_captions(timeline)
 
   var captions = List<Caption>()
-  for n, layout in layouts {
+  for n, plan in plans {
     invariant captions.size == n
     invariant captions.flat_map(caption => words_in(caption))
-      == words[..if n == 0 { 0 } else { layouts[n - 1].stop() }]
+      == words[..if n == 0 { 0 } else { plans[n - 1].stop() }]
 
     invariant every at, caption in captions {
-      (first, next_start) = (layouts[at].first(), timeline.cues.get(layouts[at].stop()))
-      caption.start == timeline.cues[first]
+      first = plans[at].first()
+      next_start = timeline.next_comes_up_at(plans[at].stop(), plans[at].given_up)
+      caption.start == timeline.comes_up_at(first, plans[at].given_up)
         and caption.is_too_close == is_within_gap(caption.end, next_start, video)
         and is_well_timed(caption, timed, first, next_start, limits, video)
         and leaves_on_time(caption, timed, first, next_start, cuts_in(cuts, video), limits, video)
@@ -214,7 +215,7 @@ pub fn break_words(
     }
 
     invariant every at, caption in captions {
-      first = layouts[at].first()
+      first = plans[at].first()
       word_count(captions[..at]) == first
         and fits_span(caption, timed, first, limits)
         and comes_up_on_time(caption, timed, first, cuts_in(cuts, video), limits, video)
@@ -227,71 +228,56 @@ pub fn break_words(
     invariant are_apart(captions)
 
     // They have all left by the time that this one comes up.
-    invariant if n < layouts.size {
-      every caption in captions { caption.end <= timeline.cues[layouts[n].first()] }
+    invariant if n < plans.size {
+      every caption in captions {
+        caption.end <= timeline.comes_up_at(plans[n].first(), plans[n].given_up)
+      }
     }
 
-    made = caption_of(layout, timeline, words)
-    proof leaves_by_same_cuts(made, layout, timeline, cuts_in(cuts, video))
-    prove word_count(captions) == layout.first()
+    made = caption_of(plan, timeline, words)
+    proof leaves_by_same_cuts(made, plan, timeline, cuts_in(cuts, video))
+    prove word_count(captions) == plan.first()
     captions.push(made)
   }
 
   captions
 }
 
-// Gives up the cuts that would leave a caption short of time.
-fn make_room(edit timeline: Timeline, layouts: [Layout]) {
-  proved require search.covers(layouts, timeline.words.size)
-  proved require every layout in layouts { search.is_caption(layout, timeline) }
-  claim timeline.words == old timeline.words and timeline.limits == old timeline.limits
-  claim timeline.cuts == old timeline.cuts and timeline.video == old timeline.video
-  claim every layout in layouts { timeline.leaves_room(layout.first(), layout.stop()) }
-
-  for n, layout in layouts {
-    invariant every done in layouts[..n] {
-      timeline.leaves_room(done.first(), done.stop()) and done.stop() <= layouts[n - 1].stop()
-    }
-
-    timeline.make_room(layout.first(), layout.stop())
-  }
-}
-
 // The caption gets `words` as they were given, since the timeline's may start later.
-fn caption_of(layout: Layout, timeline: Timeline, words: [Word]) -> Caption {
-  proved require search.is_caption(layout, timeline)
-  proved require timeline.leaves_room(layout.first(), layout.stop())
+fn caption_of(plan: Plan, timeline: Timeline, words: [Word]) -> Caption {
+  proved require search.is_plan(plan, timeline)
   proved require differ_only_in_starts(timeline.words, words)
-  claim words_in(result) == words[layout.first()..layout.stop()]
+  claim words_in(result) == words[plan.first()..plan.stop()]
   claim has_good_lines(result, timeline.limits)
   claim has_right_dashes(result.lines, timeline.limits)
   claim if timeline.limits.has_dashes { shows_who_speaks(result) }
   claim result.is_too_wide or stays_in_width(result, timeline.limits)
-  claim fits_span(result, timeline.words, layout.first(), timeline.limits)
+  claim fits_span(result, timeline.words, plan.first(), timeline.limits)
   claim words_in(result).size <= 200
-  claim keeps_marks(result, timeline.words, layout.first(), timeline.limits)
-  claim result.start == timeline.cues[layout.first()]
+  claim keeps_marks(result, timeline.words, plan.first(), timeline.limits)
+  claim result.start == timeline.comes_up_at(plan.first(), plan.given_up)
   spec timed = timeline.words
-  spec next_start = timeline.cues.get(layout.stop())
+  spec next_start = timeline.next_comes_up_at(plan.stop(), plan.given_up)
   spec video = timeline.video
   claim if video is some(the_video) { is_on_frames(result, the_video) }
   claim result.is_too_close == is_within_gap(result.end, next_start, video)
-  claim is_well_timed(result, timed, layout.first(), next_start, timeline.limits, video)
+  claim is_well_timed(result, timed, plan.first(), next_start, timeline.limits, video)
   claim leaves_on_time(
     result,
     timed,
-    layout.first(),
+    plan.first(),
     next_start,
     timeline.cuts,
     timeline.limits,
     video,
   )
-  claim comes_up_on_time(result, timed, layout.first(), timeline.cuts, timeline.limits, video)
-  claim shows_each_word(result, timed, layout.first(), video)
-  claim flags_lateness(result, timed, layout.first())
-  claim has_its_time(result, timed, layout.first(), next_start, timeline.limits, video)
+  claim comes_up_on_time(result, timed, plan.first(), timeline.cuts, timeline.limits, video)
+  claim shows_each_word(result, timed, plan.first(), video)
+  claim flags_lateness(result, timed, plan.first())
+  claim has_its_time(result, timed, plan.first(), next_start, timeline.limits, video)
 
   limits = timeline.limits
+  layout = plan.layout
   bounds = layout.bounds
   var lines = List<Line>()
   for n in 1..bounds.size {
@@ -315,18 +301,18 @@ fn caption_of(layout: Layout, timeline: Timeline, words: [Word]) -> Caption {
   }
 
   proof marks_each_speaker(lines, layout, words, limits)
-  proof reads_alike(timeline.words, words, layout.first(), layout.stop())
-  timing = timeline.timing(layout.first(), layout.stop())
+  proof reads_alike(timeline.words, words, plan.first(), plan.stop())
+  timing = timeline.timing(plan.first(), plan.stop(), plan.given_up)
 
-  proof spans_its_words(timeline, layout.first(), layout.stop(), timing.end)
+  proof spans_its_words(timeline, plan.first(), plan.stop(), plan.given_up, timing.end)
 
   // A caption that's short of time stays until it has to give way, so `leaves_room` applies to it.
-  proof loses_nothing(timeline, layout.first(), layout.stop(), timing.end)
+  proof loses_nothing(timeline, plan.first(), plan.stop(), plan.given_up, timing.end)
 
-  spec said = words[layout.first()..layout.stop()]
-  spec gone_by = timeline.give_way_time(timing.start, layout.stop(), next_start)
+  spec said = words[plan.first()..plan.stop()]
+  spec gone_by = timeline.give_way_time(timing.start, plan.stop(), next_start)
   proof leaves_alike(
-    timed[layout.first()..layout.stop()],
+    timed[plan.first()..plan.stop()],
     said,
     timing.start,
     timing.end,
@@ -341,11 +327,11 @@ fn caption_of(layout: Layout, timeline: Timeline, words: [Word]) -> Caption {
   prove every at, line in lines {
     if line.words.size == 1 {
       line.words.sum(word => word.width) == words[bounds[at]].width
-        and layout.first() <= bounds[at] < layout.stop()
+        and plan.first() <= bounds[at] < plan.stop()
     }
   }
 
-  prove timeline.turns[layout.stop() - 1] == turn_at(timed, layout.stop() - 1, video)
+  prove timeline.turns[plan.stop() - 1] == turn_at(timed, plan.stop() - 1, video)
 
   Caption {
     start: timing.start,
@@ -353,9 +339,12 @@ fn caption_of(layout: Layout, timeline: Timeline, words: [Word]) -> Caption {
     lines,
     is_too_fast: timing.is_too_fast(),
     is_too_brief: timing.duration() < limits.min_duration,
-    is_too_wide: words[layout.first()..layout.stop()].any(word => word.width > limits.line_width),
-    is_too_close: timeline.is_too_close(timing.end, layout.stop()),
-    is_too_late: timing.start - timeline.words[layout.first()].start > longest_delay,
+    is_too_wide: words[plan.first()..plan.stop()].any(word => word.width > limits.line_width),
+    is_too_close: timeline.is_too_close(
+      timing.end,
+      timeline.next_comes_up_at(plan.stop(), plan.given_up),
+    ),
+    is_too_late: timing.start - timeline.words[plan.first()].start > longest_delay,
   }
 }
 
@@ -423,16 +412,11 @@ proof fn leaves_alike(
 }
 
 // The timeline's cuts are sorted, which makes no difference to when a caption leaves.
-proof fn leaves_by_same_cuts(
-  caption: Caption,
-  layout: Layout,
-  timeline: Timeline,
-  cuts: [Duration],
-) {
-  require layout.bounds.size >= 1, have_same_times(timeline.cuts, cuts)
+proof fn leaves_by_same_cuts(caption: Caption, plan: Plan, timeline: Timeline, cuts: [Duration]) {
+  require plan.layout.bounds.size >= 1, have_same_times(timeline.cuts, cuts)
 
-  spec first = layout.first()
-  spec next = timeline.cues.get(layout.stop())
+  spec first = plan.first()
+  spec next = timeline.next_comes_up_at(plan.stop(), plan.given_up)
 
   require leaves_on_time(
     caption, timeline.words, first, next, timeline.cuts, timeline.limits, timeline.video,

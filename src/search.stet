@@ -2,52 +2,61 @@
 
 import ./costs
 import ./fitting { is_in_span }
+import ./giving_up { leaves_room }
 import ./junctions { Junction, junctions_after, protect_marks }
 import ./layout { Layout, are_layouts, cheapest_layouts, needs_dashes }
 import ./marks { tears_marks }
-import ./timeline { OffCuts, Timeline }
+import ./timeline { GivenUp, Timeline }
 
-// Returns the layouts of the captions that have the lowest total cost, in order.
-pub fn cheapest_captions(timeline: Timeline) -> List<Layout> {
-  claim covers(result, timeline.words.size)
-  claim every layout in result { is_caption(layout, timeline) }
+// All that the search decides about one caption.
+pub data Plan { layout: Layout, given_up: GivenUp = GivenUp {} }
+
+pub fn Plan.first(self) -> Size { @layout.first() }
+pub fn Plan.stop(self) -> Size { @layout.stop() }
+
+// Returns the plans of the captions that have the lowest total cost, in order.
+pub fn cheapest_captions(timeline: Timeline) -> List<Plan> {
+  claim covers(result, timeline.words.size) and agree_on_cuts(result)
+  claim every plan in result { is_plan(plan, timeline) }
 
   choices = best_choices(timeline)
 
-  var chosen = List<Layout>(), first = 0, is_off_cut = choices[0].is_cheaper_off_cut()
+  var chosen = List<Plan>(), first = 0, gives_up_cut = choices[0].is_cheaper_on_turn()
   while first < timeline.words.size {
     // Each caption begins where the one before it stopped, so no word is lost or repeated.
     invariant first <= timeline.words.size and covers(chosen, first)
-    invariant choices[first].get(is_off_cut) is not none
+    invariant choices[first].get(gives_up_cut) is not none
+    invariant agree_on_cuts(chosen)
+    invariant if chosen.last() is some(last) { last.given_up.next == gives_up_cut }
     decreases timeline.words.size - first
 
-    choice = choices[first].get(is_off_cut) else never
-    chosen.push(choice.layout)
-    (first, is_off_cut) = (choice.layout.stop(), choice.is_next_off_cut)
+    choice = choices[first].get(gives_up_cut) else never
+    chosen.push(choice.plan)
+    (first, gives_up_cut) = (choice.plan.stop(), choice.plan.given_up.next)
   }
 
   chosen
 }
 
 // A caption, and the cost of it and all the captions after it.
-data Choice { layout: Layout, total: i128, is_next_off_cut: Bool = false }
+data Choice { plan: Plan, total: i128 }
 
 // The best captions to begin at some word. Giving up a cut changes the time of the caption before
 // too, so there's one that keeps the word's cue and one that goes back to its turn, if any can.
-data Choices { on_cue: Choice? = none, off_cut: Choice? = none }
+data Choices { on_cue: Choice? = none, on_turn: Choice? = none }
 
-fn Choices.get(self, is_off_cut: Bool) -> read Choice? {
-  if is_off_cut { @off_cut } else { @on_cue }
+fn Choices.get(self, gives_up_cut: Bool) -> read Choice? {
+  if gives_up_cut { @on_turn } else { @on_cue }
 }
 
-fn Choices.has_cheaper(self, is_off_cut: Bool, total: i128) -> Bool {
-  @get(is_off_cut) is some(choice) and choice.total < total
+fn Choices.has_cheaper(self, gives_up_cut: Bool, total: i128) -> Bool {
+  @get(gives_up_cut) is some(choice) and choice.total < total
 }
 
-fn Choices.is_cheaper_off_cut(self) -> Bool {
-  off_cut = @off_cut else return false
+fn Choices.is_cheaper_on_turn(self) -> Bool {
+  on_turn = @on_turn else return false
   on_cue = @on_cue else return true
-  off_cut.total < on_cue.total
+  on_turn.total < on_cue.total
 }
 
 // Works back from the end, so that whatever follows a caption has already been solved.
@@ -55,7 +64,8 @@ fn best_choices(timeline: Timeline) -> List<Choices> {
   claim are_solved(result, 0, timeline)
 
   junctions = junctions_after(timeline.words, timeline.limits)
-  nothing_left = Choice { layout: Layout { bounds: [timeline.words.size], cost: 0 }, total: 0 }
+  no_words = Layout { bounds: [timeline.words.size], cost: 0 }
+  nothing_left = Choice { plan: Plan { layout: no_words }, total: 0 }
   var choices = List.filled(timeline.words.size, Choices {}) + [Choices { on_cue: nothing_left }]
 
   for first in reverse 0..timeline.words.size {
@@ -63,7 +73,7 @@ fn best_choices(timeline: Timeline) -> List<Choices> {
 
     layouts = cheapest_layouts(timeline.words, junctions, first, timeline.limits)
 
-    // Words are held together only if they fit on a line, so some caption can always begin here.
+    // Words are kept together only if they fit on a line, so some caption can always begin here.
     prove any count in 1..layouts.size { junctions[first + count - 1].can_break }
     choices[first] = choices_at(first, layouts, choices, junctions, timeline)
   }
@@ -72,11 +82,11 @@ fn best_choices(timeline: Timeline) -> List<Choices> {
 }
 
 // Of choices that cost the same, the last is kept, so those that stay on their cuts come last.
-const every_off_cuts = [
-  OffCuts { own: true, next: true },
-  OffCuts { own: true },
-  OffCuts { next: true },
-  OffCuts {},
+const ways_to_give_up = [
+  GivenUp { own: true, next: true },
+  GivenUp { own: true },
+  GivenUp { next: true },
+  GivenUp {},
 ]
 
 // Picks among the layouts that begin at `first`. Each is costed with the times that it would end up
@@ -107,19 +117,19 @@ fn choices_at(
     stop = first + count
     if not junctions[stop - 1].can_break { continue }
 
-    for off in every_off_cuts {
-      rest = choices[stop].get(off.next) else continue
-      if not timeline.may_end_up(first, stop, off) { continue }
+    for given_up in ways_to_give_up {
+      rest = choices[stop].get(given_up.next) else continue
+      if not giving_up.agrees_with(timeline, first, stop, given_up) { continue }
 
       // Timing a caption is the slow part, and most have lost before it's counted.
       untimed = layouts[count].cost + junctions[stop - 1].costs.caption_break + rest.total
-      if best.has_cheaper(off.own, untimed) { continue }
+      if best.has_cheaper(given_up.own, untimed) { continue }
 
-      total = untimed + costs.caption_cost(timeline.timing(first, stop, off), timeline.limits)
-      if best.has_cheaper(off.own, total) { continue }
+      total = untimed + costs.caption_cost(timeline.timing(first, stop, given_up), timeline.limits)
+      if best.has_cheaper(given_up.own, total) { continue }
 
-      choice = Choice { layout: layouts[count], total, is_next_off_cut: off.next }
-      if off.own { best.off_cut = choice } else { best.on_cue = choice }
+      choice = Choice { plan: Plan { layout: layouts[count], given_up }, total }
+      if given_up.own { best.on_turn = choice } else { best.on_cue = choice }
     }
   }
 
@@ -132,7 +142,7 @@ spec fn are_solved(choices: [Choices], from: Int, timeline: Timeline) -> Bool {
     and choices.size == size + 1
     and choices[size].on_cue is some(last)
     and last.total == 0
-    and choices[size].off_cut is none
+    and choices[size].on_turn is none
     and every at in from..size {
       are_sound(choices[at], at, choices, timeline) and are_enough(choices[at], at, timeline)
     }
@@ -143,22 +153,31 @@ spec fn are_enough(here: Choices, at: Int, timeline: Timeline) -> Bool {
   require 0 <= at < timeline.words.size
 
   (cue, turn) = (timeline.cues[at], timeline.turns[at])
-  (here.on_cue is not none or (cue > turn and here.off_cut is not none))
-    and (here.off_cut is not none or cue >= turn or at == 0)
+  (here.on_cue is not none or (cue > turn and here.on_turn is not none))
+    and (here.on_turn is not none or cue >= turn or at == 0)
 }
 
 spec fn are_sound(here: Choices, at: Int, choices: [Choices], timeline: Timeline) -> Bool {
-  (if here.on_cue is some(choice) { is_choice(choice, at, choices, timeline) })
-    and if here.off_cut is some(choice) { is_choice(choice, at, choices, timeline) }
+  (if here.on_cue is some(choice) {
+    is_choice(choice, at, choices, timeline) and not choice.plan.given_up.own
+  })
+    and if here.on_turn is some(choice) {
+      is_choice(choice, at, choices, timeline) and choice.plan.given_up.own
+    }
 }
 
 // Whether it's a caption that begins at `first`, and leads to another choice.
 spec fn is_choice(choice: Choice, first: Int, choices: [Choices], timeline: Timeline) -> Bool {
-  is_caption(choice.layout, timeline)
-    and choice.layout.first() == first
-    and choice.layout.stop() < choices.size
-    and choices[choice.layout.stop()].get(choice.is_next_off_cut) is not none
+  is_plan(choice.plan, timeline)
+    and choice.plan.first() == first
+    and choice.plan.stop() < choices.size
+    and choices[choice.plan.stop()].get(choice.plan.given_up.next) is not none
     and 0 <= choice.total <= 4 * costs.most_cost * (timeline.words.size - first)
+}
+
+pub spec fn is_plan(plan: Plan, timeline: Timeline) -> Bool {
+  is_caption(plan.layout, timeline)
+    and leaves_room(timeline, plan.first(), plan.stop(), plan.given_up)
 }
 
 pub spec fn is_caption(layout: Layout, timeline: Timeline) -> Bool {
@@ -170,13 +189,18 @@ pub spec fn is_caption(layout: Layout, timeline: Timeline) -> Bool {
       == needs_dashes(timeline.words, layout.first(), layout.stop(), timeline.limits)
 }
 
-// Whether the layouts hold the words before `stop`, with none skipped or repeated.
-pub spec fn covers(layouts: [Layout], stop: Int) -> Bool {
-  (every layout in layouts { layout.bounds.size >= 1 })
-    and (every n in 1..layouts.size { layouts[n - 1].stop() == layouts[n].first() })
-    and if layouts.size == 0 {
+// Whether the plans hold the words before `stop`, with none skipped or repeated.
+pub spec fn covers(plans: [Plan], stop: Int) -> Bool {
+  (every plan in plans { plan.layout.bounds.size >= 1 })
+    and (every n in 1..plans.size { plans[n - 1].stop() == plans[n].first() })
+    and if plans.size == 0 {
       stop == 0
     } else {
-      layouts[0].first() == 0 and layouts[layouts.size - 1].stop() == stop
+      plans[0].first() == 0 and plans[plans.size - 1].stop() == stop
     }
+}
+
+// Whether each caption comes up when the one before it expects it to.
+pub spec fn agree_on_cuts(plans: [Plan]) -> Bool {
+  every n in 1..plans.size { plans[n - 1].given_up.next == plans[n].given_up.own }
 }

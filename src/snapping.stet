@@ -230,16 +230,3 @@ pub spec fn are_in_step(a: [Duration], b: [Duration]) -> Bool {
     every earlier in 0..later { a[earlier].micros() + tick.micros() <= b[later].micros() }
   }
 }
-
-// Any cue can go back to its word's turn.
-pub proof fn turn_is_a_cue(
-  cues: [Duration],
-  at: Int,
-  words: [Word],
-  cuts: [Duration],
-  snap: Duration,
-  video: Video?,
-) {
-  require are_cues(cues, words, cuts, snap, video), 0 <= at < cues.size
-  claim are_cues(cues.with_item_at(at, turn_at(words, at, video)), words, cuts, snap, video)
-}

@@ -4,18 +4,18 @@ part timeline_proofs
 
 import unicode
 import ./snapping {
-  are_cues, fits_video, snapped_starts, tick, turn_at, turn_is_a_cue, is_cut_for,
-  starts_by_its_turn, all_turns,
+  are_cues, fits_video, snapped_starts, tick, turn_at, is_cut_for, starts_by_its_turn, all_turns,
 }
 import ./transcript { Interval, Limits, Word, is_transcript, longest_text, longest_time, text_size }
-import ./video { Video, gap_is_kept }
+import ./video { Video }
 
 pub type Timeline {
   pub readonly words: [Word],
   pub readonly limits: Limits,
   pub readonly video: Video?,
-  // For each word, when a caption that begins with it comes up. Each is later than the one before,
-  // even if words start together, so captions can't overlap wherever the breaks fall.
+  // For each word, when a caption that begins with it comes up, unless it gives up its cut. Each is
+  // later than the one before, even if words start together, so captions can't overlap wherever the
+  // breaks fall.
   pub readonly cues: List<Duration>,
   pub readonly turns: List<Duration>,  // These are the cues as they'd be with no cuts.
   pub readonly cuts: List<Duration>,   // These are in order, with no repeats, and on any frames.
@@ -41,8 +41,9 @@ pub data Timing {
   cuts_crossed: Int,
 }
 
-// Whether a caption, and the one after it, are to come up on their turns and give up their cuts.
-pub data OffCuts { own: Bool = false, next: Bool = false }
+// Whether a caption, and the one after it, give up their cuts and come up on their turns instead.
+// giving_up.stet says when they do.
+pub data GivenUp { own: Bool = false, next: Bool = false }
 
 pub fn Timing.duration(self) -> Duration { @end - @start }
 pub fn Timing.is_too_fast(self) -> Bool { @duration() < @reading_time }
@@ -81,14 +82,14 @@ pub fn Timeline.new(
 }
 
 // Times a caption of the words from `first` up to `stop`. The other breaks only matter through
-// `off`.
-pub fn Timeline.timing(self, first: Size, stop: Size, off: OffCuts = OffCuts {}) -> Timing {
+// `given_up`.
+pub fn Timeline.timing(self, first: Size, stop: Size, given_up: GivenUp = GivenUp {}) -> Timing {
   require first < stop <= @cues.size
-  spec next_cue = @starts(off.next).get(stop)
-  spec gone_by = @give_way_time(@starts(off.own)[first], stop, next_cue)
+  spec next_start = @next_comes_up_at(stop, given_up)
+  spec gone_by = @give_way_time(@comes_up_at(first, given_up), stop, next_start)
   claim result.is_valid()
-  claim result.start == @starts(off.own)[first] and result.start + tick <= result.end
-  claim if next_cue is some(cue) { result.end <= cue }
+  claim result.start == @comes_up_at(first, given_up) and result.start + tick <= result.end
+  claim if next_start is some(next) { result.end <= next }
   claim if gone_by is some(time) { result.end <= time and @turns[stop - 1] < time }
   claim result.end == gone_by or every word in @words[first..stop] { word.end <= result.end }
   claim if result.is_too_fast() or result.duration() < @limits.min_duration {
@@ -102,7 +103,7 @@ pub fn Timeline.timing(self, first: Size, stop: Size, off: OffCuts = OffCuts {})
 
   claim is_right_end(@words[first..stop], result.start, result.end, gone_by, @cuts, @limits, @video)
 
-  start = @starts(off.own)[first]
+  start = @comes_up_at(first, given_up)
   speech_end = latest_end(@words[first..stop])
   characters = @characters(first, stop)
   reading_time = time_to_read(characters, @limits)
@@ -119,8 +120,8 @@ pub fn Timeline.timing(self, first: Size, stop: Size, off: OffCuts = OffCuts {})
   }
 
   // A cut ends the lingering, but not the speech or the time that it takes to read.
-  gives_way = @gives_way_at(start, stop, @starts(off.next).get(stop))
-  proof gives_way_late_enough(self, first, stop, off)
+  gives_way = @gives_way_at(start, stop, @next_comes_up_at(stop, given_up))
+  proof gives_way_late_enough(self, first, stop, given_up)
   next_cut = @cuts.get(@cuts_before(max(read_by, speech_end)))
   prove is_first_cut(next_cut, max(read_by, speech_end), @cuts)
   end = leaves_at(lingered, gives_way, next_cut, @video)
@@ -141,8 +142,23 @@ pub fn Timeline.timing(self, first: Size, stop: Size, off: OffCuts = OffCuts {})
   Timing { start, end, characters, reading_time, cuts_crossed }
 }
 
-fn Timeline.starts(self, is_off_cut: Bool) -> [Duration] {
-  if is_off_cut { @turns } else { @cues }
+// When the caption that begins with words[first] comes up.
+pub fn Timeline.comes_up_at(self, first: Size, given_up: GivenUp) -> Duration {
+  require first < @cues.size
+
+  if given_up.own { @turns[first] } else { @cues[first] }
+}
+
+// When the one after it comes up, which begins with words[stop]. It's none after the last caption.
+pub fn Timeline.next_comes_up_at(self, stop: Size, given_up: GivenUp) -> Duration? {
+  if given_up.next { @turns.get(stop) } else { @cues.get(stop) }
+}
+
+// How long a caption has to be up, to be neither too fast nor too brief.
+pub fn Timeline.time_needed(self, first: Size, stop: Size) -> Duration {
+  require first < stop <= @cues.size
+
+  max(time_to_read(@characters(first, stop), @limits), @limits.min_duration)
 }
 
 // When a caption leaves, if it has been said and read and has lingered by `lingered`.
@@ -163,7 +179,7 @@ fn sooner(a: Duration?, b: Duration?) -> Duration? {
 }
 
 // When a caption that came up at `start` has to be gone, done or not, if the next comes at `next`.
-fn Timeline.gives_way_at(self, start: Duration, stop: Size, next: Duration?) -> Duration? {
+pub fn Timeline.gives_way_at(self, start: Duration, stop: Size, next: Duration?) -> Duration? {
   require 0 < stop <= @cues.size
   claim result == @give_way_time(start, stop, next)
 
@@ -172,104 +188,15 @@ fn Timeline.gives_way_at(self, start: Duration, stop: Size, next: Duration?) -> 
   video.gap_start(max(start, @turns[stop - 1]), next_start)
 }
 
-// Whether a caption that leaves at `end` is within the gap before the one that begins at `stop`.
-pub fn Timeline.is_too_close(self, end: Duration, stop: Size) -> Bool {
-  @video is some(video) and @cues.get(stop) is some(next) and video.is_too_close(end, next)
-}
-
-// Takes a caption's start, and then the next one's, back off its cut if being there leaves this
-// caption short of time or too close. Call it for each caption in order, once the breaks are
-// chosen.
-pub fn Timeline.make_room(edit self, first: Size, stop: Size) {
-  require first < stop <= @cues.size
-  claim @words == old @words and @limits == old @limits and @cuts == old @cuts
-  claim @video == old @video
-  claim @leaves_room(first, stop)
-
-  // The captions before it keep their room.
-  claim @turns == old @turns and @cues[..first] == (old @cues)[..first]
-  claim @cues[first] == (old @cues)[first] or @turns[first] == @cues[first] < (old @cues)[first]
-
-  if @starts_too_late(first, stop) { @take_off_cut(first) }
-  if @next_is_too_soon(first, stop, @cues[first]) { @take_off_cut(stop) }
-}
-
-// Whether `make_room` could leave a caption of these words as `off` says. A cut that's after a turn
-// is for that word's caption to give up, and one that's before it is for the caption before.
-pub fn Timeline.may_end_up(self, first: Size, stop: Size, off: OffCuts) -> Bool {
-  require first < stop <= @cues.size
-
-  is_up_to_last = first > 0 and @cues[first] < @turns[first]
-  is_up_to_next = stop < @cues.size and @cues[stop] > @turns[stop]
-  (is_up_to_last or off.own == @starts_too_late(first, stop))
-    and (is_up_to_next or off.next == @next_is_too_soon(first, stop, @starts(off.own)[first]))
-}
-
-fn Timeline.take_off_cut(edit self, at: Size) {
-  require at < @cues.size
-  claim @words == old @words and @limits == old @limits and @cuts == old @cuts
-  claim @video == old @video and @turns == old @turns
-  claim @cues == (old @cues).with_item_at(at, @turns[at])
-
-  proof turn_is_a_cue(@cues, at, @words, @cuts, @limits.snap, @video)
-  @cues[at] = @turns[at]
-}
-
-// Whether the caption waits for a cut, and needs that time. It keeps the cut if it's too close only
-// because the next caption comes up early, since it's then the next one that has to move.
-fn Timeline.starts_too_late(self, first: Size, stop: Size) -> Bool {
-  require first < stop <= @cues.size
-
-  cue = @cues[first]
-  cue > @turns[first] and (@is_cramped(first, stop, cue) or @has_no_gap(cue, stop, @turns))
-}
-
-// Whether the next caption comes up early for a cut, and this one, from `start`, needs that time.
-fn Timeline.next_is_too_soon(self, first: Size, stop: Size, start: Duration) -> Bool {
-  require first < stop <= @cues.size
-
-  stop < @cues.size
-    and @cues[stop] < @turns[stop]
-    and (@is_cramped(first, stop, start) or @has_no_gap(start, stop, @cues))
-}
-
-// It doesn't count on the next caption waiting for a cut, since that one may need the time itself.
-fn Timeline.is_cramped(self, first: Size, stop: Size, start: Duration) -> Bool {
-  require first < stop <= @cues.size
-
-  needed = max(time_to_read(@characters(first, stop), @limits), @limits.min_duration)
-  next = @cues.get(stop).map(cue => min(cue, @turns[stop]))
-  @gives_way_at(start, stop, next) is some(gone_by) and gone_by < start + needed
-}
-
-// Whether the gap would have to give way, if the next caption came up at starts[stop].
-fn Timeline.has_no_gap(self, start: Duration, stop: Size, starts: [Duration]) -> Bool {
-  require 0 < stop <= @cues.size
-
-  video = @video else return false
-  next = starts.get(stop) else return false
-  video.is_too_close(video.gap_start(max(start, @turns[stop - 1]), next), next)
+// Whether a caption that leaves at `end` is within the gap before the next one.
+pub fn Timeline.is_too_close(self, end: Duration, next_start: Duration?) -> Bool {
+  @video is some(video) and next_start is some(next) and video.is_too_close(end, next)
 }
 
 pub spec fn Timeline.give_way_time(self, start: Duration, stop: Int, next: Duration?) -> Duration? {
   require 0 < stop <= @cues.size
 
   give_way_time_after(max(start, @turns[stop - 1]), next, @video)
-}
-
-// Whether a caption of these words has the time that it needs, or at least loses none to a cut.
-pub spec fn Timeline.leaves_room(self, first: Int, stop: Int) -> Bool {
-  0 <= first < stop <= @cues.size and {
-    next: Duration? = if stop < @cues.size { min(@cues[stop], @turns[stop]) } else { none }
-    if @give_way_time(@cues[first], stop, next) is some(gone_by) {
-      room = gone_by - @cues[first]
-      has_room = room >= @limits.min_duration
-        and not is_over_speed(@words[first..stop], room, @limits)
-        and not is_within_gap(gone_by, next, @video)
-      has_room
-        or (@cues[first] <= @turns[first] and (stop == @cues.size or @cues[stop] >= @turns[stop]))
-    }
-  }
 }
 
 fn time_to_read(characters: Int, limits: Limits) -> Duration {

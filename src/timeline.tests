@@ -84,28 +84,8 @@ test "a caption stays past a cut while it's said or read" {
   expect ending(say("a"), [500ms]) == (900ms, 1)
 }
 
-// The first caption has a second, and needs 800 ms.
-fn ways_to_end_up(cuts: [Duration]) -> List<OffCuts> {
-  timeline = Timeline(say("first second", pace: 1s), cuts, Limits {})
-  ways = [false, true].flat_map(own => [OffCuts { own }, OffCuts { own, next: true }])
-  ways.filter(off => timeline.may_end_up(0, 1, off))
-}
-
-test "a cut is given up only if it takes time that the caption needs" {
-  expect ways_to_end_up([each(200ms, 800ms)]) == [OffCuts {}]
-  expect ways_to_end_up([201ms]) == [OffCuts { own: true }]
-  expect ways_to_end_up([799ms]) == [OffCuts { next: true }]
-  expect ways_to_end_up([150ms, 850ms]) == [OffCuts { own: true }]
-  expect ways_to_end_up([150ms, 799ms]) == [OffCuts { own: true, next: true }]
-  expect ways_to_end_up([-100ms, 750ms]) == [OffCuts {}]
-}
-
-test "a caption has no say in whether the next one waits for a cut" {
-  expect ways_to_end_up([1100ms]) == [OffCuts {}, OffCuts { next: true }]
-}
-
 test "a caption crosses the cuts that are given up" {
   timeline = Timeline(say("first second", pace: 1s), [150ms, 799ms], Limits {})
-  timing = timeline.timing(0, 1, OffCuts { own: true, next: true })
+  timing = timeline.timing(0, 1, GivenUp { own: true, next: true })
   expect (timing.start, timing.end, timing.cuts_crossed) == (0s, 1s, 2)
 }

@@ -3,20 +3,20 @@
 part of timeline
 
 // A caption never has to give way during the tick or the frame of its start, or of its last turn.
-proof fn gives_way_late_enough(timeline: Timeline, first: Int, stop: Int, off: OffCuts) {
+proof fn gives_way_late_enough(timeline: Timeline, first: Int, stop: Int, given_up: GivenUp) {
   require 0 <= first < stop <= timeline.cues.size
 
-  spec start = timeline.starts(off.own)[first]
-  spec next_cue = timeline.starts(off.next).get(stop)
-  spec gone_by = timeline.give_way_time(start, stop, next_cue)
-  claim if next_cue is some(cue) { gone_by is some(time) and time <= cue }
+  spec start = timeline.comes_up_at(first, given_up)
+  spec next_start = timeline.next_comes_up_at(stop, given_up)
+  spec gone_by = timeline.give_way_time(start, stop, next_start)
+  claim if next_start is some(next) { gone_by is some(time) and time <= next }
   claim if gone_by is some(time) { start + tick <= time and timeline.turns[stop - 1] < time }
 
   claim if timeline.video is some(video) {
     gone_by is some(time) and video.rate.is_frame_start(time) and time <= video.end_time()
   }
 
-  prove if next_cue is some(cue) { max(start, timeline.turns[stop - 1]) + tick <= cue }
+  prove if next_start is some(next) { max(start, timeline.turns[stop - 1]) + tick <= next }
 }
 
 spec fn is_first_cut(first: Duration?, from: Duration, cuts: [Duration]) -> Bool {
@@ -67,38 +67,20 @@ proof fn leaves_rightly(
   claim is_right_end(said, start, end, gone_by, cuts, limits, video)
 }
 
-// A caption that leaves room, and is flagged all the same, has lost no time to a cut.
-pub proof fn loses_nothing(timeline: Timeline, first: Int, stop: Int, end: Duration) {
-  require timeline.leaves_room(first, stop)
-
-  spec next_cue = timeline.cues.get(stop)
-  spec gone_by = timeline.give_way_time(timeline.cues[first], stop, next_cue)
-  spec duration = end - timeline.cues[first]
-
-  require if gone_by is some(time) { end <= time }
-
-  claim if is_within_gap(end, next_cue, timeline.video)
-      or (end == gone_by
-        and (duration < timeline.limits.min_duration
-          or is_over_speed(timeline.words[first..stop], duration, timeline.limits))) {
-    timeline.cues[first] <= timeline.turns[first]
-      and (stop == timeline.cues.size or timeline.cues[stop] >= timeline.turns[stop])
-  }
-
-  if timeline.video is some(video) and next_cue is some(cue) {
-    kept = max(timeline.cues[first], timeline.turns[stop - 1])
-    gap_is_kept(video, kept, min(cue, timeline.turns[stop]), cue, end)
-  }
-}
-
 // Cues stay between their neighbors' turns, so a caption spans each word's turn or its end.
-pub proof fn spans_its_words(timeline: Timeline, first: Int, stop: Int, end: Duration) {
+pub proof fn spans_its_words(
+  timeline: Timeline,
+  first: Int,
+  stop: Int,
+  given_up: GivenUp,
+  end: Duration,
+) {
   require 0 <= first < stop <= timeline.cues.size
   require timeline.turns[stop - 1] < end
     or every word in timeline.words[first..stop] { word.end <= end }
   require if timeline.video is some(video) { video.rate.is_frame_start(end) }
 
-  spec start = timeline.cues[first]
+  spec start = timeline.comes_up_at(first, given_up)
   claim start == turn_at(timeline.words, first, timeline.video)
     or (timeline.cuts.has(start) and is_cut_for(timeline.words[first], start, timeline.limits.snap))
   claim every at in first..stop {

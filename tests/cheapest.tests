@@ -1,15 +1,19 @@
 // Compares the search with trying every way to break a short transcript, and with a slow model on
 // longer ones. They share the costs, which define what's best, and nothing about how to find it.
+// The search gives up cuts as it chooses the breaks, from the end back. Here each caption is chosen
+// first, and then gives up its cuts, in the order that they're shown.
 
-import captions { Limits, Video, Word, break_words }
+import captions { Caption, Limits, Video, Word, break_words }
 import ../src/costs
+import ../src/giving_up { gives_up_next_cut, gives_up_own_cut }
 import ../src/junctions { Junction, junctions_after }
 import ../src/sharing { share_time }
-import ../src/timeline { Timeline }
+import ../src/timeline { GivenUp, Timeline, Timing }
 import ./helpers/scenes {
   Footage, Said, Settings, cuts_of, limits_of, long_scene, video_of, words_of,
 }
 import ./helpers/sentence_times { timed_by_sentence }
+import ./helpers/showings { word_counts }
 
 type After = nothing | line_break | caption_break
 type Script = List<Said> where it.size <= 7
@@ -25,7 +29,9 @@ test "no other breaks cost less" (script: Script, cut_steps: List<u8>, settings:
   limits = limits_of(settings)
   junctions = junctions_after(words, limits)
   timeline = Timeline(words, cuts, limits)
-  chosen = chosen_way(said, cuts, limits)
+  result = break_words(said, cuts, limits)
+  chosen = way_of(result)
+  expect_settled_times(result, timeline)
 
   least =
     every_way(words.size).filter_map(way => cost_of(way, words, junctions, timeline, limits)).min()
@@ -74,19 +80,22 @@ fn expect_cheapest(said: [Word], cuts: [Duration], limits: Limits, video: Video?
   words = share_time(said)
   junctions = junctions_after(words, limits)
   timeline = Timeline(words, cuts, limits, video)
-  expect cost_of(chosen_way(said, cuts, limits, video), words, junctions, timeline, limits)
+  result = break_words(said, cuts, limits, video)
+  expect_settled_times(result, timeline)
+  expect cost_of(way_of(result), words, junctions, timeline, limits)
     == least_cost(junctions, timeline)
 }
 
+// Checks that the captions have given up just the cuts that their breaks call for.
+fn expect_settled_times(result: [Caption], timeline: Timeline) {
+  expect result.map(caption => (caption.start, caption.end))
+    == settled_timings(word_counts(result), timeline).map(timing => (timing.start, timing.end))
+}
+
 // What the package puts after each word.
-fn chosen_way(
-  words: [Word],
-  cuts: [Duration],
-  limits: Limits,
-  video: Video? = none,
-) -> List<After> {
+fn way_of(result: [Caption]) -> List<After> {
   var chosen = List<After>()
-  for caption in break_words(words, cuts, limits, video) {
+  for caption in result {
     for line in caption.lines {
       chosen.grow_by(line.words.size - 1, :nothing)
       chosen.push(:line_break)
@@ -100,42 +109,64 @@ fn chosen_way(
 
 // One way to caption the words up to some point. Its last caption begins at `first`, and that one's
 // time isn't in the total yet, since the next may still give up a cut.
-data Partial { timeline: Timeline, first: Int, total: Int }
+data Partial { first: Int, given_up: GivenUp, total: Int }
 
 // The model. It tries every allowed caption, in every layout, after every caption that could come
 // before it, and lets each give up its cuts.
 fn least_cost(junctions: [Junction], timeline: Timeline) -> Int {
   size = timeline.words.size
-  var partials = List.filled(size + 1, Map<(Int, Duration), Partial>())
-  partials[0][(0, 0s)] = Partial { timeline, first: 0, total: 0 }
+  var partials = List.filled(size + 1, Map<(Int, Bool), Partial>())
+  partials[0][(0, false)] = Partial { first: 0, given_up: GivenUp {}, total: 0 }
   for first in 0..size {
     so_far = partials[first].values()
     for stop, lines_cost in cheapest_lines(first, junctions, timeline) {
       for before in so_far {
-        var settled = copy before.timeline
-        settled.make_room(first, stop)
+        given_up = give_up_cuts(timeline, first, stop, before.given_up)
         total = before.total
-          + time_cost(settled, before.first, first)
+          + time_cost(before, first, given_up.own, timeline)
           + lines_cost
           + junctions[stop - 1].costs.caption_break
 
-        key = (first, settled.cues[first])
+        key = (first, given_up.own)
         if partials[stop].get(key) is some(known) and known.total <= total { continue }
-        partials[stop][key] = Partial { timeline: settled, first, total }
+        partials[stop][key] = Partial { first, given_up, total }
       }
     }
   }
 
-  totals = partials[size].map((_, last) => last.total + time_cost(last.timeline, last.first, size))
+  totals = partials[size].map((_, last) => last.total + time_cost(last, size, false, timeline))
   totals.min() else panic("the last word was never reached")
 }
 
-fn time_cost(timeline: Timeline, first: Int, stop: Int) -> Int {
-  if first == stop {
-    0
-  } else {
-    costs.caption_cost(timeline.timing(first, stop), timeline.limits)
+// What a partial's last caption costs for its time, once it's known when the next one comes up.
+fn time_cost(partial: Partial, stop: Int, next_gives_up: Bool, timeline: Timeline) -> Int {
+  if partial.first == stop { return 0 }
+
+  given_up = GivenUp { ..partial.given_up, next: next_gives_up }
+  costs.caption_cost(timeline.timing(partial.first, stop, given_up), timeline.limits)
+}
+
+// The cuts that are given up once a caption has had its say, after the one before it. The next
+// caption may still give up its own.
+fn give_up_cuts(timeline: Timeline, first: Int, stop: Int, before: GivenUp) -> GivenUp {
+  own = before.next or gives_up_own_cut(timeline, first, stop)
+  start = if own { timeline.turns[first] } else { timeline.cues[first] }
+  GivenUp { own, next: gives_up_next_cut(timeline, first, stop, start) }
+}
+
+// The times that a viewer gets, if the captions have these numbers of words.
+fn settled_timings(counts: [Int], timeline: Timeline) -> List<Timing> {
+  var bounds: List<Int> = [0], is_on_turn = List<Bool>(), given_up = GivenUp {}
+  for n, count in counts {
+    bounds.push(bounds[n] + count)
+    given_up = give_up_cuts(timeline, bounds[n], bounds[n + 1], given_up)
+    is_on_turn.push(given_up.own)
   }
+
+  List.filled_by(counts.size, n => {
+    settled = GivenUp { own: is_on_turn[n], next: is_on_turn.get(n + 1) == true }
+    timeline.timing(bounds[n], bounds[n + 1], settled)
+  })
 }
 
 // For each place where a caption that begins at `first` could stop, the least that its lines cost.
@@ -221,7 +252,7 @@ fn cost_of(
   limits: Limits,
 ) -> Int? {
   var total = 0, caption_first = 0, line_first = 0, bounds: List<Int> = [0]
-  var settled = copy timeline, spans = List<(Int, Int)>()
+  var counts = List<Int>()
   for at, after in way {
     if words[at].start - words[caption_first].start > limits.max_span { return none }
     total += match after {
@@ -243,10 +274,9 @@ fn cost_of(
     if after == :line_break { continue }
 
     if bounds.size - 1 > limits.max_lines or not dashes_fit(bounds, words, limits) { return none }
-    settled.make_room(caption_first, at + 1)
-    spans.push((caption_first, at + 1))
+    counts.push(at + 1 - caption_first)
     (caption_first, bounds) = (at + 1, [at + 1])
   }
 
-  total + spans.sum(((first, stop)) => time_cost(settled, first, stop))
+  total + settled_timings(counts, timeline).sum(timing => costs.caption_cost(timing, limits))
 }
