@@ -1,8 +1,11 @@
 // Groups timed words into short on-screen captions.
+//
+// `break_words` is here, with what it returns. What it takes is defined in src/transcript.stet and
+// src/video.stet, and `to_srt` and `to_webvtt` are in src/files.stet.
 
 pub module
 
-part src/files
+part src/building, src/building_proofs, src/files, src/terms
 
 import unicode
 import ./src/giving_up { loses_nothing }
@@ -241,374 +244,4 @@ pub fn break_words(
   }
 
   captions
-}
-
-// The caption gets `words` as they were given, since the timeline's may start later.
-fn caption_of(plan: Plan, timeline: Timeline, words: [Word]) -> Caption {
-  proved require search.is_plan(plan, timeline)
-  proved require differ_only_in_starts(timeline.words, words)
-  claim words_in(result) == words[plan.first()..plan.stop()]
-  claim has_good_lines(result, timeline.limits)
-  claim has_right_dashes(result.lines, timeline.limits)
-  claim if timeline.limits.has_dashes { shows_who_speaks(result) }
-  claim result.is_too_wide or stays_in_width(result, timeline.limits)
-  claim fits_span(result, timeline.words, plan.first(), timeline.limits)
-  claim words_in(result).size <= 200
-  claim keeps_marks(result, timeline.words, plan.first(), timeline.limits)
-  claim result.start == timeline.comes_up_at(plan.first(), plan.given_up)
-  spec timed = timeline.words
-  spec next_start = timeline.next_comes_up_at(plan.stop(), plan.given_up)
-  spec video = timeline.video
-  claim if video is some(the_video) { is_on_frames(result, the_video) }
-  claim result.is_too_close == is_within_gap(result.end, next_start, video)
-  claim is_well_timed(result, timed, plan.first(), next_start, timeline.limits, video)
-  claim leaves_on_time(
-    result,
-    timed,
-    plan.first(),
-    next_start,
-    timeline.cuts,
-    timeline.limits,
-    video,
-  )
-  claim comes_up_on_time(result, timed, plan.first(), timeline.cuts, timeline.limits, video)
-  claim shows_each_word(result, timed, plan.first(), video)
-  claim flags_lateness(result, timed, plan.first())
-  claim has_its_time(result, timed, plan.first(), next_start, timeline.limits, video)
-
-  limits = timeline.limits
-  layout = plan.layout
-  bounds = layout.bounds
-  var lines = List<Line>()
-  for n in 1..bounds.size {
-    invariant every line in lines { is_good_line(line, limits) }
-    invariant lines.size == n - 1
-    invariant every at in 0..n {
-      lines[..at].flat_map(line => line.words).size == bounds[at] - bounds[0]
-    }
-
-    invariant every at, line in lines {
-      line.words == words[bounds[at]..bounds[at + 1]]
-        and line.has_dash == (layout.has_dashes and begins_speech(words, bounds[0], bounds[at]))
-    }
-
-    proof reads_alike(timeline.words, words, bounds[n - 1], bounds[n])
-    lines.push(Line {
-      speaker: words[bounds[n - 1]].speaker,
-      words: words[bounds[n - 1]..bounds[n]],
-      has_dash: layout.has_dash_at(bounds[n - 1], words),
-    })
-  }
-
-  proof marks_each_speaker(lines, layout, words, limits)
-  proof reads_alike(timeline.words, words, plan.first(), plan.stop())
-  timing = timeline.timing(plan.first(), plan.stop(), plan.given_up)
-
-  proof spans_its_words(timeline, plan.first(), plan.stop(), plan.given_up, timing.end)
-
-  // A caption that's short of time stays until it has to give way, so `leaves_room` applies to it.
-  proof loses_nothing(timeline, plan.first(), plan.stop(), plan.given_up, timing.end)
-
-  spec said = words[plan.first()..plan.stop()]
-  spec gone_by = timeline.give_way_time(timing.start, plan.stop(), next_start)
-  proof leaves_alike(
-    timed[plan.first()..plan.stop()],
-    said,
-    timing.start,
-    timing.end,
-    gone_by,
-    timeline.cuts,
-    limits,
-    video,
-  )
-  prove lines.flat_map(line => line.words) == said
-
-  // A line of one word is as wide as that word, so it's flagged if it's too wide.
-  prove every at, line in lines {
-    if line.words.size == 1 {
-      line.words.sum(word => word.width) == words[bounds[at]].width
-        and plan.first() <= bounds[at] < plan.stop()
-    }
-  }
-
-  prove timeline.turns[plan.stop() - 1] == turn_at(timed, plan.stop() - 1, video)
-
-  Caption {
-    start: timing.start,
-    end: timing.end,
-    lines,
-    is_too_fast: timing.is_too_fast(),
-    is_too_brief: timing.duration() < limits.min_duration,
-    is_too_wide: words[plan.first()..plan.stop()].any(word => word.width > limits.line_width),
-    is_too_close: timeline.is_too_close(
-      timing.end,
-      timeline.next_comes_up_at(plan.stop(), plan.given_up),
-    ),
-    is_too_late: timing.start - timeline.words[plan.first()].start > longest_delay,
-  }
-}
-
-// A layout's dashes go by its words' speakers, which comes to the same as going by its lines'.
-proof fn marks_each_speaker(lines: [Line], layout: Layout, words: [Word], limits: Limits) {
-  spec bounds = layout.bounds
-
-  require lines.size >= 1, bounds.size == lines.size + 1
-  require every at, line in lines {
-    0 <= bounds[at] < bounds[at + 1] <= words.size
-      and (every n in bounds[at]..bounds[at + 1] { words[n].speaker == line.speaker })
-      and line.has_dash == (layout.has_dashes and begins_speech(words, bounds[0], bounds[at]))
-  }
-
-  require layout.has_dashes == needs_dashes(words, bounds[0], bounds[lines.size], limits)
-
-  claim has_right_dashes(lines, limits)
-
-  has_one_speaker(lines, bounds, words)
-}
-
-// The lines all have one speaker exactly when their words do.
-proof fn has_one_speaker(lines: [Line], bounds: [Size], words: [Word]) {
-  require lines.size >= 1, bounds.size == lines.size + 1
-  require every at, line in lines {
-    0 <= bounds[at] < bounds[at + 1] <= words.size
-      and every n in bounds[at]..bounds[at + 1] { words[n].speaker == line.speaker }
-  }
-
-  claim every at in 1..bounds.size { bounds[0] < bounds[at] <= bounds[lines.size] }
-  claim (every line in lines { line.speaker == lines[0].speaker })
-    == every n in bounds[0]..bounds[lines.size] { words[n].speaker == words[bounds[0]].speaker }
-
-  if lines.size > 1 {
-    has_one_speaker(lines[..lines.size - 1], bounds[..lines.size], words)
-  }
-}
-
-// Sharing time changes neither how wide some words are, nor how much there is to read.
-proof fn reads_alike(timed: [Word], words: [Word], first: Int, stop: Int) {
-  require differ_only_in_starts(timed, words), 0 <= first <= stop <= words.size
-  claim timed[first..stop].sum(word => word.width) == words[first..stop].sum(word => word.width)
-  claim timed[first..stop].sum(word => unicode.grapheme_count(word.text))
-    == words[first..stop].sum(word => unicode.grapheme_count(word.text))
-}
-
-// Nor does it change when they may leave.
-proof fn leaves_alike(
-  timed: [Word],
-  words: [Word],
-  start: Duration,
-  end: Duration,
-  gone_by: Duration?,
-  cuts: [Duration],
-  limits: Limits,
-  video: Video?,
-) {
-  require differ_only_in_starts(timed, words),
-    is_right_end(timed, start, end, gone_by, cuts, limits, video)
-  claim is_right_end(words, start, end, gone_by, cuts, limits, video)
-
-  prove every time: Duration {
-    is_free_to_go(timed, start, time, limits) == is_free_to_go(words, start, time, limits)
-  }
-}
-
-// The timeline's cuts are sorted, which makes no difference to when a caption leaves.
-proof fn leaves_by_same_cuts(caption: Caption, plan: Plan, timeline: Timeline, cuts: [Duration]) {
-  require plan.layout.bounds.size >= 1, have_same_times(timeline.cuts, cuts)
-
-  spec first = plan.first()
-  spec next = timeline.next_comes_up_at(plan.stop(), plan.given_up)
-
-  require leaves_on_time(
-    caption, timeline.words, first, next, timeline.cuts, timeline.limits, timeline.video,
-  )
-
-  claim leaves_on_time(caption, timeline.words, first, next, cuts, timeline.limits, timeline.video)
-}
-
-// The claims above are written in these terms.
-
-pub spec fn words_in(caption: Caption) -> [Word] { caption.lines.flat_map(line => line.words) }
-
-pub spec fn word_count(captions: [Caption]) -> Int {
-  captions.flat_map(caption => words_in(caption)).size
-}
-
-pub spec fn has_good_lines(caption: Caption, limits: Limits) -> Bool {
-  1 <= caption.lines.size <= limits.max_lines
-    and caption.is_too_wide == words_in(caption).any(word => word.width > limits.line_width)
-    and every line in caption.lines { is_good_line(line, limits) }
-}
-
-pub spec fn is_good_line(line: Line, limits: Limits) -> Bool {
-  width = line.words.sum(word => word.width) + (line.words.size - 1) * limits.space_width
-  line.words.size >= 1
-    and (line.words.size == 1 or width <= limits.line_width)
-    and (if line.has_dash and width <= limits.line_width {
-      width + limits.dash_width <= limits.line_width
-    })
-    and every word in line.words { word.speaker == line.speaker }
-}
-
-pub spec fn has_right_dashes(lines: [Line], limits: Limits) -> Bool {
-  is_shared = any line in lines { line.speaker != lines[0].speaker }
-  every at, line in lines {
-    line.has_dash
-      == (limits.has_dashes and is_shared and (at == 0 or line.speaker != lines[at - 1].speaker))
-  }
-}
-
-// A line with no dash goes on in the voice of the line above, and a dash means that someone else
-// speaks in the caption too.
-pub spec fn shows_who_speaks(caption: Caption) -> Bool {
-  every at, line in caption.lines {
-    if line.has_dash {
-      any other in caption.lines { other.speaker != line.speaker }
-    } else {
-      at == 0 or every word in line.words { word.speaker == caption.lines[at - 1].speaker }
-    }
-  }
-}
-
-pub spec fn stays_in_width(caption: Caption, limits: Limits) -> Bool {
-  every line in caption.lines {
-    dash = if line.has_dash { limits.dash_width } else { 0 }
-    dash + line.words.sum(word => word.width) + (line.words.size - 1) * limits.space_width
-      <= limits.line_width
-  }
-}
-
-// Here and below, the caption begins with words[first].
-pub spec fn fits_span(caption: Caption, words: [Word], first: Int, limits: Limits) -> Bool {
-  stop = first + words_in(caption).size
-  0 <= first
-    and stop <= words.size
-    and every at in first..stop { words[at].start - words[first].start <= limits.max_span }
-}
-
-pub spec fn keeps_marks(caption: Caption, words: [Word], first: Int, limits: Limits) -> Bool {
-  every n in 1..=caption.lines.size {
-    not tears_marks(words, first + caption.lines[..n].flat_map(line => line.words).size, limits)
-  }
-}
-
-pub spec fn are_apart(captions: [Caption]) -> Bool {
-  every later in 0..captions.size {
-    every earlier in 0..later { captions[earlier].end <= captions[later].start }
-  }
-}
-
-pub spec fn is_on_frames(caption: Caption, video: Video) -> Bool {
-  video.rate.is_frame_start(caption.start)
-    and video.rate.is_frame_start(caption.end)
-    and 0s <= caption.start < caption.end <= video.end_time()
-}
-
-pub spec fn comes_up_on_time(
-  caption: Caption,
-  words: [Word],
-  first: Int,
-  cuts: [Duration],
-  limits: Limits,
-  video: Video?,
-) -> Bool {
-  0 <= first < words.size
-    and (caption.start == turn_at(words, first, video)
-      or (cuts.has(caption.start) and is_cut_for(words[first], caption.start, limits.snap)))
-}
-
-pub spec fn flags_lateness(caption: Caption, words: [Word], first: Int) -> Bool {
-  stop = first + words_in(caption).size
-  0 <= first < stop <= words.size
-    and caption.is_too_late == (caption.start - words[first].start > 1s)
-    and (caption.is_too_late or every at in first..stop { caption.start <= words[at].start + 1s })
-}
-
-// Each word is on screen for some of the time that it's said. One that's over by its turn, as a
-// word that takes no time is, may have no such moment, but its caption is up by then.
-pub spec fn shows_each_word(caption: Caption, words: [Word], first: Int, video: Video?) -> Bool {
-  stop = first + words_in(caption).size
-  0 <= first and stop <= words.size and every at in first..stop {
-    if turn_at(words, at, video) < words[at].end {
-      caption.start < words[at].end and words[at].start < caption.end
-    } else {
-      caption.start <= turn_at(words, at, video) and words[at].start <= caption.end
-    }
-  }
-}
-
-// A caption that's too fast, too brief or too close doesn't wait for a cut, and the next one
-// doesn't come up early for one. With no video, it has all the time from its first word to the next
-// one's.
-pub spec fn has_its_time(
-  caption: Caption,
-  words: [Word],
-  first: Int,
-  next_start: Duration?,
-  limits: Limits,
-  video: Video?,
-) -> Bool {
-  stop = first + words_in(caption).size
-  if caption.is_too_fast
-      or caption.end - caption.start < limits.min_duration
-      or caption.is_too_close {
-    0 <= first < stop <= words.size
-      and caption.start <= turn_at(words, first, video)
-      and (stop == words.size or (next_start is some(next) and next >= turn_at(words, stop, video)))
-      and if video is none {
-        stop < words.size and caption.end >= turn_at(words, stop, video)
-      }
-  }
-}
-
-// When a caption has to give way: to the next one, or with a video, to the gap or the video's end.
-// The gap leaves it its first frame, and the frame of its last word's turn.
-pub spec fn gives_way_at(
-  caption: Caption,
-  words: [Word],
-  first: Int,
-  next_start: Duration?,
-  video: Video?,
-) -> Duration? {
-  require 0 <= first < first + words_in(caption).size <= words.size
-
-  last_turn = turn_at(words, first + words_in(caption).size - 1, video)
-  give_way_time_after(max(caption.start, last_turn), next_start, video)
-}
-
-pub spec fn is_well_timed(
-  caption: Caption,
-  words: [Word],
-  first: Int,
-  next_start: Duration?,
-  limits: Limits,
-  video: Video?,
-) -> Bool {
-  said = words_in(caption)
-  0 <= first < first + said.size <= words.size and {
-    gone_by = gives_way_at(caption, words, first, next_start, video)
-    gives_way = caption.end == gone_by
-    caption.start + 1ms <= caption.end
-      and (if next_start is some(next) { caption.end <= next })
-      and (if gone_by is some(time) { caption.end <= time })
-      and (gives_way or every word in said { word.end <= caption.end })
-      and caption.is_too_fast == is_over_speed(said, caption.end - caption.start, limits)
-      and caption.is_too_brief == (caption.end - caption.start < limits.min_duration)
-      and if caption.is_too_fast or caption.is_too_brief { gives_way }
-  }
-}
-
-pub spec fn leaves_on_time(
-  caption: Caption,
-  words: [Word],
-  first: Int,
-  next_start: Duration?,
-  cuts: [Duration],
-  limits: Limits,
-  video: Video?,
-) -> Bool {
-  said = words_in(caption)
-  0 <= first < first + said.size <= words.size and {
-    gone_by = gives_way_at(caption, words, first, next_start, video)
-    is_right_end(said, caption.start, caption.end, gone_by, cuts, limits, video)
-  }
 }
