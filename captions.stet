@@ -44,9 +44,6 @@ pub fn Line.text(self, space: Str = " ") -> Text {
   if @has_dash { "- {said}" } else { said }
 }
 
-// A caption that comes up any later than this after its first word starts is flagged.
-const longest_delay = 1s
-
 // It's on screen from `start` until just before `end`.
 pub data Caption {
   start: Duration,
@@ -200,48 +197,8 @@ pub fn break_words(
 
   timeline = Timeline(timed, cuts, limits, video)
   plans = search.cheapest_captions(timeline)
-
-  var captions = List<Caption>()
-  for n, plan in plans {
-    invariant captions.size == n
-    invariant captions.flat_map(caption => words_in(caption))
-      == words[..if n == 0 { 0 } else { plans[n - 1].stop() }]
-
-    invariant every at, caption in captions {
-      first = plans[at].first()
-      next_start = timeline.next_comes_up_at(plans[at].stop(), plans[at].given_up)
-      caption.start == timeline.comes_up_at(first, plans[at].given_up)
-        and caption.is_too_close == is_within_gap(caption.end, next_start, video)
-        and is_well_timed(caption, timed, first, next_start, limits, video)
-        and leaves_on_time(caption, timed, first, next_start, cuts_in(cuts, video), limits, video)
-        and has_its_time(caption, timed, first, next_start, limits, video)
-    }
-
-    invariant every at, caption in captions {
-      first = plans[at].first()
-      word_count(captions[..at]) == first
-        and fits_span(caption, timed, first, limits)
-        and comes_up_on_time(caption, timed, first, cuts_in(cuts, video), limits, video)
-        and shows_each_word(caption, timed, first, video)
-        and flags_lateness(caption, timed, first)
-        and keeps_marks(caption, timed, first, limits)
-    }
-
-    // The captions so far are apart.
-    invariant are_apart(captions)
-
-    // They have all left by the time that this one comes up.
-    invariant if n < plans.size {
-      every caption in captions {
-        caption.end <= timeline.comes_up_at(plans[n].first(), plans[n].given_up)
-      }
-    }
-
-    made = caption_of(plan, timeline, words)
-    proof leaves_by_same_cuts(made, plan, timeline, cuts_in(cuts, video))
-    prove word_count(captions) == plan.first()
-    captions.push(made)
-  }
-
+  captions = plans.map(plan => caption_of(plan, timeline, words))
+  proof captions_follow_on(captions, plans, timeline, words, words.size)
+  proof all_leave_by_same_cuts(captions, plans, timeline, cuts_in(cuts, video))
   captions
 }
