@@ -15,8 +15,8 @@ import ./src/search { Plan }
 import ./src/sharing { differ_only_in_starts, share_time }
 import ./src/snapping { fits_video, is_cut_for, turn_at }
 import ./src/timeline {
-  Timeline, cuts_in, have_same_times, is_free_to_go, is_over_speed, is_right_end, is_within_gap,
-  give_way_time_after, spans_its_words,
+  Timeline, cuts_in, give_way_time_after, have_same_times, is_free_to_go, is_over_speed,
+  is_right_end, is_within_gap, spans_its_words,
 }
 import ./src/transcript
 import ./src/video as videos

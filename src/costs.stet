@@ -70,7 +70,7 @@ table usual_costs(boundary: Boundary) -> BreakCosts {
 const full_pause_ms = 600
 
 // `pause` is the time between the two words. `wait` is the silence that a caption would sit through
-// to have them both, which is at least as long.
+// to have them both. It's the same, unless the first is a closing mark that follows a longer one.
 pub fn break_costs(
   boundary: Boundary,
   pause: Duration,

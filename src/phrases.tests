@@ -94,7 +94,7 @@ table Capital | text: Str {
   cyrillic    | "Ж"
 }
 
-test "the gap after any initials is judged as if they had no last period" (
+test "the boundary after any initials is judged as if they had no last period" (
   first: Capital,
   rest: List<Capital>,
 ) {

@@ -20,9 +20,10 @@ pub fn check_turns(words: [Word], video: Video) fails Problem {
   }
 }
 
-// Returns each word's turn, with one word near each cut moved onto that cut. With a video, the cuts
-// have to be on its frames, and then times that are a tick apart are a whole frame apart.
-pub fn snapped_starts(
+// Returns each word's cue. That's its turn, except that one word near each cut moves onto that cut.
+// With a video, the cuts have to be on its frames, and then times that are a tick apart are a whole
+// frame apart.
+pub fn all_cues(
   words: [Word],
   cuts: [Duration],
   snap: Interval,
@@ -32,14 +33,14 @@ pub fn snapped_starts(
   claim are_cues(result, words, cuts, snap, video)
 
   turns = all_turns(words, video)
-  var starts = copy turns
+  var cues = copy turns
   for cut in cuts {
-    invariant are_cues(starts, words, cuts, snap, video)
+    invariant are_cues(cues, words, cuts, snap, video)
 
-    if word_to_snap(words, turns, starts, cut, snap) is some(at) { starts[at] = cut }
+    if word_to_snap(words, turns, cues, cut, snap) is some(at) { cues[at] = cut }
   }
 
-  starts
+  cues
 }
 
 // Returns each word's turn, which is when its caption would come up if there were no cuts.
@@ -102,16 +103,16 @@ fn all_turn_frames(words: [Word], rate: Rate) -> List<Frame> {
 fn word_to_snap(
   words: [Word],
   turns: [Duration],
-  starts: [Duration],
+  cues: [Duration],
   cut: Duration,
   snap: Interval,
 ) -> Size? {
-  require turns.size == words.size, starts.size == words.size
+  require turns.size == words.size, cues.size == words.size
   claim if result is some(at) {
     at < words.size
       and is_cut_for(words[at], cut, snap)
       and has_room(turns, at, cut)
-      and has_room(starts, at, cut)
+      and has_room(cues, at, cut)
   }
 
   // Only the words on either side of the cut can reach it without overtaking another.
@@ -120,7 +121,7 @@ fn word_to_snap(
   var best: Size? = none, best_rank = (0, 0s)
   for at in max(after - 1, 0)..min(after + 1, words.size) {
     if not can_come_up_on(words[at], cut, snap) { continue }
-    if not (has_room(turns, at, cut) and has_room(starts, at, cut)) { continue }
+    if not (has_room(turns, at, cut) and has_room(cues, at, cut)) { continue }
 
     rank = (Int(boundary_before(words, at)), -(words[at].start - cut).abs())
     if best is none or rank > best_rank { (best, best_rank) = (at, rank) }

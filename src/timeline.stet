@@ -4,7 +4,7 @@ part timeline_proofs
 
 import unicode
 import ./snapping {
-  are_cues, fits_video, snapped_starts, tick, turn_at, is_cut_for, starts_by_its_turn, all_turns,
+  all_cues, all_turns, are_cues, fits_video, is_cut_for, starts_by_its_turn, tick, turn_at,
 }
 import ./transcript { Interval, Limits, Word, is_transcript, longest_text, longest_time, text_size }
 import ./video { Video }
@@ -74,7 +74,7 @@ pub fn Timeline.new(
     words,
     limits,
     video,
-    cues: snapped_starts(words, sorted_cuts, limits.snap, video),
+    cues: all_cues(words, sorted_cuts, limits.snap, video),
     turns: all_turns(words, video),
     cuts: sorted_cuts,
     word_characters: words.map(word => Size(unicode.grapheme_count(word.text))),
