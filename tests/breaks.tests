@@ -69,6 +69,20 @@ test "a sentence can still end with \"I.\"" {
     == ["And so do I.", "Nobody else does, though."]
 }
 
+test "a sentence's end is missed in lowercase text, and at a mark that isn't known" {
+  text = each(
+    "the tide was out. we walked on.",
+    "It was out． We walked on.",
+    "It was out‼ We walked on.",
+  )
+  expect texts(break_words(say(text))) == [text]
+}
+
+test "an abbreviation that isn't known ends a sentence" {
+  expect texts(break_words(say("We climbed Mt. Everest last year.")))
+    == ["We climbed Mt.", "Everest last year."]
+}
+
 test "speakers who have time get a caption each" {
   words = say("Is there any tea?", speaker: "Ann") + say("Not a drop.", from: 1600ms, speaker: "Bo")
   expect texts(break_words(words)) == ["Is there any tea?", "Not a drop."]
@@ -77,6 +91,13 @@ test "speakers who have time get a caption each" {
 test "a quick exchange shares a caption, with a line for each speaker" {
   words = say("Tea?", pace: 300ms, speaker: "Ann") + say("Please.", from: 300ms, speaker: "Bo")
   expect texts(break_words(words)) == ["Tea?\nPlease."]
+}
+
+test "crosstalk comes out as a word or two to a caption" {
+  words =
+    say("I never said that.", speaker: "Ann") + say("You told me so.", from: 200ms, speaker: "Bo")
+  expect texts(break_words(words.sorted_by(word => word.start)))
+    == ["I\nYou", "never\ntold", "said\nme", "that.\nso."]
 }
 
 test "a burst of speech shares a caption with slow speech, so that it can be read" {

@@ -41,6 +41,13 @@ test "an interjection squeezes a sentence that's timed as a whole" {
   ]
 }
 
+test "a mark that takes no time leaves its sentence none to share" {
+  expect times_and_flags(break_words([Word("“", 0s, 0s)] + river()))
+    == [(0s, 11ms, [:too_fast, :too_brief]), (11ms, 9500ms, [])]
+  expect times_and_flags(break_words([Word("“", 0s, 9s)] + river()))
+    == [(0s, 2571ms, []), (2571ms, 6428ms, []), (6428ms, 9500ms, [])]
+}
+
 // Their shares are 5, 4 and 7 parts of 16.
 fn three_answers(bo_ends: Duration = 3200ms) -> List<Word> {
   [
