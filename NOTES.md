@@ -53,9 +53,8 @@ Breaks:
   "A." counts as the article. Opening marks make no difference, and a capital may have accents.
 
 Marks:
-- A word that's blank, or only a closing mark, is kept with the word before it. One that's only an
-  opening mark is kept with the word after it. « and “ are taken to open, and » and ” to close. A
-  straight quotation mark does neither.
+- A closing mark belongs to the word before it, and an opening mark to the word after it. « and “ are
+  taken to open, and » and ” to close. A straight quotation mark does neither.
 - If a word's line can't take all of its marks, it keeps the nearest that fit, and closing marks come
   before opening ones.
 - Keeping a mark can cost a flag, or split a sentence before its last word, if only that word is
@@ -75,9 +74,8 @@ Cuts:
 - Of the two words on either side of a cut, the one that best begins a caption is moved onto it. It
   has to start within `snap` of the cut, not be over by then, and stay 1 ms from its neighbors, or
   with a video, a frame. If two cuts pick the same word, the later one gets it.
-- The time to read wins over a cut: a caption that needs it stays past the cut. A word moves back off
-  its cut if the caption that it would shorten needs the time, or would be too close, and that caption
-  doesn't count on the next one waiting for a cut.
+- In judging whether a cut has to be given up, a caption doesn't count on the next one waiting for a
+  cut.
 - With a video, `snap` is measured from a word's own start to the frame that the cut has moved to.
 - Frames are taken to go on before zero. So a cut that's just before zero moves to zero, and counts,
   and one that's no nearer to zero than to the frame before it is ignored.
