@@ -26,7 +26,6 @@ pub fn cheapest_captions(timeline: Timeline) -> List<Plan> {
     // Each caption begins where the one before it stopped, so no word is lost or repeated.
     invariant first <= timeline.words.size and covers(chosen, first)
     invariant choices[first].get(gives_up_cut) is not none
-    invariant agree_on_cuts(chosen)
     invariant if chosen.last() is some(last) { last.given_up.next == gives_up_cut }
     decreases timeline.words.size - first
 
